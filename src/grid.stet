@@ -1,0 +1,28 @@
+// Places and directions on a floor plan. North is up, and (0, 0) is the top left.
+
+pub table Direction | dx: Int | dy: Int {
+  north             | 0       | -1
+  east              | 1       | 0
+  south             | 0       | 1
+  west              | -1      | 0
+}
+
+pub table opposite(direction: Direction) -> Direction {
+  :north => :south
+  :east  => :west
+  :south => :north
+  :west  => :east
+}
+
+pub data Cell { x: Int, y: Int }
+
+pub fn Cell.toward(self, direction: Direction) -> Cell {
+  Cell { x: @x + direction.dx, y: @y + direction.dy }
+}
+
+test "a step is undone by the opposite step" {
+  direction = each(Direction.all)
+  cell = Cell { x: 3, y: 5 }
+  expect cell.toward(direction) != cell
+  expect cell.toward(direction).toward(opposite(direction)) == cell
+}

@@ -1,0 +1,97 @@
+// The hotel and its grounds as they stand at dawn tomorrow, before anything has been disturbed.
+import ./grid { Cell, Direction }
+
+pub type Tile =
+  | carpet
+  | path
+  | snow
+  | dust
+  | wall
+  | fir
+  | furniture
+  | door
+  | window(outward: Direction)
+  | vase
+  | strongbox
+
+pub fn Tile.holds_prints(self) -> Bool { self is :snow | :dust }
+
+pub data Hotel {
+  rows: List<List<Tile>>,
+  start: Cell,
+  // The only door to the room with the strongbox.
+  suite_door: Cell,
+  key: Cell,
+}
+
+// Returns none beyond the edge of the grounds.
+pub fn Hotel.tile(self, cell: Cell) -> Tile? { (try @rows.get(cell.y)).get(cell.x) }
+
+pub fn Hotel.height(self) -> Size { @rows.size }
+
+pub fn Hotel.width(self) -> Size { @rows.first()?.size else 0 }
+
+pub type PlanError =
+  | not_a_rectangle
+  | unknown_symbol(Cell)
+  | window_without_view(Cell)
+  | missing(Text)
+
+// Reads a floor plan, which has a symbol for each cell:
+//
+//     (space) carpet    = swept path    . snow          : dust
+//     # wall            ^ fir           o furniture     W window
+//     + door            D suite door    B strongbox     @ where she wakes
+//     V vase            k the key       Y a vase with the key in it
+pub fn parse(plan: Str) -> Hotel {
+  lines = plan.lines()
+  if lines.any(line => line.size != lines[0].size) { fail PlanError.not_a_rectangle }
+
+  var rows = List<List<Tile>>()
+  for y, line in lines {
+    var row = List<Tile>()
+    for x in 0..line.size { row.push(tile_at(lines, Cell { x, y })) }
+    rows.push(row)
+  }
+
+  Hotel {
+    rows,
+    start: locate(lines, "@") else fail PlanError.missing("start"),
+    suite_door: locate(lines, "D") else fail PlanError.missing("suite door"),
+    key: locate(lines, "kY") else fail PlanError.missing("key"),
+  }
+}
+
+fn symbol_at(lines: [Str], cell: Cell) -> u8? { (try lines.get(cell.y)).get(cell.x) }
+
+fn tile_at(lines: [Str], cell: Cell) -> Tile {
+  match lines[cell.y][cell.x] {
+    ' ' | '@' | 'k' => :carpet
+    '=' => :path
+    '.' => :snow
+    ':' => :dust
+    '#' => :wall
+    '^' => :fir
+    'o' => :furniture
+    '+' | 'D' => :door
+    'W' => :window(outdoor_side(lines, cell) else fail PlanError.window_without_view(cell))
+    'V' | 'Y' => :vase
+    'B' => :strongbox
+    else => fail PlanError.unknown_symbol(cell)
+  }
+}
+
+fn outdoor_side(lines: [Str], cell: Cell) -> Direction? {
+  Direction.all.first_where(side => symbol_at(lines, cell.toward(side)) is some('.' | '='))
+}
+
+// Finds the first cell that has one of these symbols.
+fn locate(lines: [Str], symbols: Str) -> Cell? {
+  for y, line in lines {
+    if line.bytes.find_where(symbol => symbols.bytes.has(symbol)) is some(x) {
+      return Cell { x, y }
+    }
+  }
+
+  none
+}
