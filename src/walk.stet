@@ -1,0 +1,126 @@
+// What the detective can do tomorrow, and the marks that it leaves. These are the laws of the
+// hotel alone, and know nothing about what was foreseen.
+import ./grid { Cell, Direction }
+import ./hotel { Hotel }
+
+// Going toward the strongbox opens it.
+pub type Move = go(Direction) | bolt(Direction)
+
+pub type MarkKind = print(toes: Direction) | shards | bolt(facing: Direction) | open_window
+
+pub data Mark { at: Cell, kind: MarkKind }
+
+// Where she is and what she has.
+pub data Pose { at: Cell, has_key: Bool = false, has_necklace: Bool = false }
+
+// A move, the pose that it ends in, and the mark that it leaves.
+pub data Step { move: Move, pose: Pose, mark: Mark? }
+
+pub type Obstacle = solid | bolted_door | high_window | no_door | no_key | no_privacy | empty_box
+
+pub type Outcome = done(Step) | blocked(Obstacle)
+
+pub fn pose_after(hotel: Hotel, steps: [Step]) -> Pose {
+  if steps.last() is some(step) { step.pose } else { Pose { at: hotel.start } }
+}
+
+pub fn marks_of(steps: [Step]) -> List<Mark> { steps.filter_map(step => step.mark) }
+
+// Whether something has been done to this cell: a vase broken, a door bolted or a window opened.
+pub fn is_marked(past: [Step], cell: Cell) -> Bool {
+  past.any(step => step.mark is some(mark) and mark.at == cell)
+}
+
+pub fn next_step(hotel: Hotel, past: [Step], move: Move) -> Outcome {
+  match move {
+    :go(direction) => go(hotel, past, direction)
+    :bolt(direction) => bolt(hotel, past, direction)
+  }
+}
+
+fn go(hotel: Hotel, past: [Step], direction: Direction) -> Outcome {
+  pose = pose_after(hotel, past)
+  target = pose.at.toward(direction)
+  tile = hotel.tile(target) else return :blocked(:solid)
+
+  kind: MarkKind? = match tile {
+    :carpet | :path => none
+    :snow | :dust => :print(direction)
+    :wall | :fir | :furniture => return :blocked(:solid)
+    :strongbox => return open_strongbox(hotel, past, direction)
+    :door if is_marked(past, target) => return :blocked(:bolted_door)
+    :door => none
+    :window(outward) if direction != outward => return :blocked(:high_window)
+    :window(_) => if is_marked(past, target) { none } else { :open_window }
+    :vase => if is_marked(past, target) { none } else { :shards }
+  }
+
+  :done(Step {
+    move: :go(direction),
+    pose: Pose { ..pose, at: target, has_key: pose.has_key or target == hotel.key },
+    mark: if kind is some(left) { Mark { at: target, kind: left } } else { none },
+  })
+}
+
+fn open_strongbox(hotel: Hotel, past: [Step], direction: Direction) -> Outcome {
+  pose = pose_after(hotel, past)
+  if pose.has_necklace { return :blocked(:empty_box) }
+  if not pose.has_key { return :blocked(:no_key) }
+  if not is_marked(past, hotel.suite_door) { return :blocked(:no_privacy) }
+
+  :done(Step { move: :go(direction), pose: Pose { ..pose, has_necklace: true }, mark: none })
+}
+
+fn bolt(hotel: Hotel, past: [Step], direction: Direction) -> Outcome {
+  pose = pose_after(hotel, past)
+  door = pose.at.toward(direction)
+  if hotel.tile(door) != :door { return :blocked(:no_door) }
+  if is_marked(past, door) { return :blocked(:bolted_door) }
+
+  :done(Step { move: :bolt(direction), pose, mark: Mark { at: door, kind: :bolt(direction) } })
+}
+
+pub data IllegalMove { index: Size, obstacle: Obstacle }
+
+// Makes these moves from dawn.
+pub fn perform(hotel: Hotel, moves: [Move]) -> List<Step> {
+  var steps = List<Step>()
+  for index, move in moves {
+    match next_step(hotel, steps, move) {
+      :done(step) => steps.push(step)
+      :blocked(obstacle) => fail IllegalMove { index, obstacle }
+    }
+  }
+
+  steps
+}
+
+pub data UnknownMove { word: Text }
+
+// Reads moves such as "e3 n bolt-w", which goes east three times, north once, and then bolts the
+// door to the west.
+pub fn parse_moves(notation: Str) -> List<Move> {
+  var moves = List<Move>()
+  for word in notation.words() {
+    moves.append(parse_word(word) else fail UnknownMove { word })
+  }
+
+  moves
+}
+
+fn parse_word(word: Str) -> List<Move>? {
+  if word.strip_prefix("bolt-") is some(side) { return [:bolt(try direction_named(side))] }
+
+  letter = word.first_bytes(1)
+  digits = word.trim_prefix(letter)
+  count = if digits.is_empty() { 1 } else { try u8.of(try digits.parse_digits(10)) }
+  List.filled(count, Move.go(try direction_named(letter)))
+}
+
+table direction_named(letter: Str) -> Direction? {
+  "n"  => :north
+  "e"  => :east
+  "s"  => :south
+  "w"  => :west
+  else => none
+}

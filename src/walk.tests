@@ -1,0 +1,65 @@
+import ./hotel { parse }
+
+const cabin = """
+  #######..
+  #@ D BW..
+  #Y:#  #..
+  ##+####.^
+  ..=......
+  """
+
+fn walked(notation: Str, plan: Str = cabin) -> List<Step> {
+  perform(parse(plan), parse_moves(notation))
+}
+
+fn marks(notation: Str, plan: Str = cabin) -> List<Mark> { marks_of(walked(notation, plan)) }
+
+fn mark(x: Int, y: Int, kind: MarkKind) -> Mark { Mark { at: Cell { x, y }, kind } }
+
+fn ending(notation: Str, plan: Str = cabin) -> Pose {
+  pose_after(parse(plan), walked(notation, plan))
+}
+
+test "dust and snow take a print, and carpets, doors and paths don't" {
+  expect marks("e s3 w") == [mark(2, 2, :print(:south)), mark(1, 4, :print(:west))]
+}
+
+test "every step onto soft ground leaves another print" {
+  expect marks("e s n s") == [mark(2, 2, :print(:south)), mark(2, 2, :print(:south))]
+}
+
+test "a vase breaks once, and gives up what's in it" {
+  expect marks("s n s") == [mark(1, 2, :shards)]
+  expect ending("s").has_key and not ending("e").has_key
+}
+
+test "walls, firs and the edge of the grounds stop her" {
+  expect walked(each("n", "e s4", "e s3 e6 n")) fails IllegalMove { obstacle: :solid, .. }
+}
+
+test "a bolted door stays shut" {
+  expect marks("e3 bolt-w") == [mark(3, 1, :bolt(:west))]
+  expect walked(each("e3 bolt-w w", "e3 bolt-w bolt-w")) fails IllegalMove {
+    obstacle: :bolted_door,
+    ..,
+  }
+
+  expect walked("bolt-e") fails IllegalMove { index: 0, obstacle: :no_door }
+}
+
+test "the strongbox needs its key and a bolted door" {
+  expect walked("e3 bolt-w e") fails IllegalMove { obstacle: :no_key, .. }
+  expect walked("s n e3 e") fails IllegalMove { obstacle: :no_privacy, .. }
+  expect ending("s n e3 bolt-w e")
+    == Pose { at: Cell { x: 4, y: 1 }, has_key: true, has_necklace: true }
+  expect walked("s n e3 bolt-w e e") fails IllegalMove { obstacle: :empty_box, .. }
+}
+
+test "a window lets her out but not in" {
+  plan = "kD@W.."
+  expect marks("e w e2", plan) == [mark(3, 0, :open_window), mark(4, 0, :print(:east))]
+  expect walked("e2 w", plan) fails IllegalMove { index: 2, obstacle: :high_window }
+}
+
+expect parse_moves("e2 n bolt-w") == [:go(:east), :go(:east), :go(:north), :bolt(:west)]
+expect parse_moves(each("x", "ee", "bolt-", "é")) fails UnknownMove { .. }
