@@ -24,7 +24,28 @@ pub fn pose_after(hotel: Hotel, steps: [Step]) -> Pose {
   if steps.last() is some(step) { step.pose } else { Pose { at: hotel.start } }
 }
 
-pub fn marks_of(steps: [Step]) -> List<Mark> { steps.filter_map(step => step.mark) }
+// Each step is just what its move does after the steps before it.
+pub spec fn is_legal(hotel: Hotel, steps: [Step]) -> Bool {
+  every i in 0..steps.size {
+    next_step(hotel, steps[..i], steps[i].move) is :done(step) and step == steps[i]
+  }
+}
+
+pub spec fn times_left(steps: [Step], mark: Mark) -> Int {
+  steps.count(step => step.mark == some(mark))
+}
+
+pub spec fn recovers_necklace(steps: [Step]) -> Bool {
+  steps.last() is some(step) and step.pose.has_necklace
+}
+
+pub fn marks_of(steps: [Step]) -> List<Mark> {
+  claim every mark: Mark {
+    result.count(each => each == mark) == times_left(steps, mark)
+  }
+
+  steps.filter_map(step => step.mark)
+}
 
 // Whether something has been done to this cell: a vase broken, a door bolted or a window opened.
 pub fn is_marked(past: [Step], cell: Cell) -> Bool {
@@ -32,6 +53,8 @@ pub fn is_marked(past: [Step], cell: Cell) -> Bool {
 }
 
 pub fn next_step(hotel: Hotel, past: [Step], move: Move) -> Outcome {
+  claim if result is :done(step) { step.move == move }
+
   match move {
     :go(direction) => go(hotel, past, direction)
     :bolt(direction) => bolt(hotel, past, direction)
@@ -84,6 +107,8 @@ pub data IllegalMove { index: Size, obstacle: Obstacle }
 
 // Makes these moves from dawn.
 pub fn perform(hotel: Hotel, moves: [Move]) -> List<Step> {
+  claim if succeeds { is_legal(hotel, result) }
+
   var steps = List<Step>()
   for index, move in moves {
     match next_step(hotel, steps, move) {
