@@ -31,6 +31,16 @@ pub fn Attempt.times_owed(self, mark: Mark) -> Int {
   @mystery.traces.count(each => each == mark) - @steps.count(step => step.mark == some(mark))
 }
 
+// The traces that she has yet to leave.
+pub fn Attempt.owed(self) -> List<Mark> {
+  var owed = copy @mystery.traces
+  for mark in walk.marks_of(@steps) {
+    _ = owed.remove(owed.find(mark) else panic("every mark that's left was foreseen"))
+  }
+
+  owed
+}
+
 pub fn Attempt.is_won(self) -> Bool {
   claim result == is_solution(@mystery, @steps)
 
