@@ -2,25 +2,48 @@
 import ./attempt { Attempt, Refusal }
 import ./casebook { Case, Sign }
 import ./grid { Direction }
+import ./survey { Survey }
 import ./walk { Move }
 
+pub type Day = today | tomorrow
+
 // What the last command led to, which the screen puts into words.
-pub type News = briefing | stepped | refused(Refusal) | rewound
+pub type News = new_day | stepped | refused(Refusal) | rewound
 
 pub type App {
   pub readonly title: Text,
   pub readonly briefing: Text,
   pub readonly signs: List<Sign>,
+  pub readonly survey: Survey,
   pub readonly attempt: Attempt,
-  pub readonly news: News = :briefing,
+  pub readonly day: Day = :today,
+  pub readonly news: News = :new_day,
 }
 
 pub fn App.new(take case: Case) -> App {
   Case { title, briefing, signs, mystery } = take case
-  App { title, briefing, signs, attempt: Attempt(mystery) }
+  App { title, briefing, signs, survey: Survey(mystery.hotel), attempt: Attempt(mystery) }
 }
 
-pub fn App.go(edit self, direction: Direction) { @make(:go(direction)) }
+// Tomorrow's walk is kept while she goes back for another look at today.
+pub fn App.switch_day(edit self) {
+  claim @attempt == old @attempt
+
+  @day = if @day == :today { :tomorrow } else { :today }
+  @news = :new_day
+}
+
+pub fn App.go(edit self, direction: Direction) {
+  claim if old @day == :today { @attempt == old @attempt }
+
+  match @day {
+    :today => {
+      @survey.go(@attempt.mystery, direction)
+      @news = :stepped
+    }
+    :tomorrow => @make(:go(direction))
+  }
+}
 
 // Bolts the door that she's next to.
 pub fn App.bolt(edit self) {
@@ -34,6 +57,7 @@ pub fn App.bolt(edit self) {
 fn App.make(edit self, move: Move) {
   if @attempt.is_won() { return }
   @news = if @attempt.advance(move) is some(refusal) { :refused(refusal) } else { :stepped }
+  @survey.look_from(@attempt.mystery.hotel, @attempt.pose().at)
 }
 
 pub fn App.undo(edit self) {

@@ -1,14 +1,32 @@
 // Draws the hotel. A cell is two columns wide, and can be told from the others without color.
 import extra/tui { Color, Frame, Style }
+import ./app { App, Day }
 import ./casebook { Sign }
 import ./grid { Cell, Direction }
 import ./hotel { Hotel, Tile }
-import ./walk { Mark, Pose }
+import ./walk { Mark, MarkKind, Pose }
 
 pub const cell_width = 2
 
 // The hotel at one moment. `owed` has the foreseen marks that she hasn't yet left.
-pub data Scene { hotel: read Hotel, pose: Pose, owed: List<Mark>, left: List<Mark> }
+pub data Scene {
+  hotel: read Hotel,
+  seen: read Set<Cell>,
+  day: Day,
+  pose: Pose,
+  owed: List<Mark>,
+  left: List<Mark>,
+}
+
+pub fn scene_of(app: App, day: Day) -> Scene {
+  mystery = app.attempt.mystery
+  (pose, owed, left) = match day {
+    :today => (Pose { at: app.survey.at }, mystery.traces, List<Mark>())
+    :tomorrow => (app.attempt.pose(), app.attempt.owed(), walk.marks_of(app.attempt.steps))
+  }
+
+  Scene { hotel: mystery.hotel, seen: app.survey.seen, day, pose, owed, left }
+}
 
 data Look { text: Text, style: Style }
 
@@ -16,18 +34,20 @@ const ink = Color.numbered(19)
 const gold = Color.numbered(220)
 const timber = Color.numbered(94)
 
-table floor_color(tile: Tile) -> Color {
-  :snow or :fir => :numbered(255)
-  :dust         => :numbered(187)
-  :path         => :numbered(246)
-  :window(_)    => :numbered(24)
-  else          => :numbered(52)
+// She explores at dusk, when the snow is blue.
+table floor_color(tile: Tile, day: Day) -> Color {
+  :snow or :fir | :today    => :numbered(153)
+  :snow or :fir | :tomorrow => :numbered(255)
+  :dust         | _         => :numbered(187)
+  :path         | _         => :numbered(246)
+  :window(_)    | _         => :numbered(24)
+  _             | _         => :numbered(52)
 }
 
 table bare(tile: Tile) -> (Str, Color) {
   :carpet                          => ("  ", :usual)
   :path                            => ("░░", :numbered(243))
-  :snow                            => (". ", :numbered(252))
+  :snow                            => (". ", :numbered(250))
   :dust                            => (": ", :numbered(144))
   :wall                            => ("██", timber)
   :fir                             => ("/\\", :numbered(28))
@@ -53,20 +73,41 @@ table left_print(toes: Direction) -> Str {
   :west  => "◂"
 }
 
-fn glyph(mark: Mark, is_owed: Bool) -> Str {
-  match mark.kind {
-    :print(toes) => if is_owed { owed_print(toes) } else { left_print(toes) }
-    :shards => if is_owed { "(!" } else { ";," }
-    :bolt(_) => if is_owed { "[!" } else { "╪╪" }
-    :open_window => if is_owed { "/!" } else { "//" }
+// As she finds it today.
+fn found_glyph(kind: MarkKind) -> Str {
+  match kind {
+    :print(toes) => owed_print(toes)
+    :shards => ";,"
+    :bolt(_) => "╪╪"
+    :open_window => "//"
   }
+}
+
+// Tomorrow, until she has left it.
+fn owed_glyph(kind: MarkKind) -> Str {
+  match kind {
+    :print(toes) => owed_print(toes)
+    :shards => "(!"
+    :bolt(_) => "[!"
+    :open_window => "/!"
+  }
+}
+
+fn left_glyph(kind: MarkKind) -> Str {
+  if kind is :print(toes) { left_print(toes) } else { found_glyph(kind) }
 }
 
 // How a cell looks with nobody in it.
 fn Scene.ground(self, cell: Cell, tile: Tile) -> Look {
-  background = floor_color(tile)
-  owed = @owed.filter(mark => mark.at == cell).map(mark => glyph(mark, true))
-  left = @left.filter(mark => mark.at == cell).map(mark => glyph(mark, false))
+  if tile != :wall and not @seen.has(cell) {
+    return Look { text: "▒▒", style: Style { color: :numbered(236), background: :numbered(234) } }
+  }
+
+  background = floor_color(tile, @day)
+  owed = @owed
+    .filter(mark => mark.at == cell)
+    .map(mark => if @day == :today { found_glyph(mark.kind) } else { owed_glyph(mark.kind) })
+  left = @left.filter(mark => mark.at == cell).map(mark => left_glyph(mark.kind))
 
   if not owed.is_empty() {
     color = if tile.holds_prints() { ink } else { :numbered(123) }

@@ -20,6 +20,8 @@ pub fn Cell.toward(self, direction: Direction) -> Cell {
   Cell { x: @x + direction.dx, y: @y + direction.dy }
 }
 
+pub fn Cell.distance(self, other: Cell) -> Int { (@x - other.x).abs() + (@y - other.y).abs() }
+
 test "a step is undone by the opposite step" {
   direction = each(Direction.all)
   cell = Cell { x: 3, y: 5 }

@@ -1,6 +1,8 @@
 // Puts what happens into words.
 import ./app { App }
 import ./attempt { Attempt }
+import ./grid { Cell }
+import ./mystery { Mystery }
 import ./walk { Obstacle }
 
 table blocked_by(obstacle: Obstacle) -> Str {
@@ -37,13 +39,72 @@ fn last_step(attempt: Attempt) -> Text {
   sentences.join(" ")
 }
 
+// What she makes of the thing in this cell today.
+fn clue_at(mystery: Mystery, cell: Cell) -> Str? {
+  has_key = cell == mystery.hotel.key
+  match mystery.traces.first_where(mark => mark.at == cell)?.kind {
+    some(:shards) if has_key => return "A vase in pieces, with a scrape of brass inside one shard. Why would you break it? Was something hidden in it?"
+    some(:shards) =>
+      return "A vase in pieces. It must have made a tremendous crash. Why would you want that?"
+    some(:bolt(_)) => return "The door is locked from within, yet the room is empty. Why would you shut yourself in, and how would you get out?"
+    some(:open_window) =>
+      return "A window left open, and your prints lead away from it. Why not use the door?"
+    some(:print(_)) | none => {}
+  }
+
+  match try mystery.hotel.tile(cell) {
+    :strongbox => "The thief's strongbox. The necklace must be inside."
+    :vase => "This vase is whole, so tomorrow you mustn't touch it."
+    _ if has_key => "The strongbox's key. It's watched today, but tomorrow it won't be."
+    else => none
+  }
+}
+
+// She remarks on the nearest clue that's within this many steps.
+const reach = 2
+
+fn nearest_clue(app: App) -> Str? {
+  at = app.survey.at
+  mystery = app.attempt.mystery
+  near = app.survey.seen.keys()
+    .filter(cell => cell.distance(at) <= reach and clue_at(mystery, cell) is not none)
+  clue_at(mystery, try near.min_by(cell => cell.distance(at)))
+}
+
+fn unfound_count(app: App) -> Int {
+  traces = app.attempt.mystery.traces
+  traces.size - app.survey.found(traces).size
+}
+
+fn exploring(app: App) -> Text {
+  if nearest_clue(app) is some(clue) { return clue }
+  if app.attempt.mystery.traces.any(mark => mark.at == app.survey.at) {
+    return "Your own boot, down to the mended heel. An arrow shows which way the toes point. Where were you going, and why?"
+  }
+
+  if unfound_count(app) == 0 {
+    "You've found every trace. When you can see why you'd walk that way, press Enter to sleep."
+  } else {
+    "Go wherever you like. Whatever you disturb today turned up yesterday, and has been tidied away."
+  }
+}
+
+fn morning(app: App) -> Text {
+  task = "Fresh snow, and everything is whole again. Recover the necklace, and leave every trace that you found, and no other. Carpets and swept paths hold no prints."
+  if unfound_count(app) == 0 { task } else { "{task} The traces that you missed bind you too." }
+}
+
 pub fn narrate(app: App) -> Text {
+  if app.day == :today {
+    return if app.news is :new_day { app.briefing } else { exploring(app) }
+  }
+
   if app.attempt.is_won() {
     return "Solved! You have the necklace, and every trace has come true."
   }
 
   match app.news {
-    :briefing => app.briefing
+    :new_day => morning(app)
     :stepped => last_step(app.attempt)
     :refused(:blocked(obstacle)) => blocked_by(obstacle)
     :refused(:unforeseen(_)) => "That would leave a mark which you didn't foresee."

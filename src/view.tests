@@ -23,7 +23,33 @@ fn press(edit app: App, typed: Str, size: (Int, Int) = (80, 24)) -> Text {
   session.render((edit provider) => with ui.View = edit provider { show(edit app) }).text()
 }
 
-fn first_morning() -> App { App(casebook.blue_vase()) }
+fn first_evening() -> App { App(casebook.blue_vase()) }
+
+fn first_morning() -> App {
+  var app = first_evening()
+  _ = press(edit app, keys("s3 e13 n2 s5 w12") + "\r")
+  app
+}
+
+test "traces show only once she has come near them" {
+  var app = first_evening()
+  expect not press(edit app, "").contains("→")
+  expect press(edit app, keys("e2")).contains("locked from within")
+  expect press(edit app, keys("s3 e5")).contains("[]→↓→ []")
+  expect press(edit app, keys("e6 n")).contains("A vase in pieces")
+}
+
+test "tomorrow starts from her bed, and warns of traces that she missed" {
+  var app = first_evening()
+  expect press(edit app, keys("s3 e s3 w3") + "\r").contains("missed")
+  expect app.day == :tomorrow and app.attempt.pose().at == app.attempt.mystery.hotel.start
+}
+
+test "no key pressed today touches tomorrow's walk" {
+  var app = first_morning()
+  _ = press(edit app, keys("e2") + "\r" + "buRwasd")
+  expect app.day == :today and app.attempt.steps.size == 2
+}
 
 test "the hidden walk's keys solve the case, and then she stays put" {
   var app = first_morning()

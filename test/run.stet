@@ -30,7 +30,7 @@ fn main() {
   terminal = Exec.stream(child, :input) else panic("it has no terminal")
   var screen = tui.Pane.new(80, 24, 0)
   wait_for(terminal, edit screen, "The Blue Vase")
-  terminal.add("b".bytes)
+  terminal.add("\rb".bytes)
   wait_for(terminal, edit screen, "no door")
   terminal.add("q".bytes)
 

@@ -1,0 +1,50 @@
+// Today: she roams the hotel, where tomorrow's traces already lie, and remembers what she sees.
+import ./grid { Cell, Direction }
+import ./hotel { Hotel }
+import ./mystery { Mystery }
+import ./walk { Mark }
+
+// In steps. She sees through windows and keyholes, and around corners, but not through walls.
+const sight = 5
+
+pub type Survey { pub readonly at: Cell, pub readonly seen: Set<Cell> }
+
+pub fn Survey.new(hotel: Hotel) -> Survey {
+  var survey = Survey { at: hotel.start, seen: Set() }
+  survey.look_from(hotel, hotel.start)
+  survey
+}
+
+fn can_enter(mystery: Mystery, cell: Cell) -> Bool {
+  is_marked = mystery.traces.any(mark => mark.at == cell)
+  tile = mystery.hotel.tile(cell) else return false
+  match tile {
+    :carpet | :path | :snow | :dust => true
+    :wall | :fir | :furniture | :strongbox | :window(_) => false
+    :door => not is_marked
+    :vase => is_marked
+  }
+}
+
+pub fn Survey.go(edit self, mystery: Mystery, direction: Direction) {
+  target = @at.toward(direction)
+  if not can_enter(mystery, target) { return }
+  @at = target
+  @look_from(mystery.hotel, target)
+}
+
+pub fn Survey.look_from(edit self, hotel: Hotel, cell: Cell) {
+  var in_sight = Set.of([cell])
+  for _ in 0..sight {
+    for from in in_sight.keys() {
+      for direction in Direction.all {
+        next = from.toward(direction)
+        if hotel.tile(next) is some(tile) and tile != :wall { in_sight.add(next) }
+      }
+    }
+  }
+
+  @seen.add_all(in_sight)
+}
+
+pub fn Survey.found(self, marks: [Mark]) -> List<Mark> { marks.filter(mark => @seen.has(mark.at)) }

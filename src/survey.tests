@@ -1,0 +1,49 @@
+import ./casebook
+
+// Walks everywhere that she can today, and returns all that she sees.
+pub fn survey_everything(mystery: Mystery) -> Survey {
+  var survey = Survey(mystery.hotel)
+  var visited = Set.of([survey.at]), pending: List<Cell> = [survey.at]
+  while pending.pop() is some(cell) {
+    for direction in Direction.all {
+      if visited.has(cell.toward(direction)) { continue }
+      survey.at = cell
+      survey.go(mystery, direction)
+      if survey.at != cell {
+        visited.add(survey.at)
+        pending.push(survey.at)
+      }
+    }
+  }
+
+  survey
+}
+
+fn after(notation: Str) -> Survey {
+  mystery = casebook.blue_vase().mystery
+  var survey = Survey(mystery.hotel)
+  for move in walk.parse_moves(notation) {
+    if move is :go(direction) { survey.go(mystery, direction) }
+  }
+
+  survey
+}
+
+test "she may cross any snow today" { expect after("s3 e s3 w9").at == Cell { x: 1, y: 9 } }
+
+test "the locked door keeps her out, but she can see through its keyhole" {
+  expect after("e9").at == Cell { x: 6, y: 3 }
+  expect after("e9").seen.has(Cell { x: 10, y: 3 })
+}
+
+test "she can't see through a wall" { expect not after("").seen.has(Cell { x: 1, y: 3 }) }
+
+test "she can walk over shards, but not through a whole vase" {
+  expect after("s3 e13 n2 e9").at == Cell { x: 18, y: 4 }
+}
+
+test "every trace can be found" {
+  mystery = casebook.blue_vase().mystery
+  expect after("").found(mystery.traces).size == 1
+  expect survey_everything(mystery).found(mystery.traces) == mystery.traces
+}
