@@ -3,7 +3,7 @@ import ./attempt { Attempt, Refusal }
 import ./casebook { Case, Sign }
 import ./grid { Direction }
 import ./survey { Survey }
-import ./walk { Move }
+import ./walk { Mark, Move }
 
 pub type Day = today | tomorrow
 
@@ -43,6 +43,11 @@ pub fn App.go(edit self, direction: Direction) {
     }
     :tomorrow => @make(:go(direction))
   }
+}
+
+// The mark that the last command would have left, if it was refused for that.
+pub fn App.contradiction(self) -> Mark? {
+  if @news is :refused(:unforeseen(mark)) { mark } else { none }
 }
 
 // Bolts the door that she's next to.

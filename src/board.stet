@@ -16,6 +16,8 @@ pub data Scene {
   pose: Pose,
   owed: List<Mark>,
   left: List<Mark>,
+  refused: Mark?,
+  shows_her: Bool = true,
 }
 
 pub fn scene_of(app: App, day: Day) -> Scene {
@@ -25,7 +27,8 @@ pub fn scene_of(app: App, day: Day) -> Scene {
     :tomorrow => (app.attempt.pose(), app.attempt.owed(), walk.marks_of(app.attempt.steps))
   }
 
-  Scene { hotel: mystery.hotel, seen: app.survey.seen, day, pose, owed, left }
+  refused = if day == :tomorrow { app.contradiction() } else { none }
+  Scene { hotel: mystery.hotel, seen: app.survey.seen, day, pose, owed, left, refused }
 }
 
 data Look { text: Text, style: Style }
@@ -99,6 +102,14 @@ fn left_glyph(kind: MarkKind) -> Str {
 
 // How a cell looks with nobody in it.
 fn Scene.ground(self, cell: Cell, tile: Tile) -> Look {
+  if @refused is some(mark) and mark.at == cell {
+    text = "{found_glyph(mark.kind)}{if mark.kind is :print(_) { "✗" } else { "" }}"
+    return Look {
+      text,
+      style: Style { color: :numbered(231), background: :numbered(160), bold: true },
+    }
+  }
+
   if tile != :wall and not @seen.has(cell) {
     return Look { text: "▒▒", style: Style { color: :numbered(236), background: :numbered(234) } }
   }
@@ -134,7 +145,7 @@ pub fn Scene.draw_cell(self, edit frame: Frame, column: Int, row: Int, cell: Cel
   tile = @hotel.tile(cell) else return
   look = @ground(cell, tile)
   frame.put(column, row, " ".repeat(cell_width), look.style)
-  if cell == @pose.at {
+  if @shows_her and cell == @pose.at {
     // She takes one column, so that a print which is still owed here shows beside her.
     frame.put(column, row, "@", Style { color: :numbered(16), background: gold, bold: true })
     if @owed.first_where(mark => mark.at == cell) is some(Mark { kind: :print(toes), .. }) {

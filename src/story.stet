@@ -1,9 +1,9 @@
 // Puts what happens into words.
 import ./app { App }
 import ./attempt { Attempt }
-import ./grid { Cell }
+import ./grid { Cell, Direction }
 import ./mystery { Mystery }
-import ./walk { Obstacle }
+import ./walk { Mark, Obstacle }
 
 table blocked_by(obstacle: Obstacle) -> Str {
   :solid       => "There's no way through."
@@ -13,6 +13,38 @@ table blocked_by(obstacle: Obstacle) -> Str {
   :no_key      => "The strongbox is locked, and you haven't found its key."
   :no_privacy  => "Its hinges will shriek, and the thief will come running. Not while the door is unbolted."
   :empty_box   => "The strongbox is empty now."
+}
+
+fn contradiction(mystery: Mystery, mark: Mark) -> Text {
+  match mark.kind {
+    :print(toes) => print_contradiction(mystery, mark.at, toes)
+    :shards => "You found this vase whole, and that step would smash it."
+    :bolt(_) if mystery.traces.any(trace => trace.at == mark.at) =>
+      "You found this door bolted from the other side."
+    :bolt(_) => "You found this door unbolted, and a bolt once shot stays shot."
+    :open_window => "You found this window shut, and you'd leave it hanging open."
+  }
+}
+
+fn print_contradiction(mystery: Mystery, cell: Cell, toes: Direction) -> Text {
+  found = mystery.traces.filter_map(trace => if trace.at == cell and trace.kind is :print(way) {
+    way
+  } else {
+    none
+  })
+
+  if found.is_empty() {
+    ground = if mystery.hotel.tile(cell) == :dust { "dust" } else { "snow" }
+    return "You found the {ground} here untouched, and that step would leave a print pointing {toes}."
+  }
+
+  same = found.count(way => way == toes)
+  if same > 0 {
+    return "You found {same.with_noun("print", "prints")} pointing {toes} here, and that step would leave one too many."
+  }
+
+  ways = found.map(way => "{way}").sorted().join(" and ")
+  "You found {found.size.with_noun("print", "prints")} pointing {ways} here, and that step would leave one pointing {toes}."
 }
 
 fn last_step(attempt: Attempt) -> Text {
@@ -107,7 +139,7 @@ pub fn narrate(app: App) -> Text {
     :new_day => morning(app)
     :stepped => last_step(app.attempt)
     :refused(:blocked(obstacle)) => blocked_by(obstacle)
-    :refused(:unforeseen(_)) => "That would leave a mark which you didn't foresee."
+    :refused(:unforeseen(mark)) => contradiction(app.attempt.mystery, mark)
     :rewound => "No, that isn't how it went."
   }
 }

@@ -3,6 +3,7 @@ import extra/term_ui as ui
 import extra/tui { Style }
 import ./app { App }
 import ./board
+import ./contradiction
 import ./grid { Direction }
 import ./story
 
@@ -16,7 +17,12 @@ pub fn show(edit app: App) {
   })
 
   ui.canvas((edit frame) => board.scene_of(app, app.day).draw(edit frame, app.signs))
-  ui.column(height: :fixed(story_rows), padding: (1, 0), () => ui.text(story.narrate(app)))
+  ui.column(height: :fixed(story_rows), padding: (1, 0), () => {
+    match app.contradiction() {
+      some(mark) => contradiction.show(app, mark)
+      none => ui.text(story.narrate(app))
+    }
+  })
 
   for direction in Direction.all {
     for key in keys_for(direction) {

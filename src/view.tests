@@ -82,3 +82,33 @@ test "on a small screen the board follows her" {
   var app = first_morning()
   expect press(edit app, keys("s3 e13 n2 s5"), (20, 10)).contains("@")
 }
+
+test "a refused step is shown on the board and in two pictures, until the next step" {
+  var app = first_morning()
+  screen = press(edit app, keys("s3 e9 s"))
+  expect screen.lines()
+      .last_items(5)[..4]
+      .map(line => line.char_list().first_items(21).map(c => "{c}").join(""))
+    == [
+      " You found  This step",
+      "  []→↓→      []@↓→   ",
+      "  ██. .      ██↓✗.   ",
+      "  . . .      . . .",
+    ]
+  expect screen.count("↓✗") == 2 and screen.contains("Contradiction!")
+  expect not press(edit app, keys("e")).contains("✗")
+}
+
+test "each contradiction says what she found" {
+  (notation, words) = each(
+    ("s3 e9 s", "You found the snow here untouched"),
+    ("s3 e9 n", "You found 1 print pointing south here"),
+    ("s3 e10 w", "You found 2 prints pointing east and south here"),
+    ("s3 e9 w e", "You found 1 print pointing east here"),
+    ("s3 e15 n2", "You found this vase whole"),
+    ("e2 bolt-e", "You found this door bolted from the other side"),
+    ("s3 e bolt-s", "You found this door unbolted"),
+  )
+  var app = first_morning()
+  expect press(edit app, keys(notation)).contains(words)
+}
