@@ -1,6 +1,6 @@
 // A game in progress, and what each of the player's commands does to it.
 import ./attempt { Attempt, Refusal }
-import ./casebook { Case, Sign }
+import ./casebook { Case, Number, Sign }
 import ./grid { Direction }
 import ./survey { Survey }
 import ./walk { Mark, Move }
@@ -11,6 +11,7 @@ pub type Day = today | tomorrow
 pub type News = new_day | stepped | refused(Refusal) | rewound
 
 pub type App {
+  pub readonly number: Number,
   pub readonly title: Text,
   pub readonly briefing: Text,
   pub readonly signs: List<Sign>,
@@ -20,10 +21,12 @@ pub type App {
   pub readonly news: News = :new_day,
 }
 
-pub fn App.new(take case: Case) -> App {
-  Case { title, briefing, signs, mystery } = take case
-  App { title, briefing, signs, survey: Survey(mystery.hotel), attempt: Attempt(mystery) }
+pub fn App.new(number: Number) -> App {
+  Case { title, briefing, signs, mystery } = casebook.open(number)
+  App { number, title, briefing, signs, survey: Survey(mystery.hotel), attempt: Attempt(mystery) }
 }
+
+pub fn App.next_case(edit self) { self = App(@number % casebook.written_count + 1) }
 
 // Tomorrow's walk is kept while she goes back for another look at today.
 pub fn App.switch_day(edit self) {

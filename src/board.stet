@@ -23,7 +23,7 @@ pub data Scene {
 pub fn scene_of(app: App, day: Day) -> Scene {
   mystery = app.attempt.mystery
   (pose, owed, left) = match day {
-    :today => (Pose { at: app.survey.at }, mystery.traces, List<Mark>())
+    :today => (Pose { at: app.survey.at, thief: mystery.hotel.thief }, mystery.traces, List<Mark>())
     :tomorrow => (app.attempt.pose(), app.attempt.owed(), walk.marks_of(app.attempt.steps))
   }
 
@@ -112,6 +112,13 @@ fn Scene.ground(self, cell: Cell, tile: Tile) -> Look {
 
   if tile != :wall and not @seen.has(cell) {
     return Look { text: "▒▒", style: Style { color: :numbered(236), background: :numbered(234) } }
+  }
+
+  if cell == @pose.thief {
+    return Look {
+      text: "Th",
+      style: Style { color: :numbered(231), background: :numbered(91), bold: true },
+    }
   }
 
   background = floor_color(tile, @day)

@@ -17,6 +17,15 @@ fn written(plan: Str, hidden_walk: Str) -> Mystery {
   }
 }
 
+pub const written_count = 2
+
+// The first case is number 1.
+pub type Number = Int where it >= 1
+
+pub fn open(number: Number) -> Case {
+  if number == 1 { blue_vase() } else { nervous_man() }
+}
+
 pub fn blue_vase() -> Case {
   Case {
     title: "The Blue Vase",
@@ -37,6 +46,38 @@ pub fn blue_vase() -> Case {
         ^^.^................^^^
         """,
       "s3 e13 n2 s5 w12 n6 e3 bolt-w e2 n e2 s e2 s3",
+    ),
+  }
+}
+
+fn nervous_man() -> Case {
+  Case {
+    title: "The Nervous Man",
+    briefing: "Stolen again, and this time the thief stands guard. Your trails cross and double back, and each can be walked only once. Which comes first?",
+    signs: [
+      sign(4, 1, "SUITE"),
+      sign(11, 1, "LOBBY"),
+      sign(19, 1, "BALLROOM"),
+      sign(8, 11, "SAUNA"),
+    ],
+    mystery: written(
+      """
+        ^^.......................^^
+        ^..#####################..^
+        ...#   ###o   o###:::::#...
+        ...W B D T      V :::::#...
+        ...#   ###  @  ###:::::#...
+        ...#######V    #.#o::::#...
+        .........###+###.#:::::#...
+        ..^..............###+###...
+        ...........................
+        ......===============......
+        ..^...........=.........^..
+        .^^....#####..=........^^^.
+        ^^.....#k  +..=.......^^^^^
+        ^^^....#####.........^^^^^^
+        """,
+      "s5 e2 s3 w6 e4 n3 e8 n6 w14 bolt-e w n w2 s w2 s3 e4 s3 e7 n2 w",
     ),
   }
 }

@@ -1,4 +1,5 @@
 import ./attempt
+import ./helpers { survey_everything }
 
 test "the first case has footprints, a broken vase and a door locked from within" {
   mystery = blue_vase().mystery
@@ -6,4 +7,20 @@ test "the first case has footprints, a broken vase and a door locked from within
   expect mystery.traces.any(mark => mark.kind is :shards)
   expect mystery.traces.has(walk.Mark { at: mystery.hotel.suite_door, kind: :bolt(:west) })
   expect attempt.wins(mystery, mystery.hidden_walk)
+}
+
+test "every written case can be explored, drawn and solved" {
+  check_case(open(each(1..=written_count)))
+}
+
+fn check_case(case: Case) {
+  mystery = case.mystery
+  expect attempt.wins(mystery, mystery.hidden_walk)
+  expect survey_everything(mystery).found(mystery.traces) == mystery.traces
+
+  // A cell has room to show two prints, or one mark of another kind.
+  for mark in mystery.traces {
+    expect mystery.traces.count(other => other.at == mark.at)
+      <= if mark.kind is :print(_) { 2 } else { 1 }
+  }
 }

@@ -5,7 +5,6 @@ import screen_io { ScreenIo }
 import terminal
 import extra/term_ui as ui
 import ./app { App }
-import ./casebook
 import ./view
 
 // Solve a case while leaving exactly the traces that you found the day before.
@@ -31,7 +30,7 @@ fn run_on_screen(edit app: App) -> ui.Ending {
 
 fn main() -> u8 {
   _ = cli.read<Options>("footprints") catch e { return cli.report(e) }
-  var app = App(casebook.blue_vase())
+  var app = App(1)
   ending = run_on_screen(edit app) catch e {
     return io.report(1, "footprints: can't use the terminal: {e}")
   }

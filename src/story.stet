@@ -7,6 +7,7 @@ import ./walk { Mark, Obstacle }
 
 table blocked_by(obstacle: Obstacle) -> Str {
   :solid       => "There's no way through."
+  :thief       => "The thief is in the way, and only a fresh crash will move him."
   :bolted_door => "The door is bolted, and bolted is how you found it. It has to stay so."
   :high_window => "The sill is too high to climb from outside."
   :no_door     => "There's no door beside you to bolt."
@@ -61,6 +62,12 @@ fn last_step(attempt: Attempt) -> Text {
     some(:print(_)) | none => {}
   }
 
+  if step.pose.thief != before.thief {
+    sentences.push(
+      "The thief is coming by the service stairs, and will stand over the shards once you've gone."
+    )
+  }
+
   if step.pose.has_key and not before.has_key { sentences.push("You pick up the strongbox's key.") }
   if step.pose.has_necklace and not before.has_necklace {
     sentences.push(
@@ -73,6 +80,10 @@ fn last_step(attempt: Attempt) -> Text {
 
 // What she makes of the thing in this cell today.
 fn clue_at(mystery: Mystery, cell: Cell) -> Str? {
+  if cell == mystery.hotel.thief {
+    return "The thief, guarding his door. He's a nervous man: he'd run to any crash, and then stand over it all day."
+  }
+
   has_key = cell == mystery.hotel.key
   match mystery.traces.first_where(mark => mark.at == cell)?.kind {
     some(:shards) if has_key => return "A vase in pieces, with a scrape of brass inside one shard. Why would you break it? Was something hidden in it?"

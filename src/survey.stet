@@ -16,6 +16,7 @@ pub fn Survey.new(hotel: Hotel) -> Survey {
 }
 
 fn can_enter(mystery: Mystery, cell: Cell) -> Bool {
+  if cell == mystery.hotel.thief { return false }
   is_marked = mystery.traces.any(mark => mark.at == cell)
   tile = mystery.hotel.tile(cell) else return false
   match tile {

@@ -1,23 +1,5 @@
 import ./casebook
-
-// Walks everywhere that she can today, and returns all that she sees.
-pub fn survey_everything(mystery: Mystery) -> Survey {
-  var survey = Survey(mystery.hotel)
-  var visited = Set.of([survey.at]), pending: List<Cell> = [survey.at]
-  while pending.pop() is some(cell) {
-    for direction in Direction.all {
-      if visited.has(cell.toward(direction)) { continue }
-      survey.at = cell
-      survey.go(mystery, direction)
-      if survey.at != cell {
-        visited.add(survey.at)
-        pending.push(survey.at)
-      }
-    }
-  }
-
-  survey
-}
+import ./helpers
 
 fn after(notation: Str) -> Survey {
   mystery = casebook.blue_vase().mystery
@@ -45,5 +27,5 @@ test "she can walk over shards, but not through a whole vase" {
 test "every trace can be found" {
   mystery = casebook.blue_vase().mystery
   expect after("").found(mystery.traces).size == 1
-  expect survey_everything(mystery).found(mystery.traces) == mystery.traces
+  expect helpers.survey_everything(mystery).found(mystery.traces) == mystery.traces
 }

@@ -11,7 +11,7 @@ const story_rows = 4
 
 // This runs again after every key or timer, so change the state only inside a handler.
 pub fn show(edit app: App) {
-  ui.label(" {app.title} · {app.day.name.upper_ascii()}", style: Style {
+  ui.label(" Case {app.number}: {app.title} · {app.day.name.upper_ascii()}", style: Style {
     bold: true,
     reverse: true,
   })
@@ -32,6 +32,9 @@ pub fn show(edit app: App) {
 
   match app.day {
     :today => if ui.is_pressed(:enter, help: "sleep until tomorrow") { app.switch_day() }
+    :tomorrow if app.attempt.is_won() => if ui.is_pressed(:enter, help: "next case") {
+      app.next_case()
+    }
     :tomorrow => tomorrow_keys(edit app)
   }
 

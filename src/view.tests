@@ -1,5 +1,4 @@
 // A Session runs the view with no terminal.
-import ./casebook
 import ./walk { Move }
 
 fn keys_of(moves: [Move]) -> Text {
@@ -23,7 +22,7 @@ fn press(edit app: App, typed: Str, size: (Int, Int) = (80, 24)) -> Text {
   session.render((edit provider) => with ui.View = edit provider { show(edit app) }).text()
 }
 
-fn first_evening() -> App { App(casebook.blue_vase()) }
+fn first_evening() -> App { App(1) }
 
 fn first_morning() -> App {
   var app = first_evening()
@@ -56,6 +55,7 @@ test "the hidden walk's keys solve the case, and then she stays put" {
   solution = app.attempt.mystery.hidden_walk
   expect press(edit app, keys_of(solution.map(step => step.move)) + "a").contains("Solved!")
   expect app.attempt.steps == solution
+  expect press(edit app, "\r").contains("Case 2: The Nervous Man · TODAY")
 }
 
 test "arrows, wasd and hjkl all walk" {
@@ -111,4 +111,11 @@ test "each contradiction says what she found" {
   )
   var app = first_morning()
   expect press(edit app, keys(notation)).contains(words)
+}
+
+test "the thief is seen at his post, and then at the shards" {
+  var app = App(2)
+  expect press(edit app, keys("n w9")).contains("╪╪  Th@")
+  expect press(edit app, "\r" + keys("n e5")).contains("Th@")
+  expect press(edit app, keys("w")).contains("The thief is in the way")
 }

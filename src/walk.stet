@@ -10,18 +10,26 @@ pub type MarkKind = print(toes: Direction) | shards | bolt(facing: Direction) | 
 
 pub data Mark { at: Cell, kind: MarkKind }
 
-// Where she is and what she has.
-pub data Pose { at: Cell, has_key: Bool = false, has_necklace: Bool = false }
+// Where she is, what she has, and where the thief is.
+pub data Pose { at: Cell, has_key: Bool = false, has_necklace: Bool = false, thief: Cell? }
 
 // A move, the pose that it ends in, and the mark that it leaves.
 pub data Step { move: Move, pose: Pose, mark: Mark? }
 
-pub type Obstacle = solid | bolted_door | high_window | no_door | no_key | no_privacy | empty_box
+pub type Obstacle =
+  | solid
+  | thief
+  | bolted_door
+  | high_window
+  | no_door
+  | no_key
+  | no_privacy
+  | empty_box
 
 pub type Outcome = done(Step) | blocked(Obstacle)
 
 pub fn pose_after(hotel: Hotel, steps: [Step]) -> Pose {
-  if steps.last() is some(step) { step.pose } else { Pose { at: hotel.start } }
+  if steps.last() is some(step) { step.pose } else { Pose { at: hotel.start, thief: hotel.thief } }
 }
 
 // Each step is just what its move does after the steps before it.
@@ -65,6 +73,7 @@ fn go(hotel: Hotel, past: [Step], direction: Direction) -> Outcome {
   pose = pose_after(hotel, past)
   target = pose.at.toward(direction)
   tile = hotel.tile(target) else return :blocked(:solid)
+  if pose.thief == target { return :blocked(:thief) }
 
   kind: MarkKind? = match tile {
     :carpet | :path => none
@@ -78,9 +87,12 @@ fn go(hotel: Hotel, past: [Step], direction: Direction) -> Outcome {
     :vase => if is_marked(past, target) { none } else { :shards }
   }
 
+  // A crash brings the thief to the shards, and there he stays until the next one.
+  thief = if pose.thief is not none and kind == :shards { some(target) } else { pose.thief }
+
   :done(Step {
     move: :go(direction),
-    pose: Pose { ..pose, at: target, has_key: pose.has_key or target == hotel.key },
+    pose: Pose { ..pose, at: target, has_key: pose.has_key or target == hotel.key, thief },
     mark: if kind is some(left) { Mark { at: target, kind: left } } else { none },
   })
 }

@@ -51,7 +51,7 @@ test "the strongbox needs its key and a bolted door" {
   expect walked("e3 bolt-w e") fails IllegalMove { obstacle: :no_key, .. }
   expect walked("s n e3 e") fails IllegalMove { obstacle: :no_privacy, .. }
   expect ending("s n e3 bolt-w e")
-    == Pose { at: Cell { x: 4, y: 1 }, has_key: true, has_necklace: true }
+    == Pose { at: Cell { x: 4, y: 1 }, has_key: true, has_necklace: true, thief: none }
   expect walked("s n e3 bolt-w e e") fails IllegalMove { obstacle: :empty_box, .. }
 }
 
@@ -59,6 +59,13 @@ test "a window lets her out but not in" {
   plan = "kD@W.."
   expect marks("e w e2", plan) == [mark(3, 0, :open_window), mark(4, 0, :print(:east))]
   expect walked("e2 w", plan) fails IllegalMove { index: 2, obstacle: :high_window }
+}
+
+test "the thief blocks her way until a crash draws him off, and then blocks that place" {
+  plan = "V V@TDk"
+  expect walked(each("e", "w2 e", "w e w"), plan) fails IllegalMove { obstacle: :thief, .. }
+  expect ending("w e4", plan).has_key
+  expect ending("w3 e6", plan).thief == Cell { x: 0, y: 0 }
 }
 
 expect parse_moves("e2 n bolt-w") == [:go(:east), :go(:east), :go(:north), :bolt(:west)]
