@@ -83,6 +83,7 @@ fn found_glyph(kind: MarkKind) -> Str {
     :shards => ";,"
     :bolt(_) => "╪╪"
     :open_window => "//"
+    :ladder => "╞╡"
   }
 }
 
@@ -93,6 +94,7 @@ fn owed_glyph(kind: MarkKind) -> Str {
     :shards => "(!"
     :bolt(_) => "[!"
     :open_window => "/!"
+    :ladder => "╞!"
   }
 }
 
@@ -138,6 +140,10 @@ fn Scene.ground(self, cell: Cell, tile: Tile) -> Look {
 
   if cell == @hotel.key and tile != :vase and not @pose.has_key {
     return Look { text: "o¬", style: Style { color: gold, background, bold: true } }
+  }
+
+  if cell == @hotel.ladder and @pose.ladder == :stored {
+    return Look { text: "╞╡", style: Style { color: gold, background, bold: true } }
   }
 
   if tile == :strongbox and @pose.has_necklace {

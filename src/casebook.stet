@@ -17,13 +17,17 @@ fn written(plan: Str, hidden_walk: Str) -> Mystery {
   }
 }
 
-pub const written_count = 2
+pub const written_count = 3
 
 // The first case is number 1.
 pub type Number = Int where it >= 1
 
 pub fn open(number: Number) -> Case {
-  if number == 1 { blue_vase() } else { nervous_man() }
+  match number {
+    1 => blue_vase()
+    2 => nervous_man()
+    else => no_way_out()
+  }
 }
 
 pub fn blue_vase() -> Case {
@@ -78,6 +82,37 @@ fn nervous_man() -> Case {
         ^^^....#####.........^^^^^^
         """,
       "s5 e2 s3 w6 e4 n3 e8 n6 w14 bolt-e w n w2 s w2 s3 e4 s3 e7 n2 w",
+    ),
+  }
+}
+
+fn no_way_out() -> Case {
+  Case {
+    title: "No Way Out",
+    briefing: "Here's an odd thing. Every trail that you'll find leads toward the lobby, and none leads away. So how do you mean to leave it?",
+    signs: [
+      sign(3, 1, "HAYLOFT"),
+      sign(16, 1, "LOBBY"),
+      sign(20, 1, "SUITE"),
+      sign(20, 12, "SHED"),
+    ],
+    mystery: written(
+      """
+        ^^.......................^^
+        ^.######.......#########..^
+        ..# Y  #.......#o  #   #...
+        ..#   V#.......+ @ D B W...
+        ..###W##.......#   #   #...
+        ...............##+######...
+        ...........=.....=.........
+        ..^........=.....=.........
+        .....=======.....=====.....
+        .....=...............=.....
+        .....=.....^^......##+##..^
+        ^.........^^^^.....#  L#..^
+        ^^.........^.......#####.^^
+        """,
+      "s5 e4 s3 e w n3 w16 n6 w e s3 e6 n2 e9 bolt-w e n e2 s e2 s5 w2",
     ),
   }
 }

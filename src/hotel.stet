@@ -24,6 +24,7 @@ pub data Hotel {
   key: Cell,
   // Where the thief keeps watch, if he does.
   thief: Cell?,
+  ladder: Cell?,
 }
 
 // Returns none beyond the edge of the grounds.
@@ -45,7 +46,7 @@ pub type PlanError =
 //     # wall            ^ fir           o furniture     W window
 //     + door            D suite door    B strongbox     @ where she wakes
 //     V vase            k the key       Y a vase with the key in it
-//     T the thief
+//     T the thief       L a ladder
 pub fn parse(plan: Str) -> Hotel {
   lines = plan.lines()
   if lines.any(line => line.size != lines[0].size) { fail PlanError.not_a_rectangle }
@@ -63,6 +64,7 @@ pub fn parse(plan: Str) -> Hotel {
     suite_door: locate(lines, "D") else fail PlanError.missing("suite door"),
     key: locate(lines, "kY") else fail PlanError.missing("key"),
     thief: locate(lines, "T"),
+    ladder: locate(lines, "L"),
   }
 }
 
@@ -70,7 +72,7 @@ fn symbol_at(lines: [Str], cell: Cell) -> u8? { (try lines.get(cell.y)).get(cell
 
 fn tile_at(lines: [Str], cell: Cell) -> Tile {
   match lines[cell.y][cell.x] {
-    ' ' | '@' | 'k' | 'T' => :carpet
+    ' ' | '@' | 'k' | 'T' | 'L' => :carpet
     '=' => :path
     '.' => :snow
     ':' => :dust

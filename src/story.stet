@@ -9,7 +9,7 @@ table blocked_by(obstacle: Obstacle) -> Str {
   :solid       => "There's no way through."
   :thief       => "The thief is in the way, and only a fresh crash will move him."
   :bolted_door => "The door is bolted, and bolted is how you found it. It has to stay so."
-  :high_window => "The sill is too high to climb from outside."
+  :high_window => "The sill is too high to climb from outside without a ladder."
   :no_door     => "There's no door beside you to bolt."
   :no_key      => "The strongbox is locked, and you haven't found its key."
   :no_privacy  => "Its hinges will shriek, and the thief will come running. Not while the door is unbolted."
@@ -24,6 +24,7 @@ fn contradiction(mystery: Mystery, mark: Mark) -> Text {
       "You found this door bolted from the other side."
     :bolt(_) => "You found this door unbolted, and a bolt once shot stays shot."
     :open_window => "You found this window shut, and you'd leave it hanging open."
+    :ladder => "You found no ladder at this window, and climbing in would leave one."
   }
 }
 
@@ -59,7 +60,16 @@ fn last_step(attempt: Attempt) -> Text {
       "You shoot the bolt. Nobody will disturb you now, and you can't leave this way."
     )
     some(:open_window) => sentences.push("You push the window open and climb onto the sill.")
+    some(:ladder) => sentences.push(
+      "You prop the ladder under the window and climb up. You can face forward again."
+    )
     some(:print(_)) | none => {}
+  }
+
+  if step.pose.ladder == :hauled and before.ladder == :stored {
+    sentences.push(
+      "The ladder is too heavy to carry, so you haul it, walking backward. Your prints now point the way you came."
+    )
   }
 
   if step.pose.thief != before.thief {
@@ -92,12 +102,14 @@ fn clue_at(mystery: Mystery, cell: Cell) -> Str? {
     some(:bolt(_)) => return "The door is locked from within, yet the room is empty. Why would you shut yourself in, and how would you get out?"
     some(:open_window) =>
       return "A window left open, and your prints lead away from it. Why not use the door?"
+    some(:ladder) => return "A ladder under a window, yet no print at its foot points toward it. Then how did you bring it here?"
     some(:print(_)) | none => {}
   }
 
   match try mystery.hotel.tile(cell) {
     :strongbox => "The thief's strongbox. The necklace must be inside."
     :vase => "This vase is whole, so tomorrow you mustn't touch it."
+    _ if cell == mystery.hotel.ladder => "The ladder, where it will be in the morning. It's so heavy that you could only haul it by walking backward."
     _ if has_key => "The strongbox's key. It's watched today, but tomorrow it won't be."
     else => none
   }

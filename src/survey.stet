@@ -21,7 +21,8 @@ fn can_enter(mystery: Mystery, cell: Cell) -> Bool {
   tile = mystery.hotel.tile(cell) else return false
   match tile {
     :carpet | :path | :snow | :dust => true
-    :wall | :fir | :furniture | :strongbox | :window(_) => false
+    :wall | :fir | :furniture | :strongbox => false
+    :window(_) => mystery.traces.has(Mark { at: cell, kind: :ladder })
     :door => not is_marked
     :vase => is_marked
   }

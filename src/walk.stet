@@ -1,17 +1,26 @@
 // What the detective can do tomorrow, and the marks that it leaves. These are the laws of the
 // hotel alone, and know nothing about what was foreseen.
-import ./grid { Cell, Direction }
+import ./grid { Cell, Direction, opposite }
 import ./hotel { Hotel }
 
 // Going toward the strongbox opens it.
 pub type Move = go(Direction) | bolt(Direction)
 
-pub type MarkKind = print(toes: Direction) | shards | bolt(facing: Direction) | open_window
+pub type MarkKind = print(toes: Direction) | shards | bolt(facing: Direction) | open_window | ladder
 
 pub data Mark { at: Cell, kind: MarkKind }
 
+// She takes up the ladder by walking into it, and can only put it down at a window.
+pub type Ladder = stored | hauled | placed
+
 // Where she is, what she has, and where the thief is.
-pub data Pose { at: Cell, has_key: Bool = false, has_necklace: Bool = false, thief: Cell? }
+pub data Pose {
+  at: Cell,
+  has_key: Bool = false,
+  has_necklace: Bool = false,
+  ladder: Ladder = :stored,
+  thief: Cell?,
+}
 
 // A move, the pose that it ends in, and the mark that it leaves.
 pub data Step { move: Move, pose: Pose, mark: Mark? }
@@ -60,6 +69,10 @@ pub fn is_marked(past: [Step], cell: Cell) -> Bool {
   past.any(step => step.mark is some(mark) and mark.at == cell)
 }
 
+fn has_ladder(past: [Step], window: Cell) -> Bool {
+  past.any(step => step.mark == Mark { at: window, kind: :ladder })
+}
+
 pub fn next_step(hotel: Hotel, past: [Step], move: Move) -> Outcome {
   claim if result is :done(step) { step.move == move }
 
@@ -77,24 +90,39 @@ fn go(hotel: Hotel, past: [Step], direction: Direction) -> Outcome {
 
   kind: MarkKind? = match tile {
     :carpet | :path => none
-    :snow | :dust => :print(direction)
+    // She walks backward while she hauls the ladder.
+    :snow | :dust => :print(if pose.ladder == :hauled { opposite(direction) } else { direction })
     :wall | :fir | :furniture => return :blocked(:solid)
     :strongbox => return open_strongbox(hotel, past, direction)
     :door if is_marked(past, target) => return :blocked(:bolted_door)
     :door => none
-    :window(outward) if direction != outward => return :blocked(:high_window)
-    :window(_) => if is_marked(past, target) { none } else { :open_window }
+    :window(outward) if direction == outward => if is_marked(past, target) {
+      none
+    } else {
+      :open_window
+    }
+    :window(_) if pose.ladder == :hauled => :ladder
+    :window(_) if has_ladder(past, target) => none
+    :window(_) => return :blocked(:high_window)
     :vase => if is_marked(past, target) { none } else { :shards }
   }
 
-  // A crash brings the thief to the shards, and there he stays until the next one.
-  thief = if pose.thief is not none and kind == :shards { some(target) } else { pose.thief }
-
   :done(Step {
     move: :go(direction),
-    pose: Pose { ..pose, at: target, has_key: pose.has_key or target == hotel.key, thief },
+    pose: arrive(hotel, pose, target, kind),
     mark: if kind is some(left) { Mark { at: target, kind: left } } else { none },
   })
+}
+
+fn arrive(hotel: Hotel, before: Pose, at: Cell, left: MarkKind?) -> Pose {
+  var pose = Pose { ..before, at }
+  if at == hotel.key { pose.has_key = true }
+  if at == hotel.ladder and pose.ladder == :stored { pose.ladder = :hauled }
+  if left == :ladder { pose.ladder = :placed }
+
+  // A crash brings the thief to the shards, and there he stays until the next one.
+  if left == :shards and pose.thief is not none { pose.thief = at }
+  pose
 }
 
 fn open_strongbox(hotel: Hotel, past: [Step], direction: Direction) -> Outcome {

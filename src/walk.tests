@@ -68,5 +68,23 @@ test "the thief blocks her way until a crash draws him off, and then blocks that
   expect ending("w3 e6", plan).thief == Cell { x: 0, y: 0 }
 }
 
+test "her prints point backward from taking up the ladder until she climbs it" {
+  plan = "DL@..Wk"
+  expect marks("w e5 w2", plan) == [
+    mark(3, 0, :print(:west)),
+    mark(4, 0, :print(:west)),
+    mark(5, 0, :ladder),
+    mark(4, 0, :print(:west)),
+  ]
+  expect ending("w e5", plan).has_key
+}
+
+test "the ladder stays at its window, and lets her in again" {
+  plan = "DL@.Wk"
+  expect ending("w e3 w3 e4", plan).ladder == :placed
+  expect marks("w e3 w3 e4", plan).count(left => left.kind == :ladder) == 1
+  expect walked("w e3 w6", "kW.L@.WD") fails IllegalMove { obstacle: :high_window, .. }
+}
+
 expect parse_moves("e2 n bolt-w") == [:go(:east), :go(:east), :go(:north), :bolt(:west)]
 expect parse_moves(each("x", "ee", "bolt-", "é")) fails UnknownMove { .. }
