@@ -102,6 +102,13 @@ fn left_glyph(kind: MarkKind) -> Str {
   if kind is :print(toes) { left_print(toes) } else { found_glyph(kind) }
 }
 
+fn Scene.item_at(self, cell: Cell) -> Str? {
+  if cell == @hotel.key and not @pose.has_key { return "o¬" }
+  if cell == @hotel.diary and not @pose.has_diary { return "≡≡" }
+  if cell == @hotel.ladder and @pose.ladder == :stored { return "╞╡" }
+  none
+}
+
 // How a cell looks with nobody in it.
 fn Scene.ground(self, cell: Cell, tile: Tile) -> Look {
   if @refused is some(mark) and mark.at == cell {
@@ -138,12 +145,8 @@ fn Scene.ground(self, cell: Cell, tile: Tile) -> Look {
     return Look { text: left.join(""), style: Style { color: :numbered(244), background } }
   }
 
-  if cell == @hotel.key and tile != :vase and not @pose.has_key {
-    return Look { text: "o¬", style: Style { color: gold, background, bold: true } }
-  }
-
-  if cell == @hotel.ladder and @pose.ladder == :stored {
-    return Look { text: "╞╡", style: Style { color: gold, background, bold: true } }
+  if tile != :vase and @item_at(cell) is some(text) {
+    return Look { text, style: Style { color: gold, background, bold: true } }
   }
 
   if tile == :strongbox and @pose.has_necklace {

@@ -17,7 +17,7 @@ fn written(plan: Str, hidden_walk: Str) -> Mystery {
   }
 }
 
-pub const written_count = 3
+pub const written_count = 4
 
 // The first case is number 1.
 pub type Number = Int where it >= 1
@@ -26,7 +26,8 @@ pub fn open(number: Number) -> Case {
   match number {
     1 => blue_vase()
     2 => nervous_man()
-    else => no_way_out()
+    3 => no_way_out()
+    else => second_crash()
   }
 }
 
@@ -113,6 +114,42 @@ fn no_way_out() -> Case {
         ^^.........^.......#####.^^
         """,
       "s5 e4 s3 e w n3 w16 n6 w e s3 e6 n2 e9 bolt-w e n e2 s e2 s5 w2",
+    ),
+  }
+}
+
+fn second_crash() -> Case {
+  Case {
+    title: "The Second Crash",
+    briefing: "The strongbox now has a dial as well as a lock, and two vases lie broken. One crash would draw the thief from his post. Why would you need another?",
+    signs: [
+      sign(3, 1, "SUITE"),
+      sign(12, 1, "LOBBY"),
+      sign(20, 1, "PANTRY"),
+      sign(7, 8, "STUDY"),
+      sign(3, 11, "CHAPEL"),
+    ],
+    mystery: written(
+      """
+        ^^.......................^^
+        ^.######################..^
+        ..#   # ###o   o####:::#...
+        ..W B D  V   @    T+::k#...
+        ..#   # ###     ####:::W...
+        ..#####+###     #..#o::#...
+        ....#d   ###+##+#..#####...
+        ....#   o#.................
+        ....##W###..............^..
+        ...........=========.......
+        ...........=.......=.......
+        ..#####....=..^^...=...^...
+        ..# V +....=..^....=..^^^..
+        ^.#####...............^^^^^
+        """,
+      """
+        w6 s3 w2 e s4 e5 n e n6 e10 s w2 n w5 s6 w4 s3 w7
+        e3 s e4 n4 e5 n2 w n4 w10 bolt-e w n w2 s w2 s6 e9
+        """,
     ),
   }
 }

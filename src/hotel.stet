@@ -22,6 +22,8 @@ pub data Hotel {
   // The only door to the room with the strongbox.
   suite_door: Cell,
   key: Cell,
+  // If there is one, the strongbox also needs the combination that's written in it.
+  diary: Cell?,
   // Where the thief keeps watch, if he does.
   thief: Cell?,
   ladder: Cell?,
@@ -46,7 +48,7 @@ pub type PlanError =
 //     # wall            ^ fir           o furniture     W window
 //     + door            D suite door    B strongbox     @ where she wakes
 //     V vase            k the key       Y a vase with the key in it
-//     T the thief       L a ladder
+//     T the thief       L a ladder      d the thief's diary
 pub fn parse(plan: Str) -> Hotel {
   lines = plan.lines()
   if lines.any(line => line.size != lines[0].size) { fail PlanError.not_a_rectangle }
@@ -63,6 +65,7 @@ pub fn parse(plan: Str) -> Hotel {
     start: locate(lines, "@") else fail PlanError.missing("start"),
     suite_door: locate(lines, "D") else fail PlanError.missing("suite door"),
     key: locate(lines, "kY") else fail PlanError.missing("key"),
+    diary: locate(lines, "d"),
     thief: locate(lines, "T"),
     ladder: locate(lines, "L"),
   }
@@ -72,7 +75,7 @@ fn symbol_at(lines: [Str], cell: Cell) -> u8? { (try lines.get(cell.y)).get(cell
 
 fn tile_at(lines: [Str], cell: Cell) -> Tile {
   match lines[cell.y][cell.x] {
-    ' ' | '@' | 'k' | 'T' | 'L' => :carpet
+    ' ' | '@' | 'k' | 'd' | 'T' | 'L' => :carpet
     '=' => :path
     '.' => :snow
     ':' => :dust

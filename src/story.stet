@@ -6,14 +6,15 @@ import ./mystery { Mystery }
 import ./walk { Mark, Obstacle }
 
 table blocked_by(obstacle: Obstacle) -> Str {
-  :solid       => "There's no way through."
-  :thief       => "The thief is in the way, and only a fresh crash will move him."
-  :bolted_door => "The door is bolted, and bolted is how you found it. It has to stay so."
-  :high_window => "The sill is too high to climb from outside without a ladder."
-  :no_door     => "There's no door beside you to bolt."
-  :no_key      => "The strongbox is locked, and you haven't found its key."
-  :no_privacy  => "Its hinges will shriek, and the thief will come running. Not while the door is unbolted."
-  :empty_box   => "The strongbox is empty now."
+  :solid          => "There's no way through."
+  :thief          => "The thief is in the way, and only a fresh crash will move him."
+  :bolted_door    => "The door is bolted, and bolted is how you found it. It has to stay so."
+  :high_window    => "The sill is too high to climb from outside without a ladder."
+  :no_door        => "There's no door beside you to bolt."
+  :no_key         => "The strongbox is locked, and you haven't found its key."
+  :no_combination => "The key turns, but there's a dial too. He must have written the number down."
+  :no_privacy     => "Its hinges will shriek, and the thief will come running. Not while the door is unbolted."
+  :empty_box      => "The strongbox is empty now."
 }
 
 fn contradiction(mystery: Mystery, mark: Mark) -> Text {
@@ -79,6 +80,10 @@ fn last_step(attempt: Attempt) -> Text {
   }
 
   if step.pose.has_key and not before.has_key { sentences.push("You pick up the strongbox's key.") }
+  if step.pose.has_diary and not before.has_diary {
+    sentences.push("You take the diary, and with it the combination.")
+  }
+
   if step.pose.has_necklace and not before.has_necklace {
     sentences.push(
       "The lid shrieks open, and the necklace is yours! Now to leave the rest of the traces."
@@ -91,7 +96,7 @@ fn last_step(attempt: Attempt) -> Text {
 // What she makes of the thing in this cell today.
 fn clue_at(mystery: Mystery, cell: Cell) -> Str? {
   if cell == mystery.hotel.thief {
-    return "The thief, guarding his door. He's a nervous man: he'd run to any crash, and then stand over it all day."
+    return "The thief, keeping watch on a door. He's a nervous man: he'd run to any crash, and then stand over it all day."
   }
 
   has_key = cell == mystery.hotel.key
@@ -110,6 +115,7 @@ fn clue_at(mystery: Mystery, cell: Cell) -> Str? {
     :strongbox => "The thief's strongbox. The necklace must be inside."
     :vase => "This vase is whole, so tomorrow you mustn't touch it."
     _ if cell == mystery.hotel.ladder => "The ladder, where it will be in the morning. It's so heavy that you could only haul it by walking backward."
+    _ if cell == mystery.hotel.diary => "The thief's diary, which must have the strongbox's combination. Tomorrow you can take it unseen."
     _ if has_key => "The strongbox's key. It's watched today, but tomorrow it won't be."
     else => none
   }

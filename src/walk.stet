@@ -17,6 +17,7 @@ pub type Ladder = stored | hauled | placed
 pub data Pose {
   at: Cell,
   has_key: Bool = false,
+  has_diary: Bool = false,
   has_necklace: Bool = false,
   ladder: Ladder = :stored,
   thief: Cell?,
@@ -32,6 +33,7 @@ pub type Obstacle =
   | high_window
   | no_door
   | no_key
+  | no_combination
   | no_privacy
   | empty_box
 
@@ -117,6 +119,7 @@ fn go(hotel: Hotel, past: [Step], direction: Direction) -> Outcome {
 fn arrive(hotel: Hotel, before: Pose, at: Cell, left: MarkKind?) -> Pose {
   var pose = Pose { ..before, at }
   if at == hotel.key { pose.has_key = true }
+  if at == hotel.diary { pose.has_diary = true }
   if at == hotel.ladder and pose.ladder == :stored { pose.ladder = :hauled }
   if left == :ladder { pose.ladder = :placed }
 
@@ -129,6 +132,7 @@ fn open_strongbox(hotel: Hotel, past: [Step], direction: Direction) -> Outcome {
   pose = pose_after(hotel, past)
   if pose.has_necklace { return :blocked(:empty_box) }
   if not pose.has_key { return :blocked(:no_key) }
+  if hotel.diary is not none and not pose.has_diary { return :blocked(:no_combination) }
   if not is_marked(past, hotel.suite_door) { return :blocked(:no_privacy) }
 
   :done(Step { move: :go(direction), pose: Pose { ..pose, has_necklace: true }, mark: none })

@@ -55,6 +55,12 @@ test "the strongbox needs its key and a bolted door" {
   expect walked("s n e3 bolt-w e e") fails IllegalMove { obstacle: :empty_box, .. }
 }
 
+test "if the thief keeps a diary, the strongbox needs that too" {
+  plan = "d@kD B"
+  expect walked("e3 bolt-w e", plan) fails IllegalMove { obstacle: :no_combination, .. }
+  expect ending("w e4 bolt-w e", plan).has_necklace
+}
+
 test "a window lets her out but not in" {
   plan = "kD@W.."
   expect marks("e w e2", plan) == [mark(3, 0, :open_window), mark(4, 0, :print(:east))]
