@@ -2,13 +2,14 @@
 import ./attempt { Attempt, Refusal }
 import ./casebook { Case, Number, Sign }
 import ./grid { Direction }
+import ./solver { Hint }
 import ./survey { Survey }
 import ./walk { Mark, Move }
 
 pub type Day = today | tomorrow
 
 // What the last command led to, which the screen puts into words.
-pub type News = new_day | stepped | refused(Refusal) | rewound
+pub type News = new_day | stepped | refused(Refusal) | rewound | hint(Hint)
 
 pub type App {
   pub readonly number: Number,
@@ -66,6 +67,15 @@ fn App.make(edit self, move: Move) {
   if @attempt.is_won() { return }
   @news = if @attempt.advance(move) is some(refusal) { :refused(refusal) } else { :stepped }
   @survey.look_from(@attempt.mystery.hotel, @attempt.pose().at)
+}
+
+// If the last hint said that the case is lost, this goes back to where it wasn't.
+pub fn App.ask_for_hint(edit self) {
+  if @news is :hint(:go_back_to(count)) {
+    @rewind_to(count)
+  } else if not @attempt.is_won() {
+    @news = :hint(solver.hint(@attempt))
+  }
 }
 
 pub fn App.undo(edit self) {

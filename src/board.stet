@@ -1,5 +1,5 @@
 // Draws the hotel. A cell is two columns wide, and can be told from the others without color.
-import extra/tui { Color, Frame, Style }
+import extra/tui { Color, Frame, Run, Style }
 import ./app { App, Day }
 import ./casebook { Sign }
 import ./grid { Cell, Direction }
@@ -17,6 +17,7 @@ pub data Scene {
   owed: List<Mark>,
   left: List<Mark>,
   refused: Mark?,
+  hinted: Cell?,
   shows_her: Bool = true,
 }
 
@@ -27,11 +28,13 @@ pub fn scene_of(app: App, day: Day) -> Scene {
     :tomorrow => (app.attempt.pose(), app.attempt.owed(), walk.marks_of(app.attempt.steps))
   }
 
+  hinted = if app.news is :hint(:head_for(cell)) { some(cell) } else { none }
   refused = if day == :tomorrow { app.contradiction() } else { none }
-  Scene { hotel: mystery.hotel, seen: app.survey.seen, day, pose, owed, left, refused }
+  Scene { hotel: mystery.hotel, seen: app.survey.seen, day, pose, owed, left, refused, hinted }
 }
 
-data Look { text: Text, style: Style }
+pub const key_glyph = "o¬"
+pub const diary_glyph = "≡≡"
 
 const ink = Color.numbered(19)
 const gold = Color.numbered(220)
@@ -62,7 +65,12 @@ table bare(tile: Tile) -> (Str, Color) {
   :strongbox                       => ("$$", gold)
 }
 
-pub table owed_print(toes: Direction) -> Str {
+pub fn bare_tile(tile: Tile, day: Day) -> Run {
+  (text, color) = bare(tile)
+  Run { text, style: Style { color, background: floor_color(tile, day) } }
+}
+
+table owed_print(toes: Direction) -> Str {
   :north => "↑"
   :east  => "→"
   :south => "↓"
@@ -77,7 +85,7 @@ table left_print(toes: Direction) -> Str {
 }
 
 // As she finds it today.
-fn found_glyph(kind: MarkKind) -> Str {
+pub fn found_glyph(kind: MarkKind) -> Str {
   match kind {
     :print(toes) => owed_print(toes)
     :shards => ";,"
@@ -88,7 +96,7 @@ fn found_glyph(kind: MarkKind) -> Str {
 }
 
 // Tomorrow, until she has left it.
-fn owed_glyph(kind: MarkKind) -> Str {
+pub fn owed_glyph(kind: MarkKind) -> Str {
   match kind {
     :print(toes) => owed_print(toes)
     :shards => "(!"
@@ -103,28 +111,35 @@ fn left_glyph(kind: MarkKind) -> Str {
 }
 
 fn Scene.item_at(self, cell: Cell) -> Str? {
-  if cell == @hotel.key and not @pose.has_key { return "o¬" }
-  if cell == @hotel.diary and not @pose.has_diary { return "≡≡" }
+  if cell == @hotel.key and not @pose.has_key { return key_glyph }
+  if cell == @hotel.diary and not @pose.has_diary { return diary_glyph }
   if cell == @hotel.ladder and @pose.ladder == :stored { return "╞╡" }
   none
 }
 
 // How a cell looks with nobody in it.
-fn Scene.ground(self, cell: Cell, tile: Tile) -> Look {
+fn Scene.ground(self, cell: Cell, tile: Tile) -> Run {
   if @refused is some(mark) and mark.at == cell {
     text = "{found_glyph(mark.kind)}{if mark.kind is :print(_) { "✗" } else { "" }}"
-    return Look {
+    return Run {
       text,
       style: Style { color: :numbered(231), background: :numbered(160), bold: true },
     }
   }
 
+  if cell == @hinted {
+    return Run {
+      text: "**",
+      style: Style { color: :numbered(16), background: :numbered(46), bold: true },
+    }
+  }
+
   if tile != :wall and not @seen.has(cell) {
-    return Look { text: "▒▒", style: Style { color: :numbered(236), background: :numbered(234) } }
+    return Run { text: "▒▒", style: Style { color: :numbered(236), background: :numbered(234) } }
   }
 
   if cell == @pose.thief {
-    return Look {
+    return Run {
       text: "Th",
       style: Style { color: :numbered(231), background: :numbered(91), bold: true },
     }
@@ -138,23 +153,22 @@ fn Scene.ground(self, cell: Cell, tile: Tile) -> Look {
 
   if not owed.is_empty() {
     color = if tile.holds_prints() { ink } else { :numbered(123) }
-    return Look { text: (owed + left).join(""), style: Style { color, background, bold: true } }
+    return Run { text: (owed + left).join(""), style: Style { color, background, bold: true } }
   }
 
   if not left.is_empty() {
-    return Look { text: left.join(""), style: Style { color: :numbered(244), background } }
+    return Run { text: left.join(""), style: Style { color: :numbered(244), background } }
   }
 
   if tile != :vase and @item_at(cell) is some(text) {
-    return Look { text, style: Style { color: gold, background, bold: true } }
+    return Run { text, style: Style { color: gold, background, bold: true } }
   }
 
   if tile == :strongbox and @pose.has_necklace {
-    return Look { text: "└┘", style: Style { color: :numbered(244), background } }
+    return Run { text: "└┘", style: Style { color: :numbered(244), background } }
   }
 
-  (text, color) = bare(tile)
-  Look { text, style: Style { color, background } }
+  bare_tile(tile, @day)
 }
 
 pub fn Scene.draw_cell(self, edit frame: Frame, column: Int, row: Int, cell: Cell) {

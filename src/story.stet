@@ -169,6 +169,12 @@ pub fn narrate(app: App) -> Text {
     :stepped => last_step(app.attempt)
     :refused(:blocked(obstacle)) => blocked_by(obstacle)
     :refused(:unforeseen(mark)) => contradiction(app.attempt.mystery, mark)
+    :hint(:head_for(_)) =>
+      "It can all still come true. Your instinct draws you to the place that's marked **."
+    :hint(:go_back_to(count)) => {
+      ago = (app.attempt.steps.size - count).with_noun("step", "steps")
+      "No walk from here fits the evidence. You went wrong {ago} ago. Press i again to go back there."
+    }
     :rewound => "No, that isn't how it went."
   }
 }

@@ -1,10 +1,11 @@
 // What the screen shows, and what each key does.
 import extra/term_ui as ui
-import extra/tui { Style }
+import extra/tui { Run, Style }
 import ./app { App }
 import ./board
 import ./contradiction
 import ./grid { Direction }
+import ./notebook
 import ./story
 
 const story_rows = 4
@@ -16,7 +17,13 @@ pub fn show(edit app: App) {
     reverse: true,
   })
 
-  ui.canvas((edit frame) => board.scene_of(app, app.day).draw(edit frame, app.signs))
+  ui.with_size((columns, _) => ui.row(height: :fill, gap: 1, () => {
+    ui.canvas((edit frame) => board.scene_of(app, app.day).draw(edit frame, app.signs))
+
+    // On a narrow screen, the board needs the room more.
+    if columns >= 2 * notebook.columns { notebook.show(app) }
+  }))
+
   ui.column(height: :fixed(story_rows), padding: (1, 0), () => {
     match app.contradiction() {
       some(mark) => contradiction.show(app, mark)
@@ -39,12 +46,16 @@ pub fn show(edit app: App) {
   }
 
   if ui.is_pressed(:char('q'), help: "quit") { ui.quit() }
-  ui.key_help()
+  ui.row(height: :fixed(1), gap: 2, padding: (1, 0), () => {
+    ui.styled_text([Run { text: "arrows" }, Run { text: " walk", style: Style { dim: true } }])
+    ui.key_help()
+  })
 }
 
 fn tomorrow_keys(edit app: App) {
   if ui.is_pressed(:char('b'), help: "bolt") { app.bolt() }
   if ui.is_pressed(:char('u'), help: "undo") or ui.is_pressed(:backspace) { app.undo() }
+  if ui.is_pressed(:char('i'), help: "hint") { app.ask_for_hint() }
   if ui.is_pressed(:char('R'), help: "restart") { app.restart() }
   if ui.is_pressed(:enter, help: "today") { app.switch_day() }
 }

@@ -119,3 +119,24 @@ test "the thief is seen at his post, and then at the shards" {
   expect press(edit app, "\r" + keys("n e5")).contains("Th@")
   expect press(edit app, keys("w")).contains("The thief is in the way")
 }
+
+test "the notebook counts what she has found, and then what she has made true" {
+  var app = first_evening()
+  screen = press(edit app, "")
+  expect screen.contains("Locked door     1/1 ✓") and screen.count("Not found yet") == 3
+  expect press(edit app, keys("s3 e13")).contains("Footprints")
+
+  app = first_morning()
+  later = press(edit app, keys("s3 e13 n2"))
+  expect later.contains("Footprints      2/9") and later.contains("Broken vase     1/1 ✓")
+  expect later.contains("Key                 ✓") and not later.contains("Necklace            ✓")
+}
+
+test "a hint marks a place, or offers to go back to before the mistake" {
+  var app = first_morning()
+  expect press(edit app, "i").contains("[]**→ []")
+  expect press(edit app, keys("s3 e13 s3 w12") + "i").contains("You went wrong 8 steps ago")
+  _ = press(edit app, "i")
+  expect app.attempt.pose().at == grid.Cell { x: 13, y: 9 }
+  expect press(edit app, "i").contains("It can all still come true")
+}

@@ -78,14 +78,18 @@ fn has_ladder(past: [Step], window: Cell) -> Bool {
 pub fn next_step(hotel: Hotel, past: [Step], move: Move) -> Outcome {
   claim if result is :done(step) { step.move == move }
 
+  step_from(hotel, past, pose_after(hotel, past), move)
+}
+
+// What a move would do if she were in this pose, with the marks of `past` around her.
+pub fn step_from(hotel: Hotel, past: [Step], pose: Pose, move: Move) -> Outcome {
   match move {
-    :go(direction) => go(hotel, past, direction)
-    :bolt(direction) => bolt(hotel, past, direction)
+    :go(direction) => go(hotel, past, pose, direction)
+    :bolt(direction) => bolt(hotel, past, pose, direction)
   }
 }
 
-fn go(hotel: Hotel, past: [Step], direction: Direction) -> Outcome {
-  pose = pose_after(hotel, past)
+fn go(hotel: Hotel, past: [Step], pose: Pose, direction: Direction) -> Outcome {
   target = pose.at.toward(direction)
   tile = hotel.tile(target) else return :blocked(:solid)
   if pose.thief == target { return :blocked(:thief) }
@@ -95,7 +99,7 @@ fn go(hotel: Hotel, past: [Step], direction: Direction) -> Outcome {
     // She walks backward while she hauls the ladder.
     :snow | :dust => :print(if pose.ladder == :hauled { opposite(direction) } else { direction })
     :wall | :fir | :furniture => return :blocked(:solid)
-    :strongbox => return open_strongbox(hotel, past, direction)
+    :strongbox => return open_strongbox(hotel, past, pose, direction)
     :door if is_marked(past, target) => return :blocked(:bolted_door)
     :door => none
     :window(outward) if direction == outward => if is_marked(past, target) {
@@ -128,8 +132,7 @@ fn arrive(hotel: Hotel, before: Pose, at: Cell, left: MarkKind?) -> Pose {
   pose
 }
 
-fn open_strongbox(hotel: Hotel, past: [Step], direction: Direction) -> Outcome {
-  pose = pose_after(hotel, past)
+fn open_strongbox(hotel: Hotel, past: [Step], pose: Pose, direction: Direction) -> Outcome {
   if pose.has_necklace { return :blocked(:empty_box) }
   if not pose.has_key { return :blocked(:no_key) }
   if hotel.diary is not none and not pose.has_diary { return :blocked(:no_combination) }
@@ -138,8 +141,7 @@ fn open_strongbox(hotel: Hotel, past: [Step], direction: Direction) -> Outcome {
   :done(Step { move: :go(direction), pose: Pose { ..pose, has_necklace: true }, mark: none })
 }
 
-fn bolt(hotel: Hotel, past: [Step], direction: Direction) -> Outcome {
-  pose = pose_after(hotel, past)
+fn bolt(hotel: Hotel, past: [Step], pose: Pose, direction: Direction) -> Outcome {
   door = pose.at.toward(direction)
   if hotel.tile(door) != :door { return :blocked(:no_door) }
   if is_marked(past, door) { return :blocked(:bolted_door) }

@@ -1,0 +1,101 @@
+// Searches every way to finish an attempt.
+import ./attempt { Attempt }
+import ./grid { Cell, Direction }
+import ./walk { Mark, Move, Pose, Step }
+
+// A way to the next step that matters, which is one that leaves a mark or picks something up.
+data Choice { approach: List<Move>, step: Step, target: Cell }
+
+// What it has worked out holds for every attempt at one case, and for no other case.
+pub type Solver { known: Map<(Pose, List<Mark>), F64> }
+
+pub fn Solver.new() -> Solver { Solver { known: Map() } }
+
+fn choices(attempt: Attempt) -> List<Choice> {
+  start = attempt.pose()
+  var found = List<Choice>(), reached = Set.of([start.at])
+  var pending = Deque<(Cell, List<Move>)>()
+  pending.push_back((start.at, []))
+
+  while pending.pop_front() is some((at, approach)) {
+    for direction in Direction.all {
+      for move in [Move.go(direction), Move.bolt(direction)] {
+        outcome = walk.step_from(attempt.mystery.hotel, attempt.steps, Pose { ..start, at }, move)
+        :done(step) = outcome else continue
+        if step.mark is some(mark) and attempt.times_owed(mark) == 0 { continue }
+
+        if step.mark is not none or Pose { ..step.pose, at: start.at } != start {
+          if not found.any(
+            choice => choice.step.pose == step.pose and choice.step.mark == step.mark
+          ) {
+            found.push(Choice { approach, step, target: at.toward(direction) })
+          }
+        } else if not reached.has(step.pose.at) {
+          reached.add(step.pose.at)
+          pending.push_back((step.pose.at, approach + [move]))
+        }
+      }
+    }
+  }
+
+  found
+}
+
+// The chance of winning from here by choosing at random. It's 0 just if the attempt can't be won.
+// The attempt is put back as it was.
+pub fn Solver.odds(edit self, edit attempt: Attempt) -> F64 {
+  position = (attempt.pose(), attempt.owed())
+  if position.0.has_necklace and position.1.is_empty() { return 1.0 }
+  if @known.get(position) is some(odds) { return odds }
+
+  open = choices(attempt)
+  var odds = 0.0
+  for choice in open { odds += @odds_after(edit attempt, choice) / F64(open.size) }
+  @known[position] = odds
+  odds
+}
+
+fn Solver.odds_after(edit self, edit attempt: Attempt, choice: Choice) -> F64 {
+  size = attempt.steps.size
+  follow(edit attempt, choice)
+  odds = @odds(edit attempt)
+  attempt.rewind_to(size)
+  odds
+}
+
+fn follow(edit attempt: Attempt, choice: Choice) {
+  for move in choice.approach + [choice.step.move] {
+    if attempt.advance(move) is not none { panic("a choice is made of moves that are allowed") }
+  }
+}
+
+// Of the choices that can win, it prefers to pick something up, and then to leave the mark that the
+// hidden walk leaves first, since that walk has reasons for its order.
+fn Solver.good_choice(edit self, edit attempt: Attempt) -> Choice? {
+  owed = attempt.owed()
+  for choice in choices(attempt)
+      .sorted_by(open => owed.find_where(mark => mark == open.step.mark) else -1) {
+    if @odds_after(edit attempt, choice) > 0.0 { return choice }
+  }
+
+  none
+}
+
+pub type Hint =
+  // The next thing to do is in this cell.
+  | head_for(Cell)
+  // The attempt can't be won, but could be after this many of its steps.
+  | go_back_to(Size)
+
+pub fn hint(take attempt: Attempt) -> Hint {
+  require not attempt.is_won()
+
+  var solver = Solver.new()
+  if solver.good_choice(edit attempt) is some(choice) { return :head_for(choice.target) }
+
+  while solver.odds(edit attempt) == 0.0 {
+    attempt.rewind_to(Size.of(attempt.steps.size - 1) else panic("every case can be won from dawn"))
+  }
+
+  :go_back_to(attempt.steps.size)
+}

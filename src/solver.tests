@@ -1,0 +1,68 @@
+import ./casebook
+import ./mystery { Mystery }
+import ./hotel
+
+fn after(mystery: Mystery, notation: Str) -> Attempt {
+  var attempt = Attempt(mystery)
+  for move in walk.parse_moves(notation) { expect attempt.advance(move) is none }
+  attempt
+}
+
+test "following its choices wins every written case" {
+  var attempt = Attempt(casebook.open(each(1..=casebook.written_count)).mystery)
+  var solver = Solver.new()
+  while solver.good_choice(edit attempt) is some(choice) { follow(edit attempt, choice) }
+  expect attempt.is_won()
+}
+
+test "a hint points at the next print, door or strongbox" {
+  mystery = casebook.blue_vase().mystery
+  expect hint(after(mystery, "")) == :head_for(Cell { x: 13, y: 6 })
+  expect hint(after(mystery, "s3 e13 n2 s5 w12")) == :head_for(Cell { x: 7, y: 3 })
+  expect hint(after(mystery, "s3 e13 n2 s5 w12 n6 e3 bolt-w")) == :head_for(Cell { x: 10, y: 3 })
+}
+
+test "a hint finds the step that lost the case" {
+  // She leaves the chapel without the key, and can't go back once she's on the snow.
+  expect hint(after(casebook.blue_vase().mystery, "s3 e13 s3 w12")) == :go_back_to(23)
+}
+
+// Tries every move from every position, one step at a time.
+fn can_be_won(attempt: Attempt) -> Bool {
+  var pending: List<Attempt> = [attempt], seen = Set<(Pose, List<Mark>)>()
+  while pending.pop() is some(current) {
+    if current.is_won() { return true }
+    for direction in Direction.all {
+      for move in [Move.go(direction), Move.bolt(direction)] {
+        var next = copy current
+        if next.advance(move) is none and not seen.has((next.pose(), next.owed())) {
+          seen.add((next.pose(), next.owed()))
+          pending.push(next)
+        }
+      }
+    }
+  }
+
+  false
+}
+
+const crowded = """
+  ..######
+  L.Wk#dV#
+  =.###  #
+  =@::  T#
+  =.####D#
+  =.W B  #
+  =.W    #
+  """
+
+const crowded_walk = "w n2 e3 w2 s2 e4 n2 e s4 bolt-n w2 s w4 n3"
+
+test "it agrees with a plain search on whether a case is lost" (kept: u8, strays: List<Move>) {
+  mystery = Mystery(hotel.parse(crowded), walk.parse_moves(crowded_walk))
+  var attempt = Attempt(mystery)
+  for step in mystery.hidden_walk.first_items(kept % 40) { _ = attempt.advance(step.move) }
+  for move in strays { _ = attempt.advance(move) }
+  var solver = Solver.new()
+  expect (solver.odds(edit attempt) > 0.0) == can_be_won(attempt)
+}
