@@ -1,7 +1,8 @@
 // A game in progress, and what each of the player's commands does to it.
 import ./attempt { Attempt, Refusal }
-import ./casebook { Case, Number, Sign }
+import ./casebook { Case, Number }
 import ./grid { Direction }
+import ./hotel { Sign }
 import ./solver { Hint }
 import ./survey { Survey }
 import ./walk { Mark, Move }

@@ -1,9 +1,8 @@
 // Draws the hotel. A cell is two columns wide, and can be told from the others without color.
 import extra/tui { Color, Frame, Run, Style }
 import ./app { App, Day }
-import ./casebook { Sign }
 import ./grid { Cell, Direction }
-import ./hotel { Hotel, Tile }
+import ./hotel { Hotel, Sign, Tile }
 import ./walk { Mark, MarkKind, Pose }
 
 pub const cell_width = 2

@@ -1,15 +1,12 @@
 // The cases. Those written by hand each bring in one idea.
 import ./grid { Cell }
-import ./hotel
+import ./hotel { Sign }
 import ./mystery { Mystery }
 import ./walk
 
-// The name of a room, which is written on its wall.
-pub data Sign { at: Cell, text: Text }
-
 pub data Case { title: Text, briefing: Text, signs: List<Sign>, mystery: Mystery }
 
-pub fn sign(x: Int, y: Int, text: Str) -> Sign { Sign { at: Cell { x, y }, text } }
+fn sign(x: Int, y: Int, text: Str) -> Sign { Sign { at: Cell { x, y }, text } }
 
 fn written(plan: Str, hidden_walk: Str) -> Mystery {
   Mystery(hotel.parse(plan), walk.parse_moves(hidden_walk)) catch _ {

@@ -16,6 +16,9 @@ pub type Tile =
 
 pub fn Tile.holds_prints(self) -> Bool { self is :snow | :dust }
 
+// The name of a room, which is written on its wall.
+pub data Sign { at: Cell, text: Text }
+
 pub data Hotel {
   rows: List<List<Tile>>,
   start: Cell,
