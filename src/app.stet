@@ -28,7 +28,8 @@ pub fn App.new(number: Number) -> App {
   App { number, title, briefing, signs, survey: Survey(mystery.hotel), attempt: Attempt(mystery) }
 }
 
-pub fn App.next_case(edit self) { self = App(@number % casebook.written_count + 1) }
+// After the largest number comes the first again.
+pub fn App.next_case(edit self) { self = App(@number.checked_add(1) else 1) }
 
 // Tomorrow's walk is kept while she goes back for another look at today.
 pub fn App.switch_day(edit self) {

@@ -1,7 +1,12 @@
-// The cases. Those written by hand each bring in one idea.
+// The cases. The first few are written by hand, and each brings in one idea. The rest are invented
+// from their numbers.
+import random
 import ./grid { Cell }
+import ./grounds
 import ./hotel { Sign }
 import ./mystery { Mystery }
+import ./plotter
+import ./solver
 import ./walk
 
 pub data Case { title: Text, briefing: Text, signs: List<Sign>, mystery: Mystery }
@@ -24,8 +29,49 @@ pub fn open(number: Number) -> Case {
     1 => blue_vase()
     2 => nervous_man()
     3 => no_way_out()
-    else => second_crash()
+    4 => second_crash()
+    else => invent(number)
   }
+}
+
+// The hardest of this many drafts is kept.
+const draft_count = 4
+
+// A case with more positions than this is a tangle to read, and would make hints slow.
+const max_positions = 1500
+
+const adjectives = [
+  "Frozen", "Silent", "Crooked", "Midnight", "Borrowed", "Patient", "Hollow", "Early",
+]
+
+const nouns = ["Alibi", "Heel", "Guest", "Latch", "Witness", "Errand", "Detour", "Confession"]
+
+const invented_briefings = [
+  "Another hotel, another blizzard, and the Countess has packed the necklace again. Your prints got here before you did.",
+  "The porter says that nobody has been out since the snow stopped. The grounds say that you'll be all over them.",
+  "You came here for a rest. Then you looked out of the window, and saw what sort of day you're going to have.",
+  "The manager has already added one vase to your bill. You had better find out what it was for.",
+]
+
+fn invent(number: Number) -> Case {
+  var rng = random.new(number)
+  title = "The {adjectives[rng.below(adjectives.size)]} {nouns[rng.below(nouns.size)]}"
+  briefing = invented_briefings[number % invented_briefings.size]
+
+  var drafts = List<(F64, Case)>()
+  while drafts.size < draft_count {
+    site = grounds.lay_out(edit rng)
+    moves = plotter.plot(edit rng, site) else continue
+    mystery = Mystery(site.hotel, moves) catch _ {
+      panic("a plotted walk is legal, and gets the necklace")
+    }
+
+    odds = solver.odds_by_luck(mystery, max_positions) else continue
+    drafts.push((odds, Case { title, briefing, signs: site.signs, mystery }))
+  }
+
+  (_, hardest) = drafts.min_by(draft => draft.0) else panic("there are drafts")
+  hardest
 }
 
 pub fn blue_vase() -> Case {

@@ -24,3 +24,18 @@ fn check_case(case: Case) {
       <= if mark.kind is :print(_) { 2 } else { 1 }
   }
 }
+
+test "invented cases can be explored, drawn and solved" {
+  set_time_limit(120s)
+  check_case(open(each(5, 6, 7, 8, 9, 10, 1000, Int.max_value())))
+}
+
+test "a number always gives the same case, and the next gives another" {
+  expect open(5) == open(5)
+  expect open(5).mystery.traces != open(6).mystery.traces
+}
+
+test "every written case is small enough for a quick hint" {
+  // Searching this many positions takes under a fifth of a second in the built program.
+  expect solver.odds_by_luck(open(each(1..=written_count)).mystery, 50_000) is not none
+}

@@ -5,10 +5,16 @@ import screen_io { ScreenIo }
 import terminal
 import extra/term_ui as ui
 import ./app { App }
+import ./casebook
 import ./view
 
 // Solve a case while leaving exactly the traces that you found the day before.
-data Options is cli.Cli {}
+data Options {
+  // the case to begin with: 1 to 4 teach the game, and the rest never run out
+  case: casebook.Number = 1,
+}
+
+Options is cli.Cli { case as "--case N" }
 
 // How long the program has to finish after a signal such as SIGTERM.
 const time_to_stop = 5s
@@ -29,8 +35,8 @@ fn run_on_screen(edit app: App) -> ui.Ending {
 }
 
 fn main() -> u8 {
-  _ = cli.read<Options>("footprints") catch e { return cli.report(e) }
-  var app = App(1)
+  options = cli.read<Options>("footprints") catch e { return cli.report(e) }
+  var app = App(options.case)
   ending = run_on_screen(edit app) catch e {
     return io.report(1, "footprints: can't use the terminal: {e}")
   }

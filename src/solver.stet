@@ -1,15 +1,16 @@
 // Searches every way to finish an attempt.
 import ./attempt { Attempt }
 import ./grid { Cell, Direction }
+import ./mystery { Mystery }
 import ./walk { Mark, Move, Pose, Step }
 
 // A way to the next step that matters, which is one that leaves a mark or picks something up.
 data Choice { approach: List<Move>, step: Step, target: Cell }
 
 // What it has worked out holds for every attempt at one case, and for no other case.
-pub type Solver { known: Map<(Pose, List<Mark>), F64> }
+type Solver { known: Map<(Pose, List<Mark>), F64> = Map(), max_positions: Size? = none }
 
-pub fn Solver.new() -> Solver { Solver { known: Map() } }
+data TooManyPositions {}
 
 fn choices(attempt: Attempt) -> List<Choice> {
   start = attempt.pose()
@@ -42,8 +43,8 @@ fn choices(attempt: Attempt) -> List<Choice> {
 }
 
 // The chance of winning from here by choosing at random. It's 0 just if the attempt can't be won.
-// The attempt is put back as it was.
-pub fn Solver.odds(edit self, edit attempt: Attempt) -> F64 {
+// Unless it fails, the attempt is put back as it was.
+fn Solver.odds(edit self, edit attempt: Attempt) -> F64 {
   position = (attempt.pose(), attempt.owed())
   if position.0.has_necklace and position.1.is_empty() { return 1.0 }
   if @known.get(position) is some(odds) { return odds }
@@ -52,6 +53,7 @@ pub fn Solver.odds(edit self, edit attempt: Attempt) -> F64 {
   var odds = 0.0
   for choice in open { odds += @odds_after(edit attempt, choice) / F64(open.size) }
   @known[position] = odds
+  if @max_positions is some(limit) and @known.size > limit { fail TooManyPositions {} }
   odds
 }
 
@@ -81,6 +83,12 @@ fn Solver.good_choice(edit self, edit attempt: Attempt) -> Choice? {
   none
 }
 
+// The chance of solving a case by choosing at random, or none if it has more positions than that.
+pub fn odds_by_luck(mystery: Mystery, max_positions: Size) -> F64? {
+  var solver = Solver { max_positions }, attempt = Attempt(mystery)
+  solver.odds(edit attempt) catch TooManyPositions(_) { none }
+}
+
 pub type Hint =
   // The next thing to do is in this cell.
   | head_for(Cell)
@@ -90,7 +98,11 @@ pub type Hint =
 pub fn hint(take attempt: Attempt) -> Hint {
   require not attempt.is_won()
 
-  var solver = Solver.new()
+  search_for_hint(edit attempt) catch TooManyPositions(_) { panic("a hint's search has no limit") }
+}
+
+fn search_for_hint(edit attempt: Attempt) -> Hint {
+  var solver = Solver {}
   if solver.good_choice(edit attempt) is some(choice) { return :head_for(choice.target) }
 
   while solver.odds(edit attempt) == 0.0 {

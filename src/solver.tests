@@ -1,5 +1,4 @@
 import ./casebook
-import ./mystery { Mystery }
 import ./hotel
 
 fn after(mystery: Mystery, notation: Str) -> Attempt {
@@ -10,7 +9,7 @@ fn after(mystery: Mystery, notation: Str) -> Attempt {
 
 test "following its choices wins every written case" {
   var attempt = Attempt(casebook.open(each(1..=casebook.written_count)).mystery)
-  var solver = Solver.new()
+  var solver = Solver {}
   while solver.good_choice(edit attempt) is some(choice) { follow(edit attempt, choice) }
   expect attempt.is_won()
 }
@@ -25,6 +24,13 @@ test "a hint points at the next print, door or strongbox" {
 test "a hint finds the step that lost the case" {
   // She leaves the chapel without the key, and can't go back once she's on the snow.
   expect hint(after(casebook.blue_vase().mystery, "s3 e13 s3 w12")) == :go_back_to(23)
+}
+
+test "luck is measured, unless a case has too many positions" {
+  // Her one real choice is whether to take the only print toward the suite before she has the key.
+  expect odds_by_luck(Mystery(hotel.parse("k@: D B"), walk.parse_moves("w e5 bolt-w e")), 100)
+    == 0.5
+  expect odds_by_luck(casebook.blue_vase().mystery, 5) is none
 }
 
 // Tries every move from every position, one step at a time.
@@ -63,6 +69,6 @@ test "it agrees with a plain search on whether a case is lost" (kept: u8, strays
   var attempt = Attempt(mystery)
   for step in mystery.hidden_walk.first_items(kept % 40) { _ = attempt.advance(step.move) }
   for move in strays { _ = attempt.advance(move) }
-  var solver = Solver.new()
+  var solver = Solver {}
   expect (solver.odds(edit attempt) > 0.0) == can_be_won(attempt)
 }
