@@ -21,6 +21,8 @@ pub type App {
   pub readonly attempt: Attempt,
   pub readonly day: Day = :today,
   pub readonly news: News = :new_day,
+  // The hidden walk so far, while it's being shown after a win.
+  pub readonly replay: Attempt? = none,
 }
 
 pub fn App.new(number: Number) -> App {
@@ -89,4 +91,22 @@ pub fn App.restart(edit self) { @rewind_to(0) }
 fn App.rewind_to(edit self, count: Size) {
   @attempt.rewind_to(count)
   @news = :rewound
+}
+
+pub fn App.start_replay(edit self) {
+  if @attempt.is_won() { @replay = Attempt(@attempt.mystery) }
+}
+
+pub fn App.is_replaying(self) -> Bool { @replay is some(replay) and not replay.is_won() }
+
+pub fn App.advance_replay(edit self) {
+  if edit @replay is some(replay)
+      and replay.mystery.hidden_walk.get(replay.steps.size) is some(step) {
+    if replay.advance(step.move) is not none { panic("the hidden walk is never refused") }
+  }
+}
+
+// The walk that's on the screen tomorrow.
+pub fn App.shown(self) -> read Attempt {
+  if @replay is some(replay) { replay } else { @attempt }
 }

@@ -24,7 +24,7 @@ pub fn scene_of(app: App, day: Day) -> Scene {
   mystery = app.attempt.mystery
   (pose, owed, left) = match day {
     :today => (Pose { at: app.survey.at, thief: mystery.hotel.thief }, mystery.traces, List<Mark>())
-    :tomorrow => (app.attempt.pose(), app.attempt.owed(), walk.marks_of(app.attempt.steps))
+    :tomorrow => (app.shown().pose(), app.shown().owed(), walk.marks_of(app.shown().steps))
   }
 
   hinted = if app.news is :hint(:head_for(cell)) { some(cell) } else { none }

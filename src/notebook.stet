@@ -1,9 +1,11 @@
 // The page beside the board: the traces so far, what she still needs, and a legend.
+// Once the case is solved, it has her summing up.
 import extra/term_ui as ui
 import extra/tui { Run, Style }
 import ./app { App }
 import ./board
 import ./hotel { Tile }
+import ./reasons
 import ./walk { Mark, MarkKind }
 
 pub const columns = 25
@@ -30,9 +32,16 @@ fn tally(marks: [Mark], heading: Heading) -> Int {
 
 pub fn show(app: App) {
   ui.column(width: :fixed(columns), () => {
-    traces(app)
-    errands(app)
-    legend(app)
+    if app.attempt.is_won() {
+      title("Why I went that way")
+      for at, reason in reasons.of(app.shown()) {
+        ui.text(reason, style: Style { color: if at % 2 == 0 { :yellow } else { :usual } })
+      }
+    } else {
+      traces(app)
+      errands(app)
+      legend(app)
+    }
   })
 }
 

@@ -155,14 +155,26 @@ fn morning(app: App) -> Text {
   if unfound_count(app) == 0 { task } else { "{task} The traces that you missed bind you too." }
 }
 
+fn solved(app: App) -> Text {
+  if app.replay is not none {
+    return "This is the hidden walk, which the traces came from."
+  }
+
+  verdict = if walk.marks_of(app.attempt.steps) == app.attempt.mystery.traces {
+    "You left them in the very order that fate had in mind."
+  } else {
+    "Fate had another order in mind, but the snow can't tell the difference."
+  }
+
+  "Solved! You have the necklace, and every trace has come true. {verdict}"
+}
+
 pub fn narrate(app: App) -> Text {
   if app.day == :today {
     return if app.news is :new_day { app.briefing } else { exploring(app) }
   }
 
-  if app.attempt.is_won() {
-    return "Solved! You have the necklace, and every trace has come true."
-  }
+  if app.attempt.is_won() { return solved(app) }
 
   match app.news {
     :new_day => morning(app)

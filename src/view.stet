@@ -9,6 +9,7 @@ import ./notebook
 import ./story
 
 const story_rows = 4
+const replay_pace = 120ms
 
 // This runs again after every key or timer, so change the state only inside a handler.
 pub fn show(edit app: App) {
@@ -39,9 +40,7 @@ pub fn show(edit app: App) {
 
   match app.day {
     :today => if ui.is_pressed(:enter, help: "sleep until tomorrow") { app.switch_day() }
-    :tomorrow if app.attempt.is_won() => if ui.is_pressed(:enter, help: "next case") {
-      app.next_case()
-    }
+    :tomorrow if app.attempt.is_won() => solved_keys(edit app)
     :tomorrow => tomorrow_keys(edit app)
   }
 
@@ -58,6 +57,12 @@ fn tomorrow_keys(edit app: App) {
   if ui.is_pressed(:char('i'), help: "hint") { app.ask_for_hint() }
   if ui.is_pressed(:char('R'), help: "restart") { app.restart() }
   if ui.is_pressed(:enter, help: "today") { app.switch_day() }
+}
+
+fn solved_keys(edit app: App) {
+  if ui.is_pressed(:char('v'), help: "view the hidden walk") { app.start_replay() }
+  if app.is_replaying() and ui.every("replay", replay_pace) { app.advance_replay() }
+  if ui.is_pressed(:enter, help: "next case") { app.next_case() }
 }
 
 table keys_for(direction: Direction) -> [tui.Key; 3] {

@@ -140,3 +140,25 @@ test "a hint marks a place, or offers to go back to before the mistake" {
   expect app.attempt.pose().at == grid.Cell { x: 13, y: 9 }
   expect press(edit app, "i").contains("It can all still come true")
 }
+
+test "a walk in another order wins too, and then the hidden one can be watched" {
+  var app = first_morning()
+  screen = press(edit app, keys("e5 n e2 s e2 s3 w e5 n2 s5 w12 n6 e3 bolt-w e2"))
+  expect screen.contains("Solved!") and screen.contains("can't tell the difference")
+  expect screen.contains("Why I went that way") and screen.contains("I took a window")
+
+  var session = ui.Session.new((80, 24))
+  session.send_keys("v")
+  for _ in 0..=app.attempt.mystery.hidden_walk.size {
+    _ = session.render((edit provider) => with ui.View = edit provider { show(edit app) })
+    session.advance(replay_pace)
+  }
+
+  expect app.shown().steps == app.attempt.mystery.hidden_walk and app.attempt.is_won()
+}
+
+test "the hidden walk can't be watched before the case is solved" {
+  var app = first_morning()
+  _ = press(edit app, "v")
+  expect app.replay is none
+}
