@@ -49,6 +49,18 @@ table floor_color(tile: Tile, day: Day) -> Color {
   _             | _         => :numbered(52)
 }
 
+// Trails are checkered, which shows where one cell's prints end and the next one's begin.
+fn trodden_color(tile: Tile, day: Day, cell: Cell) -> Color {
+  if (cell.x + cell.y) % 2 == 0 { return floor_color(tile, day) }
+  if tile == :dust {
+    :numbered(180)
+  } else if day == :today {
+    :numbered(117)
+  } else {
+    :numbered(189)
+  }
+}
+
 table bare(tile: Tile) -> (Str, Color) {
   :carpet                          => ("  ", :usual)
   :path                            => ("░░", :numbered(243))
@@ -145,14 +157,22 @@ fn Scene.ground(self, cell: Cell, tile: Tile) -> Run {
   }
 
   background = floor_color(tile, @day)
+
+  // They're sorted, so that two prints in a cell don't give away which comes first.
   owed = @owed
     .filter(mark => mark.at == cell)
     .map(mark => if @day == :today { found_glyph(mark.kind) } else { owed_glyph(mark.kind) })
+    .sorted()
   left = @left.filter(mark => mark.at == cell).map(mark => left_glyph(mark.kind))
 
   if not owed.is_empty() {
-    color = if tile.holds_prints() { ink } else { :numbered(123) }
-    return Run { text: (owed + left).join(""), style: Style { color, background, bold: true } }
+    style = if tile.holds_prints() {
+      Style { color: ink, background: trodden_color(tile, @day, cell), bold: true }
+    } else {
+      Style { color: :numbered(123), background, bold: true }
+    }
+
+    return Run { text: (owed + left).join(""), style }
   }
 
   if not left.is_empty() {

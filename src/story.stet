@@ -50,15 +50,16 @@ fn print_contradiction(mystery: Mystery, cell: Cell, toes: Direction) -> Text {
   "You found {found.size.with_noun("print", "prints")} pointing {ways} here, and that step would leave one pointing {toes}."
 }
 
-fn last_step(attempt: Attempt) -> Text {
-  step = attempt.steps.last() else return ""
-  before = walk.pose_after(attempt.mystery.hotel, attempt.steps[..attempt.steps.size - 1])
+// It's empty if nothing much happened on that step.
+fn event_at(attempt: Attempt, index: Size) -> Text {
+  step = attempt.steps[index]
+  before = walk.pose_after(attempt.mystery.hotel, attempt.steps[..index])
 
   var sentences = List<Str>()
   match step.mark?.kind {
     some(:shards) => sentences.push("The vase goes over with a crash, and lies just as you saw it.")
     some(:bolt(_)) => sentences.push(
-      "You shoot the bolt. Nobody will disturb you now, and you can't leave this way."
+      "You shoot the bolt. Nobody will disturb you now, and you can't leave this way. Walk into the strongbox to open it."
     )
     some(:open_window) => sentences.push("You push the window open and climb onto the sill.")
     some(:ladder) => sentences.push(
@@ -93,6 +94,30 @@ fn last_step(attempt: Attempt) -> Text {
   sentences.join(" ")
 }
 
+// An event stays on the screen for this many steps, so that it can be read on the move.
+const linger = 6
+
+fn walking(attempt: Attempt) -> Text {
+  pose = attempt.pose()
+  for side in Direction.all {
+    if attempt.times_owed(Mark { at: pose.at.toward(side), kind: :bolt(side) }) > 0 {
+      return "This is the door that you found locked from within. When you're ready, press b to bolt it."
+    }
+  }
+
+  size = attempt.steps.size
+  for index in reverse max(size - linger, 0)..size {
+    event = event_at(attempt, index)
+    if not event.is_empty() { return event }
+  }
+
+  if pose.ladder == :hauled {
+    "You're walking backward with the ladder, so step onto each print against its arrow."
+  } else {
+    "Step onto each print in the direction of its arrow. A ! marks something else that you have yet to do."
+  }
+}
+
 // What she makes of the thing in this cell today.
 fn clue_at(mystery: Mystery, cell: Cell) -> Str? {
   if cell == mystery.hotel.thief {
@@ -106,8 +131,8 @@ fn clue_at(mystery: Mystery, cell: Cell) -> Str? {
       return "A vase in pieces. It must have made a tremendous crash. Why would you want that?"
     some(:bolt(_)) => return "The door is locked from within, yet the room is empty. Why would you shut yourself in, and how would you get out?"
     some(:open_window) =>
-      return "A window left open, and your prints lead away from it. Why not use the door?"
-    some(:ladder) => return "A ladder under a window, yet no print at its foot points toward it. Then how did you bring it here?"
+      return "A window left open, with your own thread caught on the sill. Why not use the door?"
+    some(:ladder) => return "A ladder under a window. You'll have to bring it here yourself, but along which trail, and facing which way?"
     some(:print(_)) | none => {}
   }
 
@@ -178,7 +203,7 @@ pub fn narrate(app: App) -> Text {
 
   match app.news {
     :new_day => morning(app)
-    :stepped => last_step(app.attempt)
+    :stepped => walking(app.attempt)
     :refused(:blocked(obstacle)) => blocked_by(obstacle)
     :refused(:unforeseen(mark)) => contradiction(app.attempt.mystery, mark)
     :hint(:head_for(_)) =>

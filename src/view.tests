@@ -162,3 +162,34 @@ test "the hidden walk can't be watched before the case is solved" {
   _ = press(edit app, "v")
   expect app.replay is none
 }
+
+test "an event lingers for a few steps, and she's told when she can bolt the door" {
+  var app = first_morning()
+  expect press(edit app, keys("s3 e13 n2 s2")).contains("The vase goes over")
+  expect press(edit app, keys("s3 w4")).contains("Step onto each print")
+  expect press(edit app, keys("w8 n6 e3")).contains("This is the door")
+}
+
+test "every case can be solved from the keyboard, and nothing is cut off on the way" {
+  set_time_limit(120s)
+  var app = App(each(1..=5))
+  expect not press(edit app, "").contains("…") and not press(edit app, "\r").contains("…")
+  solution = app.attempt.mystery.hidden_walk
+  for step in solution {
+    expect not press(edit app, keys_of([step.move])).contains("…")
+  }
+
+  expect app.attempt.is_won()
+}
+
+test "no keys can break the game" (choices: List<u8>) {
+  var app = App(3), session = ui.Session.new((80, 24))
+  for choice in choices {
+    _ = session.render((edit provider) => with ui.View = edit provider { show(edit app) })
+    events = session.active_events()
+    session.send_event(events[choice % events.size])
+  }
+
+  app.restart()
+  expect app.attempt == App(app.number).attempt
+}
