@@ -83,6 +83,9 @@ pub fn App.ask_for_hint(edit self) {
 }
 
 pub fn App.undo(edit self) {
+  claim @attempt.mystery == old @attempt.mystery
+  claim @attempt.steps == (old @attempt.steps)[..max(old @attempt.steps.size - 1, 0)]
+
   if Size.of(@attempt.steps.size - 1) is some(count) { @rewind_to(count) }
 }
 

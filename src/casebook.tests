@@ -18,6 +18,19 @@ fn check_case(case: Case) {
   expect attempt.wins(mystery, mystery.hidden_walk)
   expect survey_everything(mystery).found(mystery.traces) == mystery.traces
 
+  expect mystery.traces.any(mark => mark.kind is :print(_))
+  expect mystery.traces.any(mark => mark.kind is :shards)
+  expect mystery.traces.any(mark => mark.kind is :bolt(_))
+
+  // The key for bolting doesn't say which door, so only one may be in reach.
+  for step in mystery.hidden_walk {
+    if step.move is :bolt(_) {
+      expect grid.Direction.all.count(
+        side => mystery.hotel.tile(step.pose.at.toward(side)) == :door
+      ) == 1
+    }
+  }
+
   // A cell has room to show two prints, or one mark of another kind.
   for mark in mystery.traces {
     expect mystery.traces.count(other => other.at == mark.at)
@@ -27,8 +40,10 @@ fn check_case(case: Case) {
 
 test "invented cases can be explored, drawn and solved" {
   set_time_limit(120s)
-  check_case(open(each(5, 6, 7, 8, 9, 10, 1000, Int.max_value())))
+  check_case(open(each(5..35)))
 }
+
+test "the largest number has a case too" { check_case(open(Int.max_value())) }
 
 test "a number always gives the same case, and the next gives another" {
   expect open(5) == open(5)

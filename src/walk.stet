@@ -78,6 +78,46 @@ fn has_ladder(past: [Step], window: Cell) -> Bool {
 pub fn next_step(hotel: Hotel, past: [Step], move: Move) -> Outcome {
   claim if result is :done(step) { step.move == move }
 
+  // Each step onto snow or dust leaves a print there, and no other step leaves a print anywhere.
+  claim if result is :done(step) {
+    if step.pose.at != pose_after(hotel, past).at
+        and hotel.tile(step.pose.at) is some(:snow | :dust) {
+      step.mark is some(Mark { at, kind: :print(_) }) and at == step.pose.at
+    } else {
+      step.mark?.kind is not some(:print(_))
+    }
+  }
+
+  // She can always walk onto a carpet or a swept path that the thief isn't on, and it leaves no
+  // mark.
+  claim if move is :go(direction) {
+    before = pose_after(hotel, past)
+    target = before.at.toward(direction)
+    if hotel.tile(target) is some(:carpet | :path) and before.thief != target {
+      result is :done(step) and step.pose.at == target and step.mark is none
+    }
+  }
+
+  // She never gets into a wall, past the thief or through a door that she has bolted.
+  claim if result is :done(step) and step.pose.at != pose_after(hotel, past).at {
+    step.pose.at.distance(pose_after(hotel, past).at) == 1
+      and hotel.tile(step.pose.at) is some(tile)
+      and tile != :wall
+      and step.pose.at != pose_after(hotel, past).thief
+      and (tile != :door or every side: Direction {
+        times_left(past, Mark { at: step.pose.at, kind: :bolt(side) }) == 0
+      })
+  }
+
+  // The necklace comes only from the strongbox, with its key, and is never lost again.
+  claim if result is :done(step)
+      and step.pose.has_necklace != pose_after(hotel, past).has_necklace {
+    step.pose.has_necklace
+      and step.pose.has_key
+      and move is :go(direction)
+      and hotel.tile(step.pose.at.toward(direction)) == :strongbox
+  }
+
   step_from(hotel, past, pose_after(hotel, past), move)
 }
 
