@@ -91,10 +91,19 @@ pub fn wins(mystery: Mystery, steps: [Step]) -> Bool {
     invariant attempt.mystery == mystery
     invariant if is_solution(mystery, steps) { attempt.steps == steps[..at] }
 
+    proof a_mark_is_owed_until_it_is_left(steps, at)
     if attempt.advance(step.move) is not none { return false }
   }
 
   attempt.is_won()
+}
+
+proof fn a_mark_is_owed_until_it_is_left(steps: [Step], at: Int) {
+  require 0 <= at < steps.size
+  claim steps[..at + 1] == steps[..at] + [steps[at]]
+  claim if steps[at].mark is some(mark) { times_left(steps[..at], mark) < times_left(steps, mark) }
+
+  prove steps == steps[..at] + [steps[at]] + steps[at + 1..]
 }
 
 pub proof fn the_hidden_walk_wins(mystery: Mystery) { claim wins(mystery, mystery.hidden_walk) }
