@@ -10,4 +10,14 @@
 3. **I never leave a mark that wasn't foreseen.** Such a step is refused and changes nothing, and I'm shown the contradiction.
 4. **Carpets and swept paths hold no prints,** and soft ground always does.
 5. **Today is free.** Exploring changes nothing about tomorrow, and every trace can be found.
-6. **A mistake never costs me the case.** Any step can be taken back.
+6. **A mistake never costs me the case.** Until it's solved, any step can be taken back.
+
+## Other rules
+- Traces are compared by place, kind and direction, and not by their order.
+- A trace that she didn't find today still binds her, and she's warned of that in the morning. She keeps finding traces as she walks tomorrow.
+- Going back to today keeps tomorrow's walk. She can't take or change anything today, but may climb a ladder that's already at a window.
+- She sees five steps away, through anything but walls.
+- The ladder can be put down only at a window, where it stays. Undo is the way to be rid of it.
+- Once a case is solved, her walk can't be changed.
+- A case's number always gives the same case. After the largest number comes case 1.
+- On a small terminal the board scrolls to follow her, and under 50 columns the notebook is left out.

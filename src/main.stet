@@ -14,7 +14,7 @@ data Options {
   case: casebook.Number = 1,
 }
 
-Options is cli.Cli { case as "--case N" }
+Options is cli.Cli { case as "CASE" }
 
 // How long the program has to finish after a signal such as SIGTERM.
 const time_to_stop = 5s

@@ -37,14 +37,14 @@ test "it says so if there's no terminal" {
   expect main() == 1 and Log.lines.any(line => line.contains("can't use the terminal"))
 }
 
-test "--case chooses the case" {
+test "an argument chooses the case" {
   run_as_written()
-  Env.arguments = ["--case", "3"]
+  Env.arguments = ["3"]
   Stdin.after(1s, "q")
   expect main() == 0 and Stdout.out.contains("No Way Out")
 }
 
 test "a case's number has to be 1 or more" {
-  Env.arguments = ["--case", each("0", "-1", "x")]
+  Env.arguments = [each("0", "-1", "x")]
   expect main() == 2
 }

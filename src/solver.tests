@@ -72,3 +72,21 @@ test "it agrees with a plain search on whether a case is lost" (kept: u8, strays
   var solver = Solver {}
   expect (solver.odds(edit attempt) > 0.0) == can_be_won(attempt)
 }
+
+test "it agrees with a plain search after every turn off the hidden walk" {
+  mystery = Mystery(hotel.parse(crowded), walk.parse_moves(crowded_walk))
+  var attempt = Attempt(mystery), solver = Solver {}, verdicts = Set<Bool>()
+  for step in mystery.hidden_walk {
+    for choice in choices(attempt) {
+      var strayed = copy attempt
+      follow(edit strayed, choice)
+      verdict = can_be_won(strayed)
+      expect (solver.odds(edit strayed) > 0.0) == verdict
+      verdicts.add(verdict)
+    }
+
+    expect attempt.advance(step.move) is none
+  }
+
+  expect verdicts.size == 2
+}

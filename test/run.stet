@@ -1,6 +1,4 @@
-// Types into the built program, PROGRAM, on a terminal of its own, and checks what it draws.
-//
-// Keep this to starting, a key or two and quitting. Test whole screens with a ui.Session.
+// Plays the built program, PROGRAM, on a terminal of its own, and checks what it draws.
 import exec
 import net
 import settings
@@ -15,7 +13,8 @@ fn wait_for(terminal: net.Conn, edit screen: tui.Pane, text: Str) {
   }
 }
 
-fn main() {
+// Types each group of keys, and waits for the text that goes with it.
+fn play(case: Int, turns: [(Str, Str)]) {
   program = settings.program("PROGRAM") else panic("PROGRAM isn't set")
   options = exec.Start {
     input: :terminal,
@@ -25,16 +24,33 @@ fn main() {
     input_permit: exec.any_input(),
   }
 
-  // To pass arguments, write "{program} ARG" in place of `program`.
-  :started(child) = exec.start(program, options) else panic("it didn't start")
+  :started(child) = exec.start("{program} {case}", options) else panic("it didn't start")
   terminal = Exec.stream(child, :input) else panic("it has no terminal")
   var screen = tui.Pane.new(80, 24, 0)
-  wait_for(terminal, edit screen, "The Blue Vase")
-  terminal.add("\rb".bytes)
-  wait_for(terminal, edit screen, "no door")
+  wait_for(terminal, edit screen, "Case {case}:")
+  for (keys, text) in turns {
+    terminal.add(keys.bytes)
+    wait_for(terminal, edit screen, text)
+  }
+
   terminal.add("q".bytes)
 
   // Read to the end, since it can't end while the terminal's buffer is full.
   while tasks.limit_waits(10s, () => terminal.next()) is not none {}
   if not exec.wait_for_end(child) is :exited(0) { panic("it didn't end cleanly") }
+}
+
+fn main() {
+  play(1, [
+    ("dd", "locked from within"),
+    ("\rb", "no door"),
+    ("sssddddddddds", "Contradiction!"),
+    ("ddddww", "You pick up"),
+    ("sssssaaaaaaaaaaaawwwwwwdddbdd", "necklace is yours"),
+    ("wddsddsss", "Solved!"),
+    ("\r", "The Nervous Man"),
+  ])
+
+  // The fourth case has the longest search for a hint.
+  for case in [4, Int.max_value()] { play(case, [("\ri", "It can all still come true")]) }
 }
