@@ -88,7 +88,6 @@ pub fn wins(mystery: Mystery, steps: [Step]) -> Bool {
 
   var attempt = Attempt(mystery)
   for at, step in steps {
-    invariant attempt.mystery == mystery
     invariant if is_solution(mystery, steps) { attempt.steps == steps[..at] }
 
     proof a_mark_is_owed_until_it_is_left(steps, at)
@@ -102,8 +101,6 @@ proof fn a_mark_is_owed_until_it_is_left(steps: [Step], at: Int) {
   require 0 <= at < steps.size
   claim steps[..at + 1] == steps[..at] + [steps[at]]
   claim if steps[at].mark is some(mark) { times_left(steps[..at], mark) < times_left(steps, mark) }
-
-  prove steps == steps[..at] + [steps[at]] + steps[at + 1..]
 }
 
 pub proof fn the_hidden_walk_wins(mystery: Mystery) { claim wins(mystery, mystery.hidden_walk) }
