@@ -1,3 +1,4 @@
+import crc
 import ./attempt
 import ./helpers { survey_everything }
 
@@ -48,6 +49,57 @@ test "the largest number has a case too" { check_case(open(Int.max_value())) }
 test "a number always gives the same case, and the next gives another" {
   expect open(5) == open(5)
   expect open(5).mystery.traces != open(6).mystery.traces
+}
+
+// A checksum of all that a player can see of a case, in the order of its hidden walk.
+fn fingerprint(case: Case) -> Text {
+  plan = case.mystery.hotel
+  var text = "{case.title}\n{case.briefing}\n"
+  for sign in case.signs { text.add("{sign.at.x},{sign.at.y} {sign.text}\n") }
+  for row in plan.rows { text.add("{row}\n") }
+  for place in [some(plan.start), plan.suite_door, plan.key, plan.diary, plan.thief, plan.ladder] {
+    text.add(if place is some(cell) { "{cell.x},{cell.y}\n" } else { "none\n" })
+  }
+
+  for step in case.mystery.hidden_walk { text.add("{step.move}\n") }
+  for mark in case.mystery.traces { text.add("{mark.at.x},{mark.at.y} {mark.kind}\n") }
+  crc.crc32(0, text).hex(8)
+}
+
+// A number is all that a player has to come back to a case by. So if an edit to the plotter, the
+// pavilions or the solver's odds changes one of these, mend the edit and not the list.
+const published: List<(Number, Text)> = [
+  (1, "f48d8e04"),
+  (2, "0ab5e6df"),
+  (3, "25c5e3a4"),
+  (4, "120b35ee"),
+  (5, "b2fd522a"),
+  (6, "e35176cd"),
+  (7, "63f59385"),
+  (8, "f7a5c6d7"),
+  (9, "2f436326"),
+  (10, "23d54b8b"),
+  (11, "d78671ae"),
+  (12, "759d5d25"),
+  (13, "f12d81f0"),
+  (14, "9866f482"),
+  (15, "688e7e48"),
+  (16, "c49fd916"),
+  (17, "ef58a2bf"),
+  (18, "dafbfae3"),
+  (19, "d70ec565"),
+  (20, "98c1dfda"),
+  (100, "dd22423a"),
+  (1000, "22c2f104"),
+  (65_541, "6e683166"),
+  (4_294_967_301, "86830e3e"),
+  (Int.max_value(), "942a7c45"),
+]
+
+test "a number gives the case that it gave when the game was published" {
+  set_time_limit(120s)
+  (number, checksum) = published[each(0..published.size)]
+  expect fingerprint(open(number)) == checksum
 }
 
 test "every written case is small enough for a quick hint" {
