@@ -17,6 +17,13 @@ pub table opposite(direction: Direction) -> Direction {
 pub data Cell { x: Int, y: Int }
 
 pub fn Cell.toward(self, direction: Direction) -> Cell {
+  claim match direction {
+    :north => result.x == @x and result.y == @y - 1
+    :east => result.x == @x + 1 and result.y == @y
+    :south => result.x == @x and result.y == @y + 1
+    :west => result.x == @x - 1 and result.y == @y
+  }
+
   Cell { x: @x + direction.dx, y: @y + direction.dy }
 }
 

@@ -53,13 +53,24 @@ pub type PlanError =
 //     V vase            k the key       Y a vase with the key in it
 //     T the thief       L a ladder      d the thief's diary
 pub fn parse(plan: Str) -> Hotel {
+  claim if succeeds { result.tile(result.suite_door) == :door }
+
   lines = plan.lines()
   if lines.any(line => line.size != lines[0].size) { fail PlanError.not_a_rectangle }
 
   var rows = List<List<Tile>>()
   for y, line in lines {
+    invariant rows.size == y and every i in 0..y { has_the_door(rows[i], lines[i]) }
+
     var row = List<Tile>()
-    for x in 0..line.size { row.push(tile_at(lines, Cell { x, y })) }
+    for x in 0..line.size {
+      invariant row.size == x and every j in 0..x {
+        if line[j] == 'D' { row[j] == :door }
+      }
+
+      row.push(tile_at(lines, Cell { x, y }))
+    }
+
     rows.push(row)
   }
 
@@ -71,6 +82,12 @@ pub fn parse(plan: Str) -> Hotel {
     diary: locate(lines, "d"),
     thief: locate(lines, "T"),
     ladder: locate(lines, "L"),
+  }
+}
+
+spec fn has_the_door(row: [Tile], line: Str) -> Bool {
+  row.size == line.size and every x in 0..row.size {
+    if line[x] == 'D' { row[x] == :door }
   }
 }
 
@@ -99,6 +116,10 @@ fn outdoor_side(lines: [Str], cell: Cell) -> Direction? {
 
 // Finds the first cell that has one of these symbols.
 fn locate(lines: [Str], symbols: Str) -> Cell? {
+  claim if result is some(cell) {
+    symbol_at(lines, cell) is some(symbol) and symbols.bytes.has(symbol)
+  }
+
   for y, line in lines {
     if line.bytes.find_where(symbol => symbols.bytes.has(symbol)) is some(x) {
       return Cell { x, y }

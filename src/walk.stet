@@ -3,6 +3,8 @@
 import ./grid { Cell, Direction, opposite }
 import ./hotel { Hotel }
 
+part laws
+
 // Going toward the strongbox opens it.
 pub type Move = go(Direction) | bolt(Direction)
 
@@ -43,10 +45,13 @@ pub fn pose_after(hotel: Hotel, steps: [Step]) -> Pose {
   if steps.last() is some(step) { step.pose } else { Pose { at: hotel.start, thief: hotel.thief } }
 }
 
-// Each step is just what its move does after the steps before it.
+// Each step is just what its move does after the steps before it. A move that would overflow a
+// coordinate has no outcome, so it isn't legal.
 pub spec fn is_legal(hotel: Hotel, steps: [Step]) -> Bool {
   every i in 0..steps.size {
-    next_step(hotel, steps[..i], steps[i].move) is :done(step) and step == steps[i]
+    next_step(hotel, steps[..i], steps[i].move) returns _
+      and next_step(hotel, steps[..i], steps[i].move) is :done(step)
+      and step == steps[i]
   }
 }
 

@@ -1,0 +1,244 @@
+// The laws of a step, as README.md tells them to a player. They're worded from the marks that a
+// walk has left, and use none of the helpers that `next_step` is built from.
+part of walk
+
+spec fn was_left(past: [Step], at: Cell, kind: MarkKind) -> Bool {
+  any step in past { step.mark == Mark { at, kind } }
+}
+
+spec fn is_bolted(past: [Step], door: Cell) -> Bool {
+  any step in past {
+    step.mark is some(Mark { at, kind: :bolt(_) }) and at == door
+  }
+}
+
+spec fn has_been_to(steps: [Step], cell: Cell) -> Bool {
+  any step in steps { step.pose.at == cell }
+}
+
+spec fn leaves(outcome: Outcome, at: Cell, kind: MarkKind) -> Bool {
+  outcome is :done(step) and step.mark == Mark { at, kind }
+}
+
+spec fn enters_cleanly(outcome: Outcome, cell: Cell) -> Bool {
+  outcome is :done(step) and step.pose.at == cell and step.mark is none
+}
+
+spec fn enters_leaving(outcome: Outcome, cell: Cell, kind: MarkKind) -> Bool {
+  outcome is :done(step) and step.pose.at == cell and step.mark == Mark { at: cell, kind }
+}
+
+spec fn fits_its_tile(hotel: Hotel, mark: Mark) -> Bool {
+  match mark.kind {
+    :print(_) => hotel.tile(mark.at) is some(:snow | :dust)
+    :shards => hotel.tile(mark.at) is some(:vase)
+    :bolt(_) => hotel.tile(mark.at) is some(:door)
+    :open_window | :ladder => hotel.tile(mark.at) is some(:window(_))
+  }
+}
+
+pub proof fn each_mark_is_on_its_own_kind_of_tile(hotel: Hotel, steps: [Step]) {
+  require is_legal(hotel, steps)
+  claim every step in steps {
+    if step.mark is some(mark) { fits_its_tile(hotel, mark) }
+  }
+
+  prove every i in 0..steps.size {
+    if steps[i].mark is some(mark) { fits_its_tile(hotel, mark) }
+  } by {
+    a_new_mark_fits(hotel, steps[..i], steps[i])
+  }
+}
+
+proof fn a_new_mark_fits(hotel: Hotel, past: [Step], step: Step) {
+  require next_step(hotel, past, step.move) == :done(step)
+  claim if step.mark is some(mark) { fits_its_tile(hotel, mark) }
+}
+
+pub proof fn she_wakes_with_nothing(hotel: Hotel) {
+  spec pose = pose_after(hotel, [])
+  claim pose.at == hotel.start and pose.thief == hotel.thief and pose.ladder == :stored
+  claim not pose.has_key and not pose.has_diary and not pose.has_necklace
+}
+
+pub proof fn a_print_points_the_way_she_faces(hotel: Hotel, past: [Step], direction: Direction) {
+  spec before = pose_after(hotel, past)
+  spec target = before.at.toward(direction)
+
+  require hotel.tile(target) is some(:snow | :dust) and before.thief != target
+
+  // The toes point ahead of her, unless she's hauling the ladder, when they point at the cell that
+  // she came from.
+  claim next_step(hotel, past, :go(direction)) is :done(step)
+    and step.pose.at == target
+    and step.mark is some(Mark { at, kind: :print(toes) })
+    and at == target
+    and if before.ladder == :hauled { target.toward(toes) == before.at } else { toes == direction }
+}
+
+pub proof fn a_vase_breaks_once(hotel: Hotel, past: [Step], direction: Direction) {
+  spec before = pose_after(hotel, past)
+  spec vase = before.at.toward(direction)
+  spec outcome = next_step(hotel, past, :go(direction))
+
+  require is_legal(hotel, past) and hotel.tile(vase) == :vase and before.thief != vase
+
+  claim if was_left(past, vase, :shards) {
+    enters_cleanly(outcome, vase)
+  } else {
+    enters_leaving(outcome, vase, :shards)
+  }
+
+  each_mark_is_on_its_own_kind_of_tile(hotel, past)
+}
+
+pub proof fn a_window_lets_her_out(hotel: Hotel, past: [Step], outward: Direction) {
+  spec before = pose_after(hotel, past)
+  spec window = before.at.toward(outward)
+  spec outcome = next_step(hotel, past, :go(outward))
+
+  require is_legal(hotel, past) and hotel.tile(window) == :window(outward)
+  require before.thief != window
+
+  // One that she has climbed in by is already open.
+  claim if was_left(past, window, :open_window) or was_left(past, window, :ladder) {
+    enters_cleanly(outcome, window)
+  } else {
+    enters_leaving(outcome, window, :open_window)
+  }
+
+  each_mark_is_on_its_own_kind_of_tile(hotel, past)
+}
+
+pub proof fn getting_in_takes_the_ladder(hotel: Hotel, past: [Step], direction: Direction) {
+  spec before = pose_after(hotel, past)
+  spec window = before.at.toward(direction)
+  spec outcome = next_step(hotel, past, :go(direction))
+
+  require hotel.tile(window) is some(:window(outward)) and direction != outward
+  require before.thief != window
+
+  claim if before.ladder == :hauled {
+    enters_leaving(outcome, window, :ladder)
+  } else if was_left(past, window, :ladder) {
+    enters_cleanly(outcome, window)
+  } else {
+    outcome == :blocked(:high_window)
+  }
+}
+
+pub proof fn an_unbolted_door_can_be_bolted(hotel: Hotel, past: [Step], side: Direction) {
+  spec before = pose_after(hotel, past)
+  spec door = before.at.toward(side)
+  spec outcome = next_step(hotel, past, :bolt(side))
+
+  require is_legal(hotel, past)
+
+  claim if hotel.tile(door) != :door {
+    outcome == :blocked(:no_door)
+  } else if is_bolted(past, door) {
+    outcome == :blocked(:bolted_door)
+  } else {
+    leaves(outcome, door, :bolt(side))
+  }
+
+  claim if outcome is :done(step) { step.pose == before }
+
+  each_mark_is_on_its_own_kind_of_tile(hotel, past)
+}
+
+pub proof fn a_door_lets_her_by_until_bolted(hotel: Hotel, past: [Step], direction: Direction) {
+  spec before = pose_after(hotel, past)
+  spec door = before.at.toward(direction)
+  spec outcome = next_step(hotel, past, :go(direction))
+
+  require is_legal(hotel, past) and hotel.tile(door) == :door and before.thief != door
+
+  claim if is_bolted(past, door) {
+    outcome == :blocked(:bolted_door)
+  } else {
+    enters_cleanly(outcome, door)
+  }
+
+  each_mark_is_on_its_own_kind_of_tile(hotel, past)
+}
+
+pub proof fn solid_things_and_the_thief_stop_her(hotel: Hotel, past: [Step], direction: Direction) {
+  spec before = pose_after(hotel, past)
+  spec target = before.at.toward(direction)
+
+  require hotel.tile(target) is none | some(:wall | :fir | :furniture) or before.thief == target
+
+  claim next_step(hotel, past, :go(direction)) is :blocked(_)
+}
+
+pub proof fn only_a_crash_moves_the_thief(hotel: Hotel, past: [Step], move: Move) {
+  spec before = pose_after(hotel, past)
+
+  claim if next_step(hotel, past, move) is :done(step) {
+    if step.mark is some(Mark { at, kind: :shards }) and before.thief is not none {
+      step.pose.thief == at
+    } else {
+      step.pose.thief == before.thief
+    }
+  }
+}
+
+pub proof fn she_takes_what_she_walks_into(hotel: Hotel, past: [Step], move: Move) {
+  spec before = pose_after(hotel, past)
+
+  claim if next_step(hotel, past, move) is :done(step) {
+    after = step.pose
+    has_moved = after.at != before.at
+    after.has_key == (before.has_key or (has_moved and after.at == hotel.key))
+      and after.has_diary == (before.has_diary or (has_moved and after.at == hotel.diary))
+      and after.ladder
+        == if step.mark?.kind == :ladder {
+          Ladder.placed
+        } else if before.ladder == :stored and has_moved and after.at == hotel.ladder {
+          Ladder.hauled
+        } else {
+          before.ladder
+        }
+  }
+}
+
+pub proof fn the_strongbox_needs_all_three(hotel: Hotel, past: [Step], direction: Direction) {
+  spec before = pose_after(hotel, past)
+  spec box = before.at.toward(direction)
+  spec outcome = next_step(hotel, past, :go(direction))
+
+  require is_legal(hotel, past) and hotel.tile(hotel.suite_door) == :door
+  require hotel.tile(box) == :strongbox and before.thief != box
+
+  claim (outcome is :done(_))
+    == (not before.has_necklace
+      and before.has_key
+      and (before.has_diary or hotel.diary is none)
+      and is_bolted(past, hotel.suite_door))
+  claim if outcome is :done(step) {
+    step.pose == Pose { ..before, has_necklace: true } and step.mark is none
+  }
+
+  each_mark_is_on_its_own_kind_of_tile(hotel, past)
+}
+
+// The harm that the laws are there to prevent: a way to the necklace that skips the puzzle.
+pub proof fn there_is_no_short_cut(hotel: Hotel, steps: [Step]) {
+  require is_legal(hotel, steps) and hotel.tile(hotel.suite_door) == :door
+
+  spec pose = pose_after(hotel, steps)
+  claim if pose.has_key { has_been_to(steps, hotel.key) }
+  claim if pose.has_diary { hotel.diary is some(diary) and has_been_to(steps, diary) }
+  claim if pose.has_necklace {
+    pose.has_key and (pose.has_diary or hotel.diary is none) and is_bolted(steps, hotel.suite_door)
+  }
+
+  if steps.last() is some(last) {
+    past = steps[..steps.size - 1]
+    prove is_legal(hotel, past)
+    prove next_step(hotel, past, last.move) == :done(last)
+    there_is_no_short_cut(hotel, past)
+    each_mark_is_on_its_own_kind_of_tile(hotel, past)
+  }
+}
