@@ -1,11 +1,11 @@
 // A game in progress, and what each of the player's commands does to it.
-import ./attempt { Attempt, Refusal }
+import ./attempt { Attempt, Refusal, is_solution }
 import ./casebook { Case, Number }
 import ./grid { Direction }
 import ./hotel { Sign }
 import ./solver { Hint }
 import ./survey { Survey }
-import ./walk { Mark, Move }
+import ./walk { Mark, Move, next_step, times_left }
 
 pub type Day = today | tomorrow
 
@@ -24,18 +24,71 @@ pub type App {
   // The hidden walk so far, while it's being shown after a win.
   pub readonly replay: Attempt? = none,
 }
+  // No command changes tomorrow's walk today, or once the case is solved.
+  claim every pub method except [next_case] {
+    @number == old @number
+      and @attempt.mystery == old @attempt.mystery
+      and (is_under_way(old self) or @attempt == old @attempt)
+  }
+
+  // The hidden walk stays hidden until the case is solved.
+  claim if @replay is not none { is_solved(@attempt) }
+
+  // A contradiction is never shown today, nor for a mark that she still has to leave.
+  claim if @news is :refused(:unforeseen(mark)) {
+    @day == :tomorrow
+      and times_left(@attempt.steps, mark) == times_left(@attempt.mystery.hidden_walk, mark)
+  }
+
+  // A hint's offer to go back is never stale.
+  claim if @news is :hint(:go_back_to(count)) { count < @attempt.steps.size }
+
+spec fn is_solved(attempt: Attempt) -> Bool { is_solution(attempt.mystery, attempt.steps) }
+
+spec fn is_under_way(app: App) -> Bool { app.day == :tomorrow and not is_solved(app.attempt) }
+
+// The move was added to the walk, or else the walk is as it was and the news says why.
+spec fn has_tried(before: Attempt, move: Move, after: Attempt, news: News) -> Bool {
+  match next_step(before.mystery.hotel, before.steps, move) {
+    :blocked(obstacle) => after == before and news == :refused(:blocked(obstacle))
+    :done(step) => {
+      if step.mark is some(mark)
+          and times_left(before.steps, mark) == times_left(before.mystery.hidden_walk, mark) {
+        after == before and news == :refused(:unforeseen(mark))
+      } else {
+        after.steps == before.steps + [step] and news == :stepped
+      }
+    }
+  }
+}
 
 pub fn App.new(number: Number) -> App {
+  claim result.number == number and result.day == :today and result.attempt.steps.is_empty()
+
   Case { title, briefing, signs, mystery } = casebook.open(number)
   App { number, title, briefing, signs, survey: Survey(mystery.hotel), attempt: Attempt(mystery) }
 }
 
 // After the largest number comes the first again.
-pub fn App.next_case(edit self) { self = App(@number.checked_add(1) else 1) }
+pub fn App.next_case(edit self) {
+  claim if is_solved(old @attempt) {
+    @number == if old @number == Int.max_value() { 1 } else { old @number + 1 }
+  } else {
+    identical(self, old self)
+  }
+
+  if @attempt.is_won() { self = App(@number.checked_add(1) else 1) }
+}
+
+fn App.can_change_walk(self) -> Bool {
+  claim result == is_under_way(self)
+
+  @day == :tomorrow and not @attempt.is_won()
+}
 
 // Tomorrow's walk is kept while she goes back for another look at today.
 pub fn App.switch_day(edit self) {
-  claim @attempt == old @attempt
+  claim @attempt == old @attempt and @day != old @day
 
   @day = if @day == :today { :tomorrow } else { :today }
   @news = :new_day
@@ -43,6 +96,8 @@ pub fn App.switch_day(edit self) {
 
 pub fn App.go(edit self, direction: Direction) {
   claim if old @day == :today { @attempt == old @attempt }
+  claim if is_under_way(old self) { has_tried(old @attempt, :go(direction), @attempt, @news) }
+  claim @day == old @day
 
   match @day {
     :today => {
@@ -55,43 +110,76 @@ pub fn App.go(edit self, direction: Direction) {
 
 // The mark that the last command would have left, if it was refused for that.
 pub fn App.contradiction(self) -> Mark? {
+  claim every mark: Mark { (result == mark) == (@news == :refused(:unforeseen(mark))) }
+
   if @news is :refused(:unforeseen(mark)) { mark } else { none }
 }
 
 // Bolts the door that she's next to.
 pub fn App.bolt(edit self) {
-  at = @attempt.pose().at
-  match Direction.all.first_where(side => @attempt.mystery.hotel.tile(at.toward(side)) == :door) {
-    some(side) => @make(:bolt(side))
-    none => @news = :refused(:blocked(:no_door))
+  claim if is_under_way(old self) {
+    has_tried(old @attempt, :bolt((old self).side_of_door()), @attempt, @news)
   }
+
+  claim @day == old @day
+
+  @make(:bolt(@side_of_door()))
+}
+
+// If there's no door beside her, any side will do, since the move is then blocked.
+fn App.side_of_door(self) -> Direction {
+  claim every side: Direction {
+    if has_door(@attempt, side) { has_door(@attempt, result) }
+  }
+
+  at = @attempt.pose().at
+  Direction.all.first_where(side => @attempt.mystery.hotel.tile(at.toward(side)) == :door)
+    else :north
+}
+
+spec fn has_door(attempt: Attempt, side: Direction) -> Bool {
+  attempt.mystery.hotel.tile(attempt.pose().at.toward(side)) == :door
 }
 
 fn App.make(edit self, move: Move) {
-  if @attempt.is_won() { return }
+  if not @can_change_walk() { return }
   @news = if @attempt.advance(move) is some(refusal) { :refused(refusal) } else { :stepped }
   @survey.look_from(@attempt.mystery.hotel, @attempt.pose().at)
 }
 
 // If the last hint said that the case is lost, this goes back to where it wasn't.
 pub fn App.ask_for_hint(edit self) {
+  claim if is_under_way(old self) {
+    if old @news is :hint(:go_back_to(count)) {
+      @attempt.steps == (old @attempt.steps)[..count] and @news == :rewound
+    } else {
+      @attempt == old @attempt and @news is :hint(_)
+    }
+  }
+
   if @news is :hint(:go_back_to(count)) {
     @rewind_to(count)
-  } else if not @attempt.is_won() {
+  } else if @can_change_walk() {
     @news = :hint(solver.hint(@attempt))
   }
 }
 
 pub fn App.undo(edit self) {
-  claim @attempt.mystery == old @attempt.mystery
-  claim @attempt.steps == (old @attempt.steps)[..max(old @attempt.steps.size - 1, 0)]
+  claim if is_under_way(old self) {
+    @attempt.steps == (old @attempt.steps)[..max(old @attempt.steps.size - 1, 0)]
+  }
 
   if Size.of(@attempt.steps.size - 1) is some(count) { @rewind_to(count) }
 }
 
-pub fn App.restart(edit self) { @rewind_to(0) }
+pub fn App.restart(edit self) {
+  claim if is_under_way(old self) { @attempt.steps.is_empty() }
+
+  @rewind_to(0)
+}
 
 fn App.rewind_to(edit self, count: Size) {
+  if not @can_change_walk() { return }
   @attempt.rewind_to(count)
   @news = :rewound
 }
@@ -111,5 +199,7 @@ pub fn App.advance_replay(edit self) {
 
 // The walk that's on the screen tomorrow.
 pub fn App.shown(self) -> read Attempt {
+  claim if not is_solved(@attempt) { result == @attempt }
+
   if @replay is some(replay) { replay } else { @attempt }
 }

@@ -14,7 +14,7 @@ pub type Attempt { pub readonly mystery: Mystery, pub readonly steps: List<Step>
 pub type Refusal = blocked(Obstacle) | unforeseen(Mark)
 
 // The spec's winning condition.
-spec fn is_solution(mystery: Mystery, steps: [Step]) -> Bool {
+pub spec fn is_solution(mystery: Mystery, steps: [Step]) -> Bool {
   is_legal(mystery.hotel, steps) and recovers_necklace(steps) and every mark: Mark {
     times_left(steps, mark) == times_left(mystery.hidden_walk, mark)
   }

@@ -97,17 +97,20 @@ pub type Hint =
 
 pub fn hint(take attempt: Attempt) -> Hint {
   require not attempt.is_won()
+  claim if result is :go_back_to(count) { count < old attempt.steps.size }
 
   search_for_hint(edit attempt) catch TooManyPositions(_) { panic("a hint's search has no limit") }
 }
 
 fn search_for_hint(edit attempt: Attempt) -> Hint {
+  step_count = attempt.steps.size
   var solver = Solver {}
   if solver.good_choice(edit attempt) is some(choice) { return :head_for(choice.target) }
 
-  while solver.odds(edit attempt) == 0.0 {
-    attempt.rewind_to(Size.of(attempt.steps.size - 1) else panic("every case can be won from dawn"))
+  for count in reverse 0..step_count {
+    attempt.rewind_to(count)
+    if solver.odds(edit attempt) > 0.0 { return :go_back_to(count) }
   }
 
-  :go_back_to(attempt.steps.size)
+  panic("every case can be won from dawn")
 }

@@ -190,6 +190,7 @@ test "no keys can break the game" (choices: List<u8>) {
     session.send_event(events[choice % events.size])
   }
 
+  if app.day == :today { app.switch_day() }
   app.restart()
   expect app.attempt == App(app.number).attempt
 }
