@@ -3,6 +3,7 @@ import ./attempt { Attempt, Refusal, is_solution }
 import ./casebook { Case, Number }
 import ./grid { Direction }
 import ./hotel { Sign }
+import ./playable { is_playable }
 import ./solver { Hint }
 import ./survey { Survey }
 import ./walk { Mark, Move, next_step, times_left }
@@ -24,6 +25,8 @@ pub type App {
   // The hidden walk so far, while it's being shown after a win.
   pub readonly replay: Attempt? = none,
 }
+  claim is_playable(@attempt.mystery)
+
   // No command changes tomorrow's walk today, or once the case is solved.
   claim every pub method except [next_case] {
     @number == old @number

@@ -5,6 +5,7 @@ import ./grid { Cell }
 import ./grounds
 import ./hotel { Sign }
 import ./mystery { Mystery }
+import ./playable { is_playable }
 import ./plotter
 import ./solver
 import ./walk
@@ -14,9 +15,14 @@ pub data Case { title: Text, briefing: Text, signs: List<Sign>, mystery: Mystery
 fn sign(x: Int, y: Int, text: Str) -> Sign { Sign { at: Cell { x, y }, text } }
 
 fn written(plan: Str, hidden_walk: Str) -> Mystery {
-  Mystery(hotel.parse(plan), walk.parse_moves(hidden_walk)) catch _ {
+  claim is_playable(result)
+
+  mystery = Mystery(hotel.parse(plan), walk.parse_moves(hidden_walk)) catch _ {
     panic("a written case has a bad plan or an illegal walk")
   }
+
+  if not is_playable(mystery) { panic("a written case can't be played") }
+  mystery
 }
 
 pub const written_count = 4
@@ -25,6 +31,8 @@ pub const written_count = 4
 pub type Number = Int where it >= 1
 
 pub fn open(number: Number) -> Case {
+  claim is_playable(result.mystery)
+
   match number {
     1 => blue_vase()
     2 => nervous_man()
@@ -54,12 +62,16 @@ const invented_briefings = [
 ]
 
 fn invent(number: Number) -> Case {
+  claim is_playable(result.mystery)
+
   var rng = random.new(number)
   title = "The {adjectives[rng.below(adjectives.size)]} {nouns[rng.below(nouns.size)]}"
   briefing = invented_briefings[number % invented_briefings.size]
 
   var drafts = List<(F64, Case)>()
   while drafts.size < draft_count {
+    invariant every draft in drafts { is_playable(draft.1.mystery) }
+
     site = grounds.lay_out(edit rng)
     moves = plotter.plot(edit rng, site) else continue
     mystery = Mystery(site.hotel, moves) catch _ {
@@ -67,6 +79,7 @@ fn invent(number: Number) -> Case {
     }
 
     odds = solver.odds_by_luck(mystery, max_positions) else continue
+    if not is_playable(mystery) { continue }
     drafts.push((odds, Case { title, briefing, signs: site.signs, mystery }))
   }
 

@@ -29,6 +29,17 @@ fn can_enter(mystery: Mystery, cell: Cell) -> Bool {
 }
 
 pub fn Survey.go(edit self, mystery: Mystery, direction: Direction) {
+  // Today no ground is out of bounds, whatever prints it has, and she forgets nothing.
+  claim {
+    ahead = (old @at).toward(direction)
+    if mystery.hotel.tile(ahead) is some(:carpet | :path | :snow | :dust)
+        and ahead != mystery.hotel.thief {
+      @at == ahead
+    }
+  }
+
+  claim @seen.has_all(old @seen)
+
   target = @at.toward(direction)
   if not can_enter(mystery, target) { return }
   @at = target
@@ -36,17 +47,36 @@ pub fn Survey.go(edit self, mystery: Mystery, direction: Direction) {
 }
 
 pub fn Survey.look_from(edit self, hotel: Hotel, cell: Cell) {
-  var in_sight = Set.of([cell])
+  @seen.add_all(in_sight_of(hotel, Set.of([cell])))
+}
+
+fn in_sight_of(hotel: Hotel, take cells: Set<Cell>) -> Set<Cell> {
   for _ in 0..sight {
-    for from in in_sight.keys() {
+    for from in cells.keys() {
       for direction in Direction.all {
         next = from.toward(direction)
-        if hotel.tile(next) is some(tile) and tile != :wall { in_sight.add(next) }
+        if hotel.tile(next) is some(tile) and tile != :wall { cells.add(next) }
       }
     }
   }
 
-  @seen.add_all(in_sight)
+  cells
+}
+
+// What she would see today if she walked everywhere that she can.
+pub fn all_that_can_be_seen(mystery: Mystery) -> Set<Cell> {
+  var reached = Set.of([mystery.hotel.start]), pending: List<Cell> = [mystery.hotel.start]
+  while pending.pop() is some(from) {
+    for direction in Direction.all {
+      next = from.toward(direction)
+      if not reached.has(next) and can_enter(mystery, next) {
+        reached.add(next)
+        pending.push(next)
+      }
+    }
+  }
+
+  in_sight_of(mystery.hotel, reached)
 }
 
 pub fn Survey.found(self, marks: [Mark]) -> List<Mark> { marks.filter(mark => @seen.has(mark.at)) }

@@ -1,0 +1,34 @@
+// What a case needs, beyond a legal hidden walk, for a player to be able to solve it.
+import ./grid { Cell, Direction, opposite }
+import ./hotel { Hotel }
+import ./mystery { Mystery }
+import ./survey
+import ./walk { Mark }
+
+pub fn is_playable(mystery: Mystery) -> Bool {
+  fits_the_board(mystery.traces) and bolts_are_unambiguous(mystery) and can_all_be_found(mystery)
+}
+
+// A cell has room to show two prints, or one mark of another kind.
+fn fits_the_board(traces: [Mark]) -> Bool {
+  traces.all(
+    mark => traces.count(other => other.at == mark.at) <= if mark.kind is :print(_) { 2 } else { 1 }
+  )
+}
+
+// The key for bolting doesn't say which door, so only one may be in reach.
+fn bolts_are_unambiguous(mystery: Mystery) -> Bool {
+  mystery.traces.all(mark => match mark.kind {
+    :bolt(facing) => doors_beside(mystery.hotel, mark.at.toward(opposite(facing))) == 1
+    else => true
+  })
+}
+
+fn doors_beside(hotel: Hotel, cell: Cell) -> Int {
+  Direction.all.count(side => hotel.tile(cell.toward(side)) == :door)
+}
+
+fn can_all_be_found(mystery: Mystery) -> Bool {
+  findable = survey.all_that_can_be_seen(mystery)
+  mystery.traces.all(mark => findable.has(mark.at))
+}
