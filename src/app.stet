@@ -6,7 +6,7 @@ import ./hotel { Sign }
 import ./playable { is_playable }
 import ./solver { Hint }
 import ./survey { Survey }
-import ./walk { Mark, Move, next_step, times_left }
+import ./walk { Mark, Move, Step, next_step, times_left }
 
 pub type Day = today | tomorrow
 
@@ -126,6 +126,13 @@ pub fn App.bolt(edit self) {
 
   claim @day == old @day
 
+  // Though she can't say which door, any bolt that she still owes from here is the one that's shot.
+  claim every side: Direction {
+    if is_under_way(old self) and owes_bolt(old @attempt, side) {
+      has_tried(old @attempt, :bolt(side), @attempt, @news)
+    }
+  }
+
   @make(:bolt(@side_of_door()))
 }
 
@@ -133,6 +140,12 @@ pub fn App.bolt(edit self) {
 fn App.side_of_door(self) -> Direction {
   claim every side: Direction {
     if has_door(@attempt, side) { has_door(@attempt, result) }
+  }
+
+  claim every side: Direction {
+    if owes_bolt(@attempt, side) { result == side }
+  } by {
+    playable.a_foreseen_bolt_has_one_door(@attempt.mystery, @attempt.pose().at, side, result)
   }
 
   at = @attempt.pose().at
@@ -144,7 +157,15 @@ spec fn has_door(attempt: Attempt, side: Direction) -> Bool {
   attempt.mystery.hotel.tile(attempt.pose().at.toward(side)) == :door
 }
 
+spec fn owes_bolt(attempt: Attempt, side: Direction) -> Bool {
+  mark = Mark { at: attempt.pose().at.toward(side), kind: :bolt(side) }
+  has_door(attempt, side)
+    and times_left(attempt.steps, mark) < times_left(attempt.mystery.hidden_walk, mark)
+}
+
 fn App.make(edit self, move: Move) {
+  claim if is_under_way(old self) { has_tried(old @attempt, move, @attempt, @news) }
+
   if not @can_change_walk() { return }
   @news = if @attempt.advance(move) is some(refusal) { :refused(refusal) } else { :stepped }
   @survey.look_from(@attempt.mystery.hotel, @attempt.pose().at)
@@ -177,6 +198,7 @@ pub fn App.undo(edit self) {
 
 pub fn App.restart(edit self) {
   claim if is_under_way(old self) { @attempt.steps.is_empty() }
+  claim @day == old @day
 
   @rewind_to(0)
 }
@@ -205,4 +227,28 @@ pub fn App.shown(self) -> read Attempt {
   claim if not is_solved(@attempt) { result == @attempt }
 
   if @replay is some(replay) { replay } else { @attempt }
+}
+
+// Restarts tomorrow, plays a whole walk by the player's commands, and returns whether it wins.
+pub fn is_won_by(take app: App, steps: [Step]) -> Bool {
+  // Whatever she has done so far, any solution can still be played, and wins.
+  claim if is_solution(old app.attempt.mystery, steps) { result }
+
+  spec mystery = app.attempt.mystery
+  if app.day == :today { app.switch_day() }
+  app.restart()
+  for at, step in steps {
+    invariant app.day == :tomorrow and app.attempt.mystery == mystery
+    invariant if is_solution(mystery, steps) {
+      is_solved(app.attempt) or app.attempt.steps == steps[..at]
+    }
+
+    proof attempt.a_mark_is_owed_until_it_is_left(steps, at)
+    match step.move {
+      :go(direction) => app.go(direction)
+      :bolt(_) => app.bolt()
+    }
+  }
+
+  app.attempt.is_won()
 }

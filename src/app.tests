@@ -48,3 +48,12 @@ test "an unsolved case can't be left for the next" {
 test "with no door beside her, she's told so" {
   expect after("bolt-n").news == :refused(:blocked(:no_door))
 }
+
+test "the hidden walk wins after a false start, and half of it doesn't" {
+  var app = App(each(1..=6))
+  app.switch_day()
+  app.go(:south)
+  app.switch_day()
+  solution = app.attempt.mystery.hidden_walk
+  expect is_won_by(app, solution) and not is_won_by(app, solution[..solution.size / 2])
+}

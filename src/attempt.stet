@@ -97,7 +97,7 @@ pub fn wins(mystery: Mystery, steps: [Step]) -> Bool {
   attempt.is_won()
 }
 
-proof fn a_mark_is_owed_until_it_is_left(steps: [Step], at: Int) {
+pub proof fn a_mark_is_owed_until_it_is_left(steps: [Step], at: Int) {
   require 0 <= at < steps.size
   claim steps[..at + 1] == steps[..at] + [steps[at]]
   claim if steps[at].mark is some(mark) { times_left(steps[..at], mark) < times_left(steps, mark) }

@@ -3,7 +3,7 @@ import ./grid { Cell, Direction, opposite }
 import ./hotel { Hotel }
 import ./mystery { Mystery }
 import ./survey
-import ./walk { Mark }
+import ./walk { Mark, times_left }
 
 pub fn is_playable(mystery: Mystery) -> Bool {
   fits_the_board(mystery.traces) and bolts_are_unambiguous(mystery) and can_all_be_found(mystery)
@@ -31,4 +31,24 @@ fn doors_beside(hotel: Hotel, cell: Cell) -> Int {
 fn can_all_be_found(mystery: Mystery) -> Bool {
   findable = survey.all_that_can_be_seen(mystery)
   mystery.traces.all(mark => findable.has(mark.at))
+}
+
+pub proof fn a_foreseen_bolt_has_one_door(
+  mystery: Mystery,
+  at: Cell,
+  side: Direction,
+  other: Direction,
+) {
+  spec mark = Mark { at: at.toward(side), kind: :bolt(side) }
+
+  require is_playable(mystery) and times_left(mystery.hidden_walk, mark) > 0
+  require mystery.hotel.tile(at.toward(side)) == :door
+  require mystery.hotel.tile(at.toward(other)) == :door
+
+  claim other == side
+
+  prove mystery.traces.count(each => each == mark) > 0
+  prove mystery.traces.has(mark)
+  prove mark.at.toward(opposite(side)) == at
+  prove doors_beside(mystery.hotel, at) == 1
 }
