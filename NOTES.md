@@ -18,6 +18,7 @@
 - Going back to today keeps tomorrow's walk. She can't take or change anything today, but may climb a ladder that's already at a window.
 - She sees five steps away, through anything but walls.
 - The ladder can be put down only at a window, where it stays. Undo is the way to be rid of it.
+- A hint marks a cell, and says which way to enter it, or from which side to bolt it. Doing just that never loses the case.
 - Once a case is solved, her walk can't be changed.
 - A case's number always gives the same case. After the largest number comes case 1.
 - On a small terminal the board scrolls to follow her, and under 50 columns the notebook is left out.

@@ -27,7 +27,7 @@ pub fn scene_of(app: App, day: Day) -> Scene {
     :tomorrow => (app.shown().pose(), app.shown().owed(), walk.marks_of(app.shown().steps))
   }
 
-  hinted = if app.news is :hint(:head_for(cell)) { some(cell) } else { none }
+  hinted = if app.news is :hint(:head_for(cell, _)) { some(cell) } else { none }
   refused = if day == :tomorrow { app.contradiction() } else { none }
   Scene { hotel: mystery.hotel, seen: app.survey.seen, day, pose, owed, left, refused, hinted }
 }

@@ -90,8 +90,9 @@ pub fn odds_by_luck(mystery: Mystery, max_positions: Size) -> F64? {
 }
 
 pub type Hint =
-  // The next thing to do is in this cell.
-  | head_for(Cell)
+  // The next thing to do is in this cell, by this move. The cell alone isn't enough, since it may
+  // hold two prints, of which only one can come first.
+  | head_for(Cell, Move)
   // The attempt can't be won, but could be after this many of its steps.
   | go_back_to(Size)
 
@@ -105,7 +106,9 @@ pub fn hint(take attempt: Attempt) -> Hint {
 fn search_for_hint(edit attempt: Attempt) -> Hint {
   step_count = attempt.steps.size
   var solver = Solver {}
-  if solver.good_choice(edit attempt) is some(choice) { return :head_for(choice.target) }
+  if solver.good_choice(edit attempt) is some(choice) {
+    return :head_for(choice.target, choice.step.move)
+  }
 
   for count in reverse 0..step_count {
     attempt.rewind_to(count)

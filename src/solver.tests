@@ -16,9 +16,10 @@ test "following its choices wins every written case" {
 
 test "a hint points at the next print, door or strongbox" {
   mystery = casebook.blue_vase().mystery
-  expect hint(after(mystery, "")) == :head_for(Cell { x: 13, y: 6 })
-  expect hint(after(mystery, "s3 e13 n2 s5 w12")) == :head_for(Cell { x: 7, y: 3 })
-  expect hint(after(mystery, "s3 e13 n2 s5 w12 n6 e3 bolt-w")) == :head_for(Cell { x: 10, y: 3 })
+  expect hint(after(mystery, "")) == :head_for(Cell { x: 13, y: 6 }, :go(:east))
+  expect hint(after(mystery, "s3 e13 n2 s5 w12")) == :head_for(Cell { x: 7, y: 3 }, :bolt(:west))
+  expect hint(after(mystery, "s3 e13 n2 s5 w12 n6 e3 bolt-w"))
+    == :head_for(Cell { x: 10, y: 3 }, :go(:east))
 }
 
 test "a hint finds the step that lost the case" {

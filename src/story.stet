@@ -1,9 +1,9 @@
 // Puts what happens into words.
 import ./app { App }
 import ./attempt { Attempt }
-import ./grid { Cell, Direction }
+import ./grid { Cell, Direction, opposite }
 import ./mystery { Mystery }
-import ./walk { Mark, Obstacle }
+import ./walk { Mark, Move, Obstacle }
 
 table blocked_by(obstacle: Obstacle) -> Str {
   :solid          => "There's no way through."
@@ -194,6 +194,15 @@ fn solved(app: App) -> Text {
   "Solved! You have the necklace, and every trace has come true. {verdict}"
 }
 
+fn instinct(move: Move) -> Text {
+  match move {
+    :go(direction) =>
+      "Your instinct is to walk into the place that's marked **, heading {direction}."
+    :bolt(side) =>
+      "Your instinct is to bolt the door that's marked **, from its {opposite(side)} side."
+  }
+}
+
 pub fn narrate(app: App) -> Text {
   if app.day == :today {
     return if app.news is :new_day { app.briefing } else { exploring(app) }
@@ -206,8 +215,7 @@ pub fn narrate(app: App) -> Text {
     :stepped => walking(app.attempt)
     :refused(:blocked(obstacle)) => blocked_by(obstacle)
     :refused(:unforeseen(mark)) => contradiction(app.attempt.mystery, mark)
-    :hint(:head_for(_)) =>
-      "It can all still come true. Your instinct draws you to the place that's marked **."
+    :hint(:head_for(_, move)) => "It can all still come true. {instinct(move)}"
     :hint(:go_back_to(count)) => {
       ago = (app.attempt.steps.size - count).with_noun("step", "steps")
       "No walk from here fits the evidence. You went wrong {ago} ago. Press i again to go back there."

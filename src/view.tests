@@ -1,5 +1,7 @@
 // A Session runs the view with no terminal.
-import ./walk { Move }
+import ./attempt { Attempt }
+import ./grid { Cell }
+import ./walk { Move, Pose }
 
 fn keys_of(moves: [Move]) -> Text {
   moves
@@ -137,8 +139,78 @@ test "a hint marks a place, or offers to go back to before the mistake" {
   expect press(edit app, "i").contains("[]**→ []")
   expect press(edit app, keys("s3 e13 s3 w12") + "i").contains("You went wrong 8 steps ago")
   _ = press(edit app, "i")
-  expect app.attempt.pose().at == grid.Cell { x: 13, y: 9 }
+  expect app.attempt.pose().at == Cell { x: 13, y: 9 }
   expect press(edit app, "i").contains("It can all still come true")
+}
+
+// Where this character first is on the board, with x in cells and not columns.
+fn find_on_board(screen: Str, wanted: Char) -> Cell? {
+  lines = screen.lines()
+  for y, line in lines[..lines.size - story_rows - 1] {
+    if line.char_list().find(wanted) is some(column) {
+      return Cell { x: column / board.cell_width, y }
+    }
+  }
+
+  none
+}
+
+// The cell that has this character. If none shows, she's standing on it.
+fn marked_cell(app: App, screen: Str, marker: Char) -> Cell {
+  at = app.attempt.pose().at
+  her = find_on_board(screen, '@') else panic("she's always on the screen")
+  mark = find_on_board(screen, marker) else her
+  Cell { x: at.x + mark.x - her.x, y: at.y + mark.y - her.y }
+}
+
+// Each way to do something in this cell, without leaving a mark or taking anything on the way.
+fn routes_to(attempt: Attempt, goal: Cell) -> List<List<Move>> {
+  start = attempt.pose()
+  var routes = List<List<Move>>(), reached = Set.of([start.at])
+  var pending: List<(Cell, List<Move>)> = [(start.at, [])]
+  while pending.pop() is some((at, route)) {
+    for direction in Direction.all {
+      for move in [Move.go(direction), Move.bolt(direction)] {
+        pose = Pose { ..start, at }
+        :done(step) = walk.step_from(attempt.mystery.hotel, attempt.steps, pose, move) else continue
+        if step.mark is not none or Pose { ..step.pose, at } != pose {
+          if at.toward(direction) == goal { routes.push(route + [move]) }
+        } else if not reached.has(step.pose.at) {
+          reached.add(step.pose.at)
+          pending.push((step.pose.at, route + [move]))
+        }
+      }
+    }
+  }
+
+  routes
+}
+
+fn words_for(move: Move) -> Text {
+  match move {
+    :go(direction) => "heading {direction}"
+    :bolt(side) => "from its {grid.opposite(side)} side"
+  }
+}
+
+// Cases 14, 16 and 29 each have a marked cell that can be entered two ways, of which one loses.
+test "a player who does just what the hints show wins" {
+  set_time_limit(120s)
+  var app = App(each(1, 2, 3, 4, 5, 6, 7, 14, 16, 29))
+  _ = press(edit app, "\r")
+  while not app.attempt.is_won() {
+    screen = press(edit app, "i")
+    words = screen.words().list().join(" ")
+    expect words.contains("It can all still come true") and not screen.contains("…")
+
+    routes = routes_to(app.attempt, marked_cell(app, screen, '*'))
+      .filter(route => words.contains(words_for(route[route.size - 1])))
+    expect routes.size == 1
+
+    step_count = app.attempt.steps.size
+    _ = press(edit app, keys_of(routes[0]))
+    expect app.attempt.steps.size == step_count + routes[0].size
+  }
 }
 
 test "a walk in another order wins too, and then the hidden one can be watched" {
