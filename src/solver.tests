@@ -1,3 +1,4 @@
+import random { Rng }
 import ./casebook
 import ./hotel
 
@@ -90,4 +91,114 @@ test "it agrees with a plain search after every turn off the hidden walk" {
   }
 
   expect verdicts.size == 2
+}
+
+// Checks the hint itself, and not only the odds behind it. Returns whether the case can be won.
+fn check_hint(attempt: Attempt) -> Bool {
+  var next = copy attempt
+  match hint(attempt) {
+    :head_for(cell, move) => {
+      choice = choices(attempt).first_where(open => open.target == cell and open.step.move == move)
+        else panic("a hint is one of the choices")
+      follow(edit next, choice)
+      expect can_be_won(next)
+      true
+    }
+    :go_back_to(count) => {
+      // It takes back the step that lost the case, and no more.
+      next.rewind_to(count + 1)
+      expect not can_be_won(next)
+      next.rewind_to(count)
+      expect can_be_won(next)
+      false
+    }
+  }
+}
+
+// Checks the hints after each way to stray from the first `kept` steps of the hidden walk, and a
+// step later. Returns the verdicts.
+fn check_strays(mystery: Mystery, kept: Int) -> Set<Bool> {
+  var attempt = Attempt(mystery), verdicts = Set<Bool>()
+  for step in mystery.hidden_walk[..kept] { expect attempt.advance(step.move) is none }
+  for choice in choices(attempt) {
+    var strayed = copy attempt
+    follow(edit strayed, choice)
+    if choices(strayed).last() is some(further) { follow(edit strayed, further) }
+    if not strayed.is_won() { verdicts.add(check_hint(strayed)) }
+  }
+
+  verdicts
+}
+
+test "hints agree with a plain search in real cases" {
+  set_time_limit(120s)
+  mystery = casebook.open(each(1, 2, 3, 4, 5, 6, 14)).mystery
+  var verdicts = Set<Bool>()
+  for kept in 0..mystery.hidden_walk.size by 7 { verdicts.add_all(check_strays(mystery, kept)) }
+  expect verdicts.size == 2
+}
+
+// Each `?` becomes a tile at random, so walks here do things that the plotter's never would, such
+// as opening a window with the ladder in hand, or bolting a second door.
+const sketch = """
+  =W B#?=??
+  .#  ##W#?
+  ?##D##d#?
+  ???T?+???
+  ?@k?LW=??
+  ?V???#???
+  """
+
+// Wanders a little, and then takes the fewest steps to the necklace, if she still can.
+fn random_mystery(edit rng: Rng) -> Mystery? {
+  tiles = "......:::=== V"
+  plan =
+    sketch.bytes.map(symbol => if symbol == '?' { tiles[rng.below(tiles.size)] } else { symbol })
+  site = hotel.parse(plan.utf8_lossy())
+  moves = Direction.all.flat_map(direction => [Move.go(direction), Move.bolt(direction)])
+
+  var wander = List<Step>()
+  for _ in 0..rng.below(30) {
+    if walk.next_step(site, wander, moves[rng.below(moves.size)]) is :done(step) {
+      wander.push(step)
+    }
+  }
+
+  var pending = Deque<List<Step>>(), seen = Set<(Pose, Bool)>()
+  pending.push_back(wander)
+  while pending.pop_front() is some(steps) {
+    if walk.pose_after(site, steps).has_necklace {
+      return Mystery(site, steps.map(step => step.move))
+    }
+
+    for move in moves {
+      :done(step) = walk.next_step(site, steps, move) else continue
+      position = (step.pose, walk.is_marked(steps + [step], site.suite_door))
+      if not seen.has(position) {
+        seen.add(position)
+        pending.push_back(steps + [step])
+      }
+    }
+  }
+
+  none
+}
+
+test "hints agree with a plain search in random hotels" (seed: Int) {
+  set_time_limit(120s)
+  var rng = random.new(seed)
+  mystery = random_mystery(edit rng) else return
+  _ = check_strays(mystery, rng.below(mystery.hidden_walk.size))
+}
+
+test "most random hotels have a case, and both verdicts come up" {
+  set_time_limit(120s)
+  var rng = random.new(1), case_count = 0, verdicts = Set<Bool>()
+  for _ in 0..10 {
+    mystery = random_mystery(edit rng) else continue
+    case_count += 1
+    verdicts.add_all(check_strays(mystery, 0))
+  }
+
+  expect case_count >= 5 and verdicts.size == 2
 }
