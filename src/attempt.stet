@@ -33,8 +33,19 @@ pub fn Attempt.times_owed(self, mark: Mark) -> Int {
 
 // The traces that she has yet to leave.
 pub fn Attempt.owed(self) -> List<Mark> {
+  claim every mark: Mark {
+    result.count(each => each == mark)
+      == times_left(@mystery.hidden_walk, mark) - times_left(@steps, mark)
+  }
+
   var owed = copy @mystery.traces
-  for mark in walk.marks_of(@steps) {
+  left = walk.marks_of(@steps)
+  for at, mark in left {
+    invariant every other: Mark {
+      owed.count(each => each == other)
+        == @mystery.traces.count(each => each == other) - left[..at].count(each => each == other)
+    }
+
     _ = owed.remove(owed.find(mark) else panic("every mark that's left was foreseen"))
   }
 

@@ -21,6 +21,18 @@ pub data Scene {
 }
 
 pub fn scene_of(app: App, day: Day) -> Scene {
+  // Today shows every trace as it was found, whatever she has done tomorrow.
+  claim if day == :today {
+    result.owed == app.attempt.mystery.traces and result.left.is_empty() and result.refused is none
+  }
+
+  // The mark that's crossed out is the one that was refused.
+  claim if day == :tomorrow {
+    every mark: Mark {
+      (result.refused == mark) == (app.news == :refused(:unforeseen(mark)))
+    }
+  }
+
   mystery = app.attempt.mystery
   (pose, owed, left) = match day {
     :today => (Pose { at: app.survey.at, thief: mystery.hotel.thief }, mystery.traces, List<Mark>())

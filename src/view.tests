@@ -1,7 +1,8 @@
 // A Session runs the view with no terminal.
 import ./attempt { Attempt }
 import ./grid { Cell }
-import ./walk { Move, Pose }
+import ./helpers
+import ./walk { Mark, MarkKind, Move, Pose }
 
 fn keys_of(moves: [Move]) -> Text {
   moves
@@ -265,4 +266,73 @@ test "no keys can break the game" (choices: List<u8>) {
   if app.day == :today { app.switch_day() }
   app.restart()
   expect app.attempt == App(app.number).attempt
+}
+
+// The two columns that the board has for this cell, given the cell that she's in.
+fn glyphs_at(screen: Str, at: Cell, cell: Cell) -> Text {
+  her = find_on_board(screen, '@') else panic("she's always on the screen")
+  line = screen.lines()[her.y].char_list()
+  column = (line.find('@') else 0) + (cell.x - at.x) * board.cell_width
+  row = screen.lines()[her.y + cell.y - at.y].pad_end(80).char_list()
+  "{row[column]}{row[column + 1]}"
+}
+
+// These are written out again, so that a slip in the board's own tables shows.
+table as_found(kind: MarkKind) -> Str {
+  :print(:north) => "↑"
+  :print(:east)  => "→"
+  :print(:south) => "↓"
+  :print(:west)  => "←"
+  :shards        => ";,"
+  :bolt(_)       => "╪╪"
+  :open_window   => "//"
+  :ladder        => "╞╡"
+}
+
+test "once she has walked everywhere, the board shows every trace in its place" {
+  set_time_limit(120s)
+  var app = App(each(1..=10))
+  mystery = app.attempt.mystery
+  for direction in helpers.tour(mystery) { app.go(direction) }
+  screen = press(edit app, "")
+  expect not screen.contains("Not found yet")
+
+  for mark in mystery.traces {
+    glyphs = glyphs_at(screen, app.survey.at, mark.at)
+    expect glyphs.count(as_found(mark.kind)) == mystery.traces.count(other => other == mark)
+  }
+}
+
+test "every refusal beside the hidden walk crosses out the mark that was refused" {
+  set_time_limit(120s)
+  var app = App(each(1..=5)), refusal_count = 0
+  _ = press(edit app, "\r")
+  mystery = app.attempt.mystery
+  for step in mystery.hidden_walk {
+    // The hidden walk may go on over clean ground after the case is solved.
+    if app.attempt.is_won() { break }
+
+    before = copy app.attempt
+    for direction in Direction.all {
+      :done(stray) = walk.next_step(mystery.hotel, before.steps, :go(direction)) else continue
+      mark = stray.mark else continue
+      if before.owed().has(mark) { continue }
+
+      screen = press(edit app, keys_of([stray.move]))
+      expect app.attempt == before
+        and screen.contains("Contradiction!")
+        and not screen.contains("…")
+      crossed_out = "{as_found(mark.kind)}✗".char_list()
+      expect glyphs_at(screen, before.pose().at, mark.at) == "{crossed_out[0]}{crossed_out[1]}"
+      if mark.kind is :print(toes) {
+        expect screen.words().has("{toes}.") or screen.words().has("many.")
+      }
+
+      refusal_count += 1
+    }
+
+    expect not press(edit app, keys_of([step.move])).contains("Contradiction!")
+  }
+
+  expect refusal_count > 0
 }
