@@ -336,3 +336,66 @@ test "every refusal beside the hidden walk crosses out the mark that was refused
 
   expect refusal_count > 0
 }
+
+type Key = onward | walk(Direction) | bolt | undo | backspace | restart | enter | view
+
+type Keys = List<Key> where it.size <= 30
+
+test "the keys do what README.md says, from anywhere on the way" (head_start: u8, typed: Keys) {
+  set_time_limit(120s)
+  var app = App(1), model = copy app.attempt, is_tomorrow = true
+  solution = model.mystery.hidden_walk.map(step => step.move)
+  opening = solution[..head_start % solution.size]
+  for move in opening { _ = model.advance(move) }
+  _ = press(edit app, "\r" + keys_of(opening))
+
+  for key in typed {
+    if model.is_won() and key == :enter { return }  // That would open the next case.
+
+    onward = solution[model.steps.size % solution.size]
+    text: Text = match key {
+      :onward => keys_of([onward])
+      :walk(direction) => keys_of([:go(direction)])
+      :bolt => "b"
+      :undo => "u"
+      :backspace => "\x7f"
+      :restart => "R"
+      :enter => "\r"
+      :view => "v"
+    }
+
+    _ = press(edit app, text)
+    if key == :enter { is_tomorrow = not is_tomorrow }
+    if is_tomorrow and not model.is_won() {
+      match key {
+        :onward if onward is :go(_) => _ = model.advance(onward)
+        :walk(direction) => _ = model.advance(:go(direction))
+        :onward | :bolt => for side in Direction.all { _ = model.advance(:bolt(side)) }
+        :undo | :backspace => model.rewind_to(max(model.steps.size - 1, 0))
+        :restart => model.rewind_to(0)
+        :enter | :view => {}
+      }
+    }
+
+    expect app.attempt == model and (app.day == :tomorrow) == is_tomorrow
+  }
+}
+
+test "Backspace takes back a step" {
+  var app = first_morning()
+  _ = press(edit app, keys("e2") + "\x7f")
+  expect app.attempt.steps.size == 1
+}
+
+test "no key but Enter changes a solved case" {
+  var app = first_morning()
+  solution = app.attempt.mystery.hidden_walk
+  _ = press(edit app, keys_of(solution.map(step => step.move)))
+  expect press(edit app, "ubRii\x7fwasd").contains("Solved!") and app.attempt.steps == solution
+}
+
+test "after the largest number comes case 1" {
+  var app = App(Int.max_value())
+  _ = press(edit app, "\r" + keys_of(app.attempt.mystery.hidden_walk.map(step => step.move)))
+  expect press(edit app, "\r").contains("Case 1: The Blue Vase · TODAY")
+}
