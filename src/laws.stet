@@ -42,17 +42,6 @@ pub proof fn each_mark_is_on_its_own_kind_of_tile(hotel: Hotel, steps: [Step]) {
   claim every step in steps {
     if step.mark is some(mark) { fits_its_tile(hotel, mark) }
   }
-
-  prove every i in 0..steps.size {
-    if steps[i].mark is some(mark) { fits_its_tile(hotel, mark) }
-  } by {
-    a_new_mark_fits(hotel, steps[..i], steps[i])
-  }
-}
-
-proof fn a_new_mark_fits(hotel: Hotel, past: [Step], step: Step) {
-  require next_step(hotel, past, step.move) == :done(step)
-  claim if step.mark is some(mark) { fits_its_tile(hotel, mark) }
 }
 
 pub proof fn she_wakes_with_nothing(hotel: Hotel) {

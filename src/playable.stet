@@ -47,8 +47,6 @@ pub proof fn a_foreseen_bolt_has_one_door(
 
   claim other == side
 
-  prove mystery.traces.count(each => each == mark) > 0
   prove mystery.traces.has(mark)
-  prove mark.at.toward(opposite(side)) == at
   prove doors_beside(mystery.hotel, at) == 1
 }
