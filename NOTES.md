@@ -19,6 +19,7 @@
 - She sees five steps away, through anything but walls.
 - The ladder can be put down only at a window, where it stays. Undo is the way to be rid of it.
 - A hint marks a cell, and says which way to enter it, or from which side to bolt it. Doing just that never loses the case.
+- A cell never holds more than two prints, or one mark of another kind, and only one door is in reach wherever she has to bolt one.
 - Once a case is solved, her walk can't be changed.
 - A case's number always gives the same case. After the largest number comes case 1.
 - On a small terminal the board scrolls to follow her, and under 50 columns the notebook is left out.

@@ -16,7 +16,7 @@ It's best on a terminal of at least 80 by 24 with 256 colors. Nothing is saved, 
 | b | Bolt the door beside you |
 | u or Backspace | Take back a step |
 | Shift-R | Start tomorrow again |
-| i | Ask for a hint, which also tells you if you can no longer win |
+| i | Ask for a hint, which marks a place and says how to come at it. If you can no longer win it says so, and a second press goes back to where you could |
 | v | Watch the hidden walk, once you've solved the case |
 | q | Quit |
 
@@ -28,15 +28,32 @@ It's best on a terminal of at least 80 by 24 with 256 colors. Nothing is saved, 
 - A window lets you out, but getting in takes the ladder `╞╡`. You haul that backward, so your prints point the other way.
 
 ## What's proved
+The proofs run from the laws of a step up to the player's commands, and stop short of the keys and the screen. They don't say that a call finishes, or that it can't panic.
+
+**Winning and refusing**
 - A case's traces are exactly the marks of a legal hidden walk that recovers the necklace.
-- No step of a legal walk that leaves the same traces and recovers the necklace is refused, and the walk wins. Nothing else wins.
-- A step that's physically possible is refused just when its mark wasn't foreseen, or has already been left as often as it was foreseen. The refusal names that mark, and the walk stays as it was.
-- Each step onto snow or dust leaves a print there, and no other step leaves one. She can always step onto a carpet or a path that the thief isn't on, and that leaves no mark.
-- She never steps into a wall, onto the thief or through a door that she has bolted. The necklace comes only from the strongbox, with its key.
-- Walking today and changing the day leave tomorrow's walk alone, and undo takes back just the last step.
+- After any mistakes, she can restart and play any legal walk that leaves the same traces and recovers the necklace, by the commands to walk and to bolt, and it wins. Nothing else wins.
+- A step that's physically possible is refused just when its mark wasn't foreseen, or has already been left as often as it was foreseen. The walk stays as it was, and the contradiction that's passed to the screen is that mark.
+
+**The laws of a step**
+- Each step onto snow or dust leaves a print there, and no other step leaves one. It points the way that she stepped, or backward while she hauls the ladder. She can always step onto a carpet or a path that the thief isn't on, and that leaves no mark.
+- A vase breaks the first time that she walks into it, and a shut window opens as she goes out. Getting in takes the ladder, which leaves its mark and stays there. A bolt marks its door, and the side that it was shot from.
+- She never steps into a wall, a fir or furniture, onto the thief or through a door that she has bolted. The thief goes to each crash, and nothing else moves him.
+- She gets the key, the diary and the ladder just by walking into them. The necklace comes only from the strongbox, which opens just when she has the key, has the diary if there is one, and has bolted the suite's door.
+
+**The commands**
+- No command changes tomorrow's walk today, or once the case is solved, but for going on to the next case. That, and watching the hidden walk, need a solved case.
+- Otherwise, undo takes back just the last step, and a restart takes back all of them. If she owes a bolt from where she stands, that's the door that she bolts.
+- A hint leaves the walk alone, unless the last one offered to go back. Then it goes back to just that step, which is an earlier one. Whether a hint is right is only tested.
+- A step today can always go onto a carpet, a path, snow or dust that the thief isn't on.
+
+## What's checked on every case
+It's proved that no case reaches the player without passing these checks. The checks in the second line are themselves only tested, on cases that should pass and cases that shouldn't.
+- Its hidden walk is legal, and recovers the necklace.
+- Every trace can be found today, no cell holds more marks than the board can show, and only one door is in reach wherever she has to bolt one.
 
 ## What's only tested
-- The other rules for the thief, vases, windows, the ladder and the diary, and which way a print points.
-- That the keys make the right moves, and all that's drawn or said, including the contradictions.
-- That inventing a case finishes, and that every trace can be found today. An invented walk is checked on every call before it becomes a case.
-- Hints, whose verdict on a lost case is compared with a plain search.
+- That the keys give the right commands, and all that's drawn or said. Tests read every trace off the board in cases 1 to 10, and every refused step beside the hidden walk in cases 1 to 5.
+- That inventing a case finishes, and that a number keeps its case. Checksums pin the cases of 25 numbers.
+- Hints. They're compared with a plain search in seven cases and in small random hotels, and followed from the screen to a win in ten cases.
+- Reading a floor plan, how far she sees, and how doors, vases and windows stop her today.
