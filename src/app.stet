@@ -99,6 +99,14 @@ pub fn App.switch_day(edit self) {
 
 pub fn App.go(edit self, direction: Direction) {
   claim if old @day == :today { @attempt == old @attempt }
+  claim if old @day == :today {
+    hotel = @attempt.mystery.hotel
+    ahead = (old @survey.at).toward(direction)
+    if hotel.tile(ahead) is some(:carpet | :path | :snow | :dust) and ahead != hotel.thief {
+      @survey.at == ahead
+    }
+  }
+
   claim if is_under_way(old self) { has_tried(old @attempt, :go(direction), @attempt, @news) }
   claim @day == old @day
 
