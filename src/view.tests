@@ -144,6 +144,18 @@ test "a hint marks a place, or offers to go back to before the mistake" {
   expect press(edit app, "i").contains("It can all still come true")
 }
 
+test "a hint's mark shows when she's standing on it" {
+  // The first ends in the doorway of the suite, and the second on a print that's still owed.
+  var app = first_morning()
+  screen = press(edit app, keys(each("s3 e13 n2 s5 w12 n6 e2", "e4 n e3 s e2 s3")) + "i")
+  expect find_on_board(screen, '*') == find_on_board(screen, '@')
+}
+
+test "a hint's mark shows on a small screen" {
+  var app = first_morning()
+  expect find_on_board(press(edit app, "i", (50, 16)), '*') is not none
+}
+
 // Where this character first is on the board, with x in cells and not columns.
 fn find_on_board(screen: Str, wanted: Char) -> Cell? {
   lines = screen.lines()
