@@ -168,11 +168,11 @@ fn find_on_board(screen: Str, wanted: Char) -> Cell? {
   none
 }
 
-// The cell that has this character. If none shows, she's standing on it.
+// The cell that has this character.
 fn marked_cell(app: App, screen: Str, marker: Char) -> Cell {
   at = app.attempt.pose().at
   her = find_on_board(screen, '@') else panic("she's always on the screen")
-  mark = find_on_board(screen, marker) else her
+  mark = find_on_board(screen, marker) else panic("the mark is on the board")
   Cell { x: at.x + mark.x - her.x, y: at.y + mark.y - her.y }
 }
 
@@ -287,6 +287,41 @@ fn glyphs_at(screen: Str, at: Cell, cell: Cell) -> Text {
   column = (line.find('@') else 0) + (cell.x - at.x) * board.cell_width
   row = screen.lines()[her.y + cell.y - at.y].pad_end(80).char_list()
   "{row[column]}{row[column + 1]}"
+}
+
+// The two characters that the story says a place is marked with.
+fn marker_spoken_of(screen: Str) -> Text {
+  lines = screen.lines()
+  words = lines[lines.size - story_rows - 1..].join(" ").words().map(word => "{word}")
+  at = words.find("marked") else panic("the story speaks of a mark")
+  words[at + 1].first_bytes(2)
+}
+
+test "the mark that a hint speaks of is on the board, wherever she is and on any screen" {
+  set_time_limit(120s)
+  var app = App(each(1, 2, 3, 5))
+  _ = press(edit app, "\r")
+  for step in copy app.attempt.mystery.hidden_walk {
+    if app.attempt.is_won() { break }
+
+    _ = press(edit app, "i")
+    :hint(:head_for(cell, _)) = app.news else panic("the hidden walk can always be finished")
+    at = app.attempt.pose().at
+    for size in [(80, 24), (61, 24), (50, 16), (80, 9), (45, 7)] {
+      screen = press(edit app, "", size)
+      marker = marker_spoken_of(screen)
+      expect screen.lines()[..size.1 - story_rows - 1].join("\n").count(marker) == 1
+
+      // She may be out of sight only if the mark is far from her.
+      if find_on_board(screen, '@') is not none {
+        expect glyphs_at(screen, at, cell) == marker
+      } else {
+        expect (cell.x - at.x).abs() > 10 or (cell.y - at.y).abs() >= size.1 - story_rows - 2
+      }
+    }
+
+    _ = press(edit app, keys_of([step.move]))
+  }
 }
 
 // These are written out again, so that a slip in the board's own tables shows.
