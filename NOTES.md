@@ -18,8 +18,8 @@
 - Going back to today keeps tomorrow's walk. She can't take or change anything today, but may climb a ladder that's already at a window.
 - She sees five steps away, through anything but walls.
 - The ladder can be put down only at a window, where it stays. Undo is the way to be rid of it.
-- A hint marks a cell, and says which way to enter it, or from which side to bolt it. Doing just that never loses the case.
+- A hint marks a cell, and says which way to enter it, or from which side to bolt it. Doing just that never loses the case. The mark is `**`, or `@*` if she's standing there.
 - A cell never holds more than two prints, or one mark of another kind, and only one door is in reach wherever she has to bolt one.
 - Once a case is solved, her walk can't be changed.
 - A case's number always gives the same case. After the largest number comes case 1.
-- On a small terminal the board scrolls to follow her, and under 50 columns the notebook is left out.
+- On a small terminal the board scrolls to follow her, and under 50 columns the notebook is left out. A hint scrolls it to the marked cell until her next move, even if that takes her out of sight.

@@ -46,6 +46,8 @@ pub fn scene_of(app: App, day: Day) -> Scene {
 
 pub const key_glyph = "o¬"
 pub const diary_glyph = "≡≡"
+pub const hint_glyph = "**"
+pub const hint_underfoot_glyph = "@*"
 
 const ink = Color.numbered(19)
 const gold = Color.numbered(220)
@@ -152,7 +154,7 @@ fn Scene.ground(self, cell: Cell, tile: Tile) -> Run {
 
   if cell == @hinted {
     return Run {
-      text: "**",
+      text: hint_glyph,
       style: Style { color: :numbered(16), background: :numbered(46), bold: true },
     }
   }
@@ -207,11 +209,14 @@ pub fn Scene.draw_cell(self, edit frame: Frame, column: Int, row: Int, cell: Cel
   look = @ground(cell, tile)
   frame.put(column, row, " ".repeat(cell_width), look.style)
   if @shows_her and cell == @pose.at {
-    // She takes one column, so that a print which is still owed here shows beside her.
-    frame.put(column, row, "@", Style { color: :numbered(16), background: gold, bold: true })
-    if @owed.first_where(mark => mark.at == cell) is some(Mark { kind: :print(toes), .. }) {
+    // She takes one column, so that a hint, or a print which is still owed here, shows beside her.
+    if cell == @hinted {
+      frame.put(column, row, hint_underfoot_glyph, look.style)
+    } else if @owed.first_where(mark => mark.at == cell) is some(Mark { kind: :print(toes), .. }) {
       frame.put(column + 1, row, owed_print(toes), look.style)
     }
+
+    frame.put(column, row, "@", Style { color: :numbered(16), background: gold, bold: true })
   } else {
     frame.put(column, row, look.text, look.style)
   }
@@ -222,9 +227,22 @@ fn origin(board: Int, screen: Int, her: Int) -> Int {
   if board <= screen { (screen - board) / 2 } else { (screen / 2 - her).clamp(screen - board, 0) }
 }
 
+// Moves the board's start no further than it takes to show the `size` places from `at` on.
+fn scroll_to(start: Int, screen: Int, at: Int, size: Int) -> Int {
+  claim if size <= screen { 0 <= result + at <= screen - size }
+  claim if 0 <= start + at <= screen - size { result == start }
+
+  max(min(start, screen - size - at), -at)
+}
+
 pub fn Scene.draw(self, edit frame: Frame, signs: [Sign]) {
-  left = origin(@hotel.width() * cell_width, frame.columns, @pose.at.x * cell_width)
-  top = origin(@hotel.height(), frame.rows, @pose.at.y)
+  var left = origin(@hotel.width() * cell_width, frame.columns, @pose.at.x * cell_width)
+  var top = origin(@hotel.height(), frame.rows, @pose.at.y)
+  if @hinted is some(cell) {
+    left = scroll_to(left, frame.columns, cell.x * cell_width, cell_width)
+    top = scroll_to(top, frame.rows, cell.y, 1)
+  }
+
   for y in 0..@hotel.height() {
     for x in 0..@hotel.width() {
       @draw_cell(edit frame, left + x * cell_width, top + y, Cell { x, y })

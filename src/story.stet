@@ -1,6 +1,7 @@
 // Puts what happens into words.
 import ./app { App }
 import ./attempt { Attempt }
+import ./board { hint_glyph, hint_underfoot_glyph }
 import ./grid { Cell, Direction, opposite }
 import ./mystery { Mystery }
 import ./walk { Mark, Move, Obstacle }
@@ -194,12 +195,13 @@ fn solved(app: App) -> Text {
   "Solved! You have the necklace, and every trace has come true. {verdict}"
 }
 
-fn instinct(move: Move) -> Text {
+fn instinct(move: Move, is_underfoot: Bool) -> Text {
   match move {
+    :go(direction) if is_underfoot => "Your instinct is to step off the place that's marked {hint_underfoot_glyph}, and come back heading {direction}."
     :go(direction) =>
-      "Your instinct is to walk into the place that's marked **, heading {direction}."
-    :bolt(side) =>
-      "Your instinct is to bolt the door that's marked **, from its {opposite(side)} side."
+      "Your instinct is to walk into the place that's marked {hint_glyph}, heading {direction}."
+    :bolt(side) if is_underfoot => "Your instinct is to leave the doorway that's marked {hint_underfoot_glyph}, and bolt it from its {opposite(side)} side."
+    :bolt(side) => "Your instinct is to bolt the door that's marked {hint_glyph}, from its {opposite(side)} side."
   }
 }
 
@@ -215,7 +217,8 @@ pub fn narrate(app: App) -> Text {
     :stepped => walking(app.attempt)
     :refused(:blocked(obstacle)) => blocked_by(obstacle)
     :refused(:unforeseen(mark)) => contradiction(app.attempt.mystery, mark)
-    :hint(:head_for(_, move)) => "It can all still come true. {instinct(move)}"
+    :hint(:head_for(cell, move)) =>
+      "It can all still come true. {instinct(move, cell == app.attempt.pose().at)}"
     :hint(:go_back_to(count)) => {
       ago = (app.attempt.steps.size - count).with_noun("step", "steps")
       "No walk from here fits the evidence. You went wrong {ago} ago. Press i again to go back there."

@@ -149,6 +149,7 @@ test "a hint's mark shows when she's standing on it" {
   var app = first_morning()
   screen = press(edit app, keys(each("s3 e13 n2 s5 w12 n6 e2", "e4 n e3 s e2 s3")) + "i")
   expect find_on_board(screen, '*') == find_on_board(screen, '@')
+  expect marker_spoken_of(screen) == "@*"
 }
 
 test "a hint's mark shows on a small screen" {
