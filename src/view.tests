@@ -41,6 +41,13 @@ test "traces show only once she has come near them" {
   expect press(edit app, keys("e6 n")).contains("A vase in pieces")
 }
 
+test "standing on two prints doesn't tell her which was left first" {
+  // The hidden walk leaves the one that points south first.
+  var app = App(2)
+  expect press(edit app, keys("s2")).contains(". ←↓↑ .")
+  expect press(edit app, keys("s")).contains(". @←↑ .")
+}
+
 test "tomorrow starts from her bed, and warns of traces that she missed" {
   var app = first_evening()
   expect press(edit app, keys("s3 e s3 w3") + "\r").contains("missed")
