@@ -1,4 +1,8 @@
 // These call the commands directly, as a key that's bound later might.
+import extra/term_ui as ui
+import ./helpers
+import ./mystery { Mystery }
+import ./view
 import ./walk
 
 type Command = go(Direction) | bolt | undo | restart | hint
@@ -56,4 +60,46 @@ test "the hidden walk wins after a false start, and half of it doesn't" {
   app.switch_day()
   solution = app.attempt.mystery.hidden_walk
   expect is_won_by(app, solution) and not is_won_by(app, solution[..solution.size / 2])
+}
+
+fn screen_of(take app: App) -> Text {
+  var session = ui.Session.new((80, 24))
+  session.render((edit provider) => with ui.View = edit provider { view.show(edit app) }).text()
+}
+
+// Each leaves the traces of its case in another order. The first swaps the two prints of a cell.
+const other_walks: List<(Number, Text)> = [
+  (1, "e4 n e3 s e2 s3 w e5 n2 s5 w12 n6 e3 bolt-w e2"),
+  (3, "e3 n e2 s e2 s5 w3 s3 e w n3 w16 n6 w e s3 e6 n2 e9 bolt-w e"),
+]
+
+test "until the case is solved, only a hint depends on which walk left the traces" {
+  set_time_limit(120s)
+  (number, notation) = other_walks[each(0..other_walks.size)]
+  var app = App(number)
+  mystery = copy app.attempt.mystery
+  other = Mystery(mystery.hotel, walk.parse_moves(notation))
+  expect attempt.wins(mystery, other.hidden_walk) and other.traces != mystery.traces
+
+  var twin = App { ..app, attempt: Attempt(other) }
+  for direction in helpers.tour(mystery) {
+    app.go(direction)
+    twin.go(direction)
+    expect screen_of(app) == screen_of(twin)
+  }
+
+  app.switch_day()
+  twin.switch_day()
+  for step in mystery.hidden_walk {
+    for direction in Direction.all {
+      var strayed = copy app, strayed_twin = copy twin
+      strayed.go(direction)
+      strayed_twin.go(direction)
+      if not strayed.attempt.is_won() { expect screen_of(strayed) == screen_of(strayed_twin) }
+    }
+
+    command: Command = if step.move is :go(direction) { :go(direction) } else { :bolt }
+    app.obey(command)
+    twin.obey(command)
+  }
 }
