@@ -13,7 +13,7 @@
 6. **A mistake never costs me the case.** Until it's solved, any step can be taken back.
 
 ## Other rules
-- Traces are compared by place, kind and direction, and not by their order.
+- Traces are compared by place, kind and direction, and not by their order. Until a case is solved, only a hint can give that order away.
 - A trace that she didn't find today still binds her, and she's warned of that in the morning. She keeps finding traces as she walks tomorrow.
 - Going back to today keeps tomorrow's walk. She can't take or change anything today, but may climb a ladder that's already at a window.
 - She sees five steps away, through anything but walls.

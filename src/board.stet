@@ -142,6 +142,14 @@ fn Scene.item_at(self, cell: Cell) -> Str? {
   none
 }
 
+// They're sorted, so that two prints in a cell don't give away which comes first.
+fn Scene.owed_glyphs(self, cell: Cell) -> List<Str> {
+  @owed
+    .filter(mark => mark.at == cell)
+    .map(mark => if @day == :today { found_glyph(mark.kind) } else { owed_glyph(mark.kind) })
+    .sorted()
+}
+
 // How a cell looks with nobody in it.
 fn Scene.ground(self, cell: Cell, tile: Tile) -> Run {
   if @refused is some(mark) and mark.at == cell {
@@ -171,12 +179,7 @@ fn Scene.ground(self, cell: Cell, tile: Tile) -> Run {
   }
 
   background = floor_color(tile, @day)
-
-  // They're sorted, so that two prints in a cell don't give away which comes first.
-  owed = @owed
-    .filter(mark => mark.at == cell)
-    .map(mark => if @day == :today { found_glyph(mark.kind) } else { owed_glyph(mark.kind) })
-    .sorted()
+  owed = @owed_glyphs(cell)
   left = @left.filter(mark => mark.at == cell).map(mark => left_glyph(mark.kind))
 
   if not owed.is_empty() {
@@ -212,8 +215,8 @@ pub fn Scene.draw_cell(self, edit frame: Frame, column: Int, row: Int, cell: Cel
     // She takes one column, so that a hint, or a print which is still owed here, shows beside her.
     if cell == @hinted {
       frame.put(column, row, hint_underfoot_glyph, look.style)
-    } else if @owed.first_where(mark => mark.at == cell) is some(Mark { kind: :print(toes), .. }) {
-      frame.put(column + 1, row, owed_print(toes), look.style)
+    } else if tile.holds_prints() and @owed_glyphs(cell).first() is some(print) {
+      frame.put(column + 1, row, print, look.style)
     }
 
     frame.put(column, row, "@", Style { color: :numbered(16), background: gold, bold: true })
