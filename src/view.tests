@@ -60,6 +60,11 @@ test "no key pressed today touches tomorrow's walk" {
   expect app.day == :today and app.attempt.steps.size == 2
 }
 
+test "coming back from today, she isn't told that her broken vase is whole" {
+  var app = first_morning()
+  expect not press(edit app, keys("s3 e13 n2 s2") + "\r\r").contains("whole again")
+}
+
 test "the hidden walk's keys solve the case, and then she stays put" {
   var app = first_morning()
   solution = app.attempt.mystery.hidden_walk
