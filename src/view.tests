@@ -65,6 +65,18 @@ test "coming back from today, she isn't told that her broken vase is whole" {
   expect not press(edit app, keys("s3 e13 n2 s2") + "\r\r").contains("whole again")
 }
 
+test "a look back at today leaves tomorrow's screen as it was, at any point of a walk" {
+  set_time_limit(120s)
+  var app = App(each(1..=5))
+  var screen = press(edit app, "\r")
+  for step in copy app.attempt.mystery.hidden_walk {
+    if app.attempt.is_won() { break }
+
+    expect press(edit app, "\r\r") == screen
+    screen = press(edit app, keys_of([step.move]))
+  }
+}
+
 test "the hidden walk's keys solve the case, and then she stays put" {
   var app = first_morning()
   solution = app.attempt.mystery.hidden_walk
