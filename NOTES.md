@@ -15,7 +15,7 @@
 ## Other rules
 - Traces are compared by place, kind and direction, and not by their order. Until a case is solved, only a hint can give that order away.
 - A trace that she didn't find today still binds her, and she's warned of that in the morning. She keeps finding traces as she walks tomorrow.
-- Going back to today keeps tomorrow's walk. She can't take or change anything today, but may climb a ladder that's already at a window.
+- Going back to today keeps tomorrow's walk, and the story goes on from there when she returns. She can't take or change anything today, but may climb a ladder that's already at a window.
 - She sees five steps away, through anything but walls.
 - The ladder can be put down only at a window, where it stays. Undo is the way to be rid of it.
 - A hint marks a cell, and says which way to enter it, or from which side to bolt it. Doing just that never loses the case. The mark is `**`, or `@*` if she's standing there.

@@ -213,8 +213,8 @@ pub fn narrate(app: App) -> Text {
   if app.attempt.is_won() { return solved(app) }
 
   match app.news {
-    :new_day => morning(app)
-    :stepped => walking(app.attempt)
+    :new_day if app.attempt.steps.is_empty() => morning(app)
+    :new_day | :stepped => walking(app.attempt)
     :refused(:blocked(obstacle)) => blocked_by(obstacle)
     :refused(:unforeseen(mark)) => contradiction(app.attempt.mystery, mark)
     :hint(:head_for(cell, move)) =>
