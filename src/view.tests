@@ -100,6 +100,19 @@ test "a print changes once she has left it, and changes back when that's undone"
   expect app.attempt.steps.is_empty()
 }
 
+test "a print that she has left points the way that she stepped" {
+  var app = App(2)
+  expect press(edit app, "\r" + keys("s4")).contains("←▾↑")
+  expect press(edit app, keys("s e2 s3 w6 e4 n2")).contains("◂▸◂")
+  expect press(edit app, keys("n")).contains("███▴ .")
+}
+
+test "she goes on finding traces as she walks tomorrow" {
+  var app = first_evening()
+  expect not press(edit app, "\r").contains("→")
+  expect press(edit app, keys("s3 e5")).contains("[]→↓→ ▒▒")
+}
+
 test "a screen of any size can be drawn" (columns: u8, rows: u8) {
   var app = first_morning()
   _ = press(edit app, "", (Int(columns), Int(rows)))
