@@ -2,7 +2,9 @@
 
 ## Open questions about the spec
 - **Does treading in an earlier print leave a mark?** Here it does. Every step onto soft ground leaves one print, so a print that was foreseen once can be made only once.
-- **Must she end the day anywhere in particular?** Not here. The case is won on the step that completes the traces and the necklace, in either order.
+- **Must she end the day anywhere in particular?** Not here. The case is won on the step that completes the traces and the necklace, in either order. So she may win while she's still bolted into the suite.
+- **Should quitting or restarting ask first?** Here neither does. `q` is beside `w` and `a`, and one slip ends the game with nothing saved. Undo doesn't bring back a walk after a restart.
+- **How small a terminal has to work?** Here any size is drawn, but well under 80 columns the text is cut short. At 40, a contradiction keeps its pictures and loses the end of its sentence.
 
 ## Rules that must always hold
 1. **Every case can be solved.** Its traces are just those of a legal hidden walk that recovers the necklace.

@@ -44,7 +44,7 @@ The proofs run from the laws of a step up to the player's commands, and stop sho
 **The commands**
 - No command changes tomorrow's walk today, or once the case is solved, but for going on to the next case. That, and watching the hidden walk, need a solved case.
 - Otherwise, undo takes back just the last step, and a restart takes back all of them. If she owes a bolt from where she stands, that's the door that she bolts.
-- A hint leaves the walk alone, unless the last one offered to go back. Then it goes back to just that step, which is an earlier one. Whether a hint is right is only tested.
+- Asking for a hint leaves the walk alone, unless a hint has just offered to go back. Then it goes back to just that step, which is an earlier one. Whether a hint is right is only tested.
 - A step today can always go onto a carpet, a path, snow or dust that the thief isn't on.
 
 ## What's checked on every case
@@ -53,7 +53,7 @@ It's proved that no case reaches the player without passing these checks. The ch
 - Every trace can be found today, no cell holds more marks than the board can show, and only one door is in reach wherever she has to bolt one.
 
 ## What's only tested
-- That the keys give the right commands, and all that's drawn or said. Tests read every trace off the board in cases 1 to 10, and every refused step beside the hidden walk in cases 1 to 5.
+- That the keys give the right commands, and all that's drawn or said. Tests read every trace off the board in cases 1 to 10, and every refused step beside the hidden walk in cases 1 to 5. In cases 1 and 3, they check that the screen doesn't give away the hidden walk's order.
 - That inventing a case finishes, and that a number keeps its case. Checksums pin the cases of 25 numbers.
-- Hints. They're compared with a plain search in seven cases and in small random hotels, and followed from the screen to a win in ten cases.
+- Hints. They're compared with a plain search in seven cases and in small random hotels, and followed from the screen to a win in ten cases. In four cases, their marks are looked for at every step, on five sizes of screen.
 - Reading a floor plan, how far she sees, and how doors, vases and windows stop her today.
