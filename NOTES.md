@@ -1,9 +1,6 @@
 # Notes
 
 ## Open questions about the spec
-- **Does treading in an earlier print leave a mark?** Here it does. Every step onto soft ground leaves one print, so a print that was foreseen once can be made only once.
-- **Must she end the day anywhere in particular?** Not here. The case is won on the step that completes the traces and the necklace, in either order. So she may win while she's still bolted into the suite.
-- **Should quitting or restarting ask first?** Here neither does. `q` is beside `w` and `a`, and one slip ends the game with nothing saved. Undo doesn't bring back a walk after a restart.
 - **How small a terminal has to work?** Here any size is drawn, but well under 80 columns the text is cut short. At 40, a contradiction keeps its pictures and loses the end of its sentence.
 
 ## Rules that must always hold
@@ -13,8 +10,11 @@
 4. **Carpets and swept paths hold no prints,** and soft ground always does.
 5. **Today is free.** Exploring changes nothing about tomorrow, and every trace can be found.
 6. **A mistake never costs me the case.** Until it's solved, any step can be taken back.
+7. **No single slipped key, other than Ctrl-C, loses my unsolved walk.** Quitting asks first, undo brings back a restarted walk, and a hint goes back only once it has offered to.
 
 ## Other rules
+- Treading in an old print leaves another, so a print that was foreseen once can be made only once.
+- She may end the day anywhere, even bolted into the suite. The case is won on the step that completes the traces and the necklace, in either order.
 - Traces are compared by place, kind and direction, and not by their order. Until a case is solved, only a hint can give that order away.
 - A trace that she didn't find today still binds her, and she's warned of that in the morning. She keeps finding traces as she walks tomorrow.
 - Going back to today keeps tomorrow's walk, and the story goes on from there when she returns. She can't take or change anything today, but may climb a ladder that's already at a window.
@@ -22,6 +22,9 @@
 - The ladder can be put down only at a window, where it stays. Undo is the way to be rid of it.
 - A hint marks a cell, and says which way to enter it, or from which side to bolt it. Doing just that never loses the case. The mark is `**`, or `@*` if she's standing there.
 - A cell never holds more than two prints, or one mark of another kind, and only one door is in reach wherever she has to bolt one.
+- A restart doesn't ask. Until she takes a new step tomorrow or begins a new case, undo brings back the whole walk that it threw away. A second restart, a refused step, a hint or a look at today doesn't lose that walk.
+- `q` asks first if the case is unsolved and she has moved in it, on either day, even if that was taken back. Walking into a wall, or a step that's refused, isn't a move.
+- At that question, only a plain `y` quits, with exit code 0. Ctrl-C interrupts as it always does. Any other key only dismisses it, and leaves the screen as it was before `q`. Resizing isn't a key.
 - Once a case is solved, her walk can't be changed.
 - A case's number always gives the same case. After the largest number comes case 1.
 - On a small terminal the board scrolls to follow her, and under 50 columns the notebook is left out. A hint scrolls it to the marked cell until her next move, even if that takes her out of sight.
