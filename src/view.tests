@@ -18,6 +18,11 @@ fn keys_of(moves: [Move]) -> Text {
 
 fn keys(notation: Str) -> Text { keys_of(walk.parse_moves(notation)) }
 
+// Reads keys such as "d3 w", which is d three times and then w.
+fn repeated(notation: Str) -> Text {
+  notation.words().map(word => word[..1].repeat(word[1..].to_int() else 1)).join("")
+}
+
 // Types these keys, and returns the text on the screen.
 fn press(edit app: App, typed: Str, size: (Int, Int) = (80, 24)) -> Text {
   var session = ui.Session.new(size)
@@ -278,6 +283,51 @@ test "a walk in another order wins too, and then the hidden one can be watched" 
   }
 
   expect app.shown().steps == app.attempt.mystery.hidden_walk and app.attempt.is_won()
+}
+
+// The words in these columns of these lines, with one space between them.
+fn words_in(lines: [Str], first_column: Size = 0) -> Text {
+  rows = lines.map(
+    line => line.pad_end(first_column).char_list()[first_column..].map(c => "{c}").join("")
+  )
+  rows.join(" ").words().list().join(" ")
+}
+
+// The reasons that the notebook gives, on a screen of 80 by 24.
+fn summing_up(screen: Str) -> List<Text> {
+  expect screen.contains("Solved!") and not screen.contains("…")
+  page = words_in(screen.lines()[2..24 - story_rows - 1], 80 - notebook.columns)
+  page.split('.').filter(reason => not reason.is_empty()).map(reason => "{reason.trim()}.")
+}
+
+test "a thief who's in nobody's way isn't why she took a window" {
+  var app = App(5)
+  typed = repeated("d5 w4 d2 s2 d s d3 s5 d s4 a4 d4 w2 a w2 a15 s4 a5 w a d s d5 s d5 w d3 w3 d")
+    + repeated("w5 a3 w a7 d a s2 a4 w2 a w a3 s3 d4 w2 b w")
+  reasons = summing_up(press(edit app, "\r" + typed))
+  expect reasons.size == 6 and reasons[4] == "I took a window because I'd found it open."
+}
+
+test "the suite's bolt isn't why she took the study's window" {
+  var app = App(4)
+  typed = repeated("a4 d13 s a2 w a5 s6 a4 s3 a7 d3 s d4 w4 d w6 a5 s3 a2 d2 w3 a2 b s a w a w a2")
+    + repeated("s6 d15 w2 a w4 a8 s4 a s3 d4")
+  expect summing_up(press(edit app, "\r" + typed)).last_items(2) == [
+    "I left by the window, as the door was bolted.",
+    "I took a window because I'd found it open.",
+  ]
+}
+
+// In case 4, she leaves the study by its window while the thief stands in the corridor.
+fn keys_around_the_thief() -> Text {
+  repeated("d2 s6 a3 w6 a5 s3 a2 d s3 d5 s3 a7 d3 s d4 w4 d5 w2 a w4 d7 s a2 w a15 b w a s a s a2")
+    + repeated("s6 d5 s d4")
+}
+
+test "a thief in the corridor is why she took the study's window" {
+  var app = App(4)
+  reasons = summing_up(press(edit app, "\r" + keys_around_the_thief()))
+  expect reasons[2] == "I took a window to keep clear of the thief."
 }
 
 test "the hidden walk can't be watched before the case is solved" {
