@@ -1,4 +1,7 @@
 import ./casebook
+import ./grid { Cell, Direction }
+import ./hotel { Tile }
+import ./walk { Mark, Pose }
 
 fn reasons_for(number: casebook.Number) -> List<Text> {
   mystery = casebook.open(number).mystery
@@ -23,4 +26,101 @@ test "each odd trace gets its reason, in the order of the walk" {
     "I locked myself in to rob the box in peace.",
     "I left by the window, as the door was bolted.",
   ]
+}
+
+const bolt_reason = "I left by the window, as the door was bolted."
+const thief_reason = "I took a window to keep clear of the thief."
+const plain_reason = "I took a window because I'd found it open."
+
+// Tries real steps, other than onto a window. The thief stays put, whatever she breaks.
+fn can_walk_outdoors(hotel: Hotel, past: [Step], pose: Pose) -> Bool {
+  var reached = Set.of([pose.at]), pending: List<Cell> = [pose.at]
+  while pending.pop() is some(at) {
+    for direction in Direction.all {
+      :done(step) = walk.step_from(hotel, past, Pose { ..pose, at }, :go(direction)) else continue
+      tile = hotel.tile(step.pose.at)
+      if tile is some(:snow | :path) { return true }
+      if tile is some(:window(_)) or reached.has(step.pose.at) { continue }
+      reached.add(step.pose.at)
+      pending.push(step.pose.at)
+    }
+  }
+
+  false
+}
+
+fn cells_where(hotel: Hotel, is_wanted: fn(Tile) -> Bool) -> List<Cell> {
+  var cells = List<Cell>()
+  for y, row in hotel.rows {
+    for x, tile in row {
+      if is_wanted(tile) { cells.push(Cell { x, y }) }
+    }
+  }
+
+  cells
+}
+
+// Opens each window, with the thief in each place indoors or absent, and with each door bolted or
+// none. Returns the reasons that came up.
+fn check_every_window(hotel: Hotel, suite_window: Cell) -> Set<Text> {
+  indoors = cells_where(hotel, tile => tile is :carpet | :dust | :door | :vase)
+  doors = cells_where(hotel, tile => tile == :door)
+  var given = Set<Text>()
+  for window in cells_where(hotel, tile => tile is :window(_)) {
+    some(:window(outward)) = hotel.tile(window) else panic("it's a window")
+    for thief in indoors.map(cell => some(cell)) + [none] {
+      for bolted in doors.map(cell => some(cell)) + [none] {
+        pose = Pose { at: window.toward(grid.opposite(outward)), thief }
+        mark = bolted.map(at => Mark { at, kind: :bolt(:north) })
+        past = [Step { move: :bolt(:north), pose, mark }]
+        :done(step) = walk.next_step(hotel, past, :go(outward)) else panic("she can open it")
+        text = reason(hotel, past, step) else panic("every window has a reason")
+        given.add(text)
+
+        // Whatever is blamed was in her way: it shuts her in, and without it she could walk out.
+        alone = Pose { ..pose, thief: none }
+        is_thief_in_the_way =
+          can_walk_outdoors(hotel, past, alone) and not can_walk_outdoors(hotel, past, pose)
+        if text == thief_reason { expect is_thief_in_the_way }
+        if text == bolt_reason {
+          expect can_walk_outdoors(hotel, [], alone) and not can_walk_outdoors(hotel, past, alone)
+        }
+
+        expect text
+          == if window == suite_window and bolted == hotel.suite_door {
+            bolt_reason
+          } else if is_thief_in_the_way {
+            thief_reason
+          } else {
+            plain_reason
+          }
+      }
+    }
+  }
+
+  given
+}
+
+test "a window's reason is the first that fits, wherever the thief is and whichever door is bolted" {
+  set_time_limit(120s)
+  mystery = casebook.open(each(1..=10)).mystery
+
+  // Every hidden walk ends by leaving the suite.
+  suite_window = mystery.traces.last_where(mark => mark.kind == :open_window)?.at
+    else panic("she leaves by a window")
+  expect check_every_window(mystery.hotel, suite_window)
+    .has_all(Set.of([bolt_reason, plain_reason]))
+}
+
+test "the same holds of a hall with two windows and two ways out, one past a vase" {
+  plan = """
+    ...........
+    .#W###W###.
+    .#   # B##.
+    .W @ D  k#.
+    .#V#:#####.
+    .#+#+#.....
+    ..=........
+    """
+  expect check_every_window(hotel.parse(plan), Cell { x: 6, y: 1 }).size == 3
 }
