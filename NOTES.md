@@ -11,6 +11,7 @@
 5. **Today is free.** Exploring changes nothing about tomorrow, and every trace can be found.
 6. **A mistake never costs me the case.** Until it's solved, any step can be taken back.
 7. **No single slipped key, other than Ctrl-C, loses my unsolved walk.** Quitting asks first, undo brings back a restarted walk, and a hint goes back only once it has offered to.
+8. **A reason for a window never blames a bolt or a thief that wasn't in her way.**
 
 ## Other rules
 - Treading in an old print leaves another, so a print that was foreseen once can be made only once.

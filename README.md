@@ -27,6 +27,11 @@ It's best on a terminal of at least 80 by 24 with 256 colors. Nothing is saved, 
 - The thief `Th` blocks your way. When a vase `()` breaks, he goes and stands there.
 - A window lets you out, but getting in takes the ladder `╞╡`. You haul that backward, so your prints point the other way.
 
+Once you've solved a case, she sums up why she went that way. Her motive for a window can't always be known, so as she opens one, the reason is the first of these that fits:
+1. It's the suite's window, and she has bolted the suite's door: "I left by the window, as the door was bolted."
+2. From the room that she's leaving, she could get outdoors without a window, but only through the place where the thief now stands: "I took a window to keep clear of the thief." Which prints or shards that way would leave doesn't matter.
+3. Otherwise: "I took a window because I'd found it open."
+
 ## What's proved
 The proofs run from the laws of a step up to the player's commands, and stop short of the keys and the screen. They don't say that a call finishes, or that it can't panic.
 
@@ -54,6 +59,7 @@ It's proved that no case reaches the player without passing these checks. The ch
 
 ## What's only tested
 - That the keys give the right commands, and all that's drawn or said. Tests read every trace off the board in cases 1 to 10, and every refused step beside the hidden walk in cases 1 to 5. In cases 1 and 3, they check that the screen doesn't give away the hidden walk's order.
+- The reasons in the summing up. Those for a window are checked at every window of cases 1 to 10, with the thief in each place indoors and each door bolted in turn.
 - That inventing a case finishes, and that a number keeps its case. Checksums pin the cases of 25 numbers.
 - Hints. They're compared with a plain search in seven cases and in small random hotels, and followed from the screen to a win in ten cases. In four cases, their marks are looked for at every step, on five sizes of screen.
 - Reading a floor plan, how far she sees, and how doors, vases and windows stop her today.

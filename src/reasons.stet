@@ -1,7 +1,8 @@
 // The detective's summing up: why she did each odd thing on a walk.
 import ./attempt { Attempt }
-import ./hotel { Hotel }
-import ./walk { Step }
+import ./grid { Cell, Direction }
+import ./hotel { Hotel, Tile }
+import ./walk { Pose, Step }
 
 pub fn of(attempt: Attempt) -> List<Text> {
   var reasons = List<Text>()
@@ -21,14 +22,54 @@ fn reason(hotel: Hotel, past: [Step], step: Step) -> Str? {
       "I broke a vase to draw the thief from his post."
     some(:shards) => "I broke another to get him out of my way."
     some(:bolt(_)) => "I locked myself in to rob the box in peace."
-    some(:open_window) if walk.is_marked(past, hotel.suite_door) =>
-      "I left by the window, as the door was bolted."
-    some(:open_window) if before.thief != hotel.thief =>
+    some(:open_window)
+      if walk.is_marked(past, hotel.suite_door) and is_in_suite(hotel, before.at) =>
+        "I left by the window, as the door was bolted."
+    some(:open_window) if is_cut_off_by_thief(hotel, past, before) =>
       "I took a window to keep clear of the thief."
-    some(:open_window) => "I took a window as a short cut."
+    some(:open_window) => "I took a window because I'd found it open."
     some(:ladder) => "I walked backward to haul the ladder there."
     _ if takes_key => "I went out of my way for the key."
     _ if step.pose.has_diary and not before.has_diary => "I wanted the diary for its combination."
     else => none
   }
+}
+
+fn is_in_suite(hotel: Hotel, at: Cell) -> Bool {
+  can_reach(hotel, at, tile => tile == :strongbox, is_barred: cell => hotel.tile(cell) == :door)
+}
+
+// Whether she could get outdoors without a window, but only through the place where he stands.
+fn is_cut_off_by_thief(hotel: Hotel, past: [Step], pose: Pose) -> Bool {
+  has_way_out(hotel, past, pose.at, thief: none)
+    and not has_way_out(hotel, past, pose.at, pose.thief)
+}
+
+fn has_way_out(hotel: Hotel, past: [Step], from: Cell, thief: Cell?) -> Bool {
+  can_reach(hotel, from, tile => tile is :snow | :path, is_barred: cell => {
+    cell == thief or (hotel.tile(cell) == :door and walk.is_marked(past, cell))
+  })
+}
+
+// Whether there's a way to such a tile that uses no window, whatever marks it would leave.
+fn can_reach(
+  hotel: Hotel,
+  from: Cell,
+  is_goal: fn(Tile) -> Bool,
+  is_barred: fn(Cell) -> Bool,
+) -> Bool {
+  var reached = Set.of([from]), pending: List<Cell> = [from]
+  while pending.pop() is some(at) {
+    for direction in Direction.all {
+      next = at.toward(direction)
+      tile = hotel.tile(next) else continue
+      if reached.has(next) or is_barred(next) { continue }
+      if is_goal(tile) { return true }
+      if tile is :wall | :fir | :furniture | :strongbox | :window(_) { continue }
+      reached.add(next)
+      pending.push(next)
+    }
+  }
+
+  false
 }
