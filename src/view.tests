@@ -158,6 +158,14 @@ test "each contradiction says what she found" {
   expect press(edit app, keys(notation)).contains(words)
 }
 
+test "a narrow screen has all of a contradiction's sentence" {
+  var app = App(1)
+  screen = press(edit app, "\r" + repeated("s3 d10 w"), each((40, 16), (50, 16)))
+  expect words_in(screen.lines()).contains(
+    "You found the snow here untouched, and that step would leave a print pointing north."
+  )
+}
+
 test "the thief is seen at his post, and then at the shards" {
   var app = App(2)
   expect press(edit app, keys("n w9")).contains("╪╪  Th@")
