@@ -1,4 +1,5 @@
 // A Session runs the view with no terminal.
+import unicode/wrapping
 import ./attempt { Attempt }
 import ./grid { Cell }
 import ./helpers
@@ -478,6 +479,50 @@ test "every refusal beside the hidden walk crosses out the mark that was refused
   }
 
   expect refusal_count > 0
+}
+
+// A game for each sentence that a refused move beside the hidden walk gets.
+fn contradictions_up_to(last_case: Int) -> Map<Text, App> {
+  var games = Map<Text, App>()
+  for number in 1..=last_case {
+    var app = App(number)
+    app.switch_day()
+    for step in copy app.attempt.mystery.hidden_walk {
+      for direction in Direction.all {
+        for move in [Move.go(direction), Move.bolt(direction)] {
+          var strayed = copy app
+          make(edit strayed, move)
+          if strayed.contradiction() is not none { games[story.narrate(strayed)] = strayed }
+        }
+      }
+
+      make(edit app, step.move)
+    }
+  }
+
+  games
+}
+
+fn make(edit app: App, move: Move) {
+  if move is :go(direction) { app.go(direction) } else { app.bolt() }
+}
+
+test "from 40 by 16 up, a contradiction has its whole sentence, and its pictures if they fit" {
+  set_time_limit(120s)
+  rows = each(16, 24)
+  for sentence, game in contradictions_up_to(last_case: 10) {
+    var app = copy game
+    for columns in 40..=80 {
+      screen = press(edit app, "", (columns, rows))
+      lines = screen.lines()[rows - story_rows - 1..rows - 1]
+      has_pictures = lines[0].starts_with(" You found  This step ")
+      expect words_in(lines, if has_pictures { 23 } else { 0 }) == "Contradiction! {sentence}"
+
+      // The pictures and the margins take 24 columns, and the heading leaves three rows.
+      beside = wrapping.at_spaces(sentence, F64(columns - 24), word => F64(word.size))
+      expect has_pictures == (beside.size <= 3)
+    }
+  }
 }
 
 type Key = onward | walk(Direction) | bolt | undo | backspace | restart | enter | view
