@@ -1,12 +1,9 @@
 # Notes
 
-## Open questions about the spec
-- **How small a terminal has to work?** Here any size is drawn, but well under 80 columns the text is cut short. At 40, a contradiction keeps its pictures and loses the end of its sentence.
-
 ## Rules that must always hold
 1. **Every case can be solved.** Its traces are just those of a legal hidden walk that recovers the necklace.
 2. **My own solution counts.** Any legal walk that leaves the same traces and recovers the necklace wins, and nothing else does.
-3. **I never leave a mark that wasn't foreseen.** Such a step is refused and changes nothing, and I'm shown the contradiction.
+3. **I never leave a mark that wasn't foreseen.** Such a step is refused and changes nothing, and I'm shown the contradiction, with its whole sentence on any terminal from 40 by 16 up.
 4. **Carpets and swept paths hold no prints,** and soft ground always does.
 5. **Today is free.** Exploring changes nothing about tomorrow, and every trace can be found.
 6. **A mistake never costs me the case.** Until it's solved, any step can be taken back.

@@ -6,7 +6,7 @@ A puzzle for the terminal. At a snowed-in hotel, evidence appears a day before i
     tmp/main              # begins with the first case
     tmp/main 12           # cases 1 to 4 teach the game, and the rest are invented from their numbers
 
-It's best on a terminal of at least 80 by 24 with 256 colors. Nothing is saved, so note your case's number.
+It's best on a terminal of at least 80 by 24 with 256 colors. The smallest that has to work is 40 by 16. From there up, a contradiction's whole sentence is on the screen, and its two pictures are left out only where they leave it no room. Other text may be cut short under 80 by 24. Nothing is saved, so note your case's number.
 
 ## How to play
 | Key | |
@@ -58,7 +58,7 @@ It's proved that no case reaches the player without passing these checks. The ch
 - Every trace can be found today, no cell holds more marks than the board can show, and only one door is in reach wherever she has to bolt one.
 
 ## What's only tested
-- That the keys give the right commands, and all that's drawn or said. Tests read every trace off the board in cases 1 to 10, and every refused step beside the hidden walk in cases 1 to 5. In cases 1 and 3, they check that the screen doesn't give away the hidden walk's order.
+- That the keys give the right commands, and all that's drawn or said. Tests read every trace off the board in cases 1 to 10, and every refused step beside the hidden walk in cases 1 to 5. In cases 1 and 3, they check that the screen doesn't give away the hidden walk's order. Each sentence that a refusal gets beside the hidden walk in cases 1 to 10 is read at every width from 40 to 80.
 - The reasons in the summing up. Those for a window are checked at every window of cases 1 to 10, with the thief in each place indoors and each door bolted in turn.
 - That inventing a case finishes, and that a number keeps its case. Checksums pin the cases of 25 numbers.
 - Hints. They're compared with a plain search in seven cases and in small random hotels, and followed from the screen to a win in ten cases. In four cases, their marks are looked for at every step, on five sizes of screen.

@@ -1,6 +1,6 @@
 // Shows why a step was refused: what she found in that place, beside what the step would leave.
 import extra/term_ui as ui
-import extra/tui { Frame, Style }
+import extra/tui { Frame, Run, Style }
 import ./app { App }
 import ./board { Scene, cell_width }
 import ./grid { Cell }
@@ -10,24 +10,36 @@ import ./walk { Mark }
 // A picture has a caption, and then the cell with this many others on each side.
 const margin = 1
 const picture_columns = 10
+const gap = 1
 
 pub fn show(app: App, mark: Mark) {
-  ui.row(height: :fill, gap: 1, () => {
-    found = Scene { ..board.scene_of(app, :today), shows_her: false }
-    ui.canvas(
-      width: :fixed(picture_columns),
-      (edit frame) => picture(edit frame, "You found", found, mark.at),
-    )
-    refused = board.scene_of(app, :tomorrow)
-    ui.canvas(
-      width: :fixed(picture_columns),
-      (edit frame) => picture(edit frame, "This step", refused, mark.at),
-    )
+  sentence = story.narrate(app)
+  ui.with_size((columns, rows) => ui.row(height: :fill, gap: gap, () => {
+    // The pictures give way to the sentence, which has the rows below the heading.
+    if fits(sentence, columns - 2 * (picture_columns + gap), rows - 1) { pictures(app, mark.at) }
+
     ui.column(width: :fill, () => {
       ui.label("Contradiction!", style: Style { color: :red, bold: true })
-      ui.text(story.narrate(app))
+      ui.text(sentence)
     })
-  })
+  }))
+}
+
+fn fits(text: Str, columns: Int, rows: Int) -> Bool {
+  columns > 0 and tui.wrap([Run { text }], columns).size <= rows
+}
+
+fn pictures(app: App, center: Cell) {
+  found = Scene { ..board.scene_of(app, :today), shows_her: false }
+  ui.canvas(
+    width: :fixed(picture_columns),
+    (edit frame) => picture(edit frame, "You found", found, center),
+  )
+  refused = board.scene_of(app, :tomorrow)
+  ui.canvas(
+    width: :fixed(picture_columns),
+    (edit frame) => picture(edit frame, "This step", refused, center),
+  )
 }
 
 fn picture(edit frame: Frame, caption: Str, scene: Scene, center: Cell) {
