@@ -14,8 +14,8 @@ It's best on a terminal of at least 80 by 24 with 256 colors. The smallest that 
 | Arrows, WASD or HJKL | Walk. Walk into a thing to take, break, climb or open it |
 | Enter | Go from today to tomorrow or back, or on to the next case once this one is solved |
 | b | Bolt the door beside you |
-| u or Backspace | Take back a step |
-| Shift-R | Start tomorrow again |
+| u or Backspace | Take back a step, or a restart |
+| Shift-R | Start tomorrow again. Until you take a new step tomorrow, undo brings back the whole walk |
 | i | Ask for a hint, which marks a place and says how to come at it. If you can no longer win it says so, and a second press goes back to where you could |
 | v | Watch the hidden walk, once you've solved the case |
 | q | Quit |
@@ -48,7 +48,8 @@ The proofs run from the laws of a step up to the player's commands, and stop sho
 
 **The commands**
 - No command changes tomorrow's walk today, or once the case is solved, but for going on to the next case. That, and watching the hidden walk, need a solved case.
-- Otherwise, undo takes back just the last step, and a restart takes back all of them. If she owes a bolt from where she stands, that's the door that she bolts.
+- Otherwise, a restart takes back all of her steps, and sets that walk aside. Nothing loses it but a new step tomorrow. Undo brings it back whole, or if there is none, takes back just the last step.
+- If she owes a bolt from where she stands, that's the door that she bolts.
 - Asking for a hint leaves the walk alone, unless a hint has just offered to go back. Then it goes back to just that step, which is an earlier one. Whether a hint is right is only tested.
 - A step today can always go onto a carpet, a path, snow or dust that the thief isn't on.
 

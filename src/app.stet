@@ -11,7 +11,7 @@ import ./walk { Mark, Move, Step, next_step, times_left }
 pub type Day = today | tomorrow
 
 // What the last command led to, which the screen puts into words.
-pub type News = new_day | stepped | refused(Refusal) | rewound | hint(Hint)
+pub type News = new_day | stepped | refused(Refusal) | rewound | resumed | hint(Hint)
 
 pub type App {
   pub readonly number: Number,
@@ -22,6 +22,8 @@ pub type App {
   pub readonly attempt: Attempt,
   pub readonly day: Day = :today,
   pub readonly news: News = :new_day,
+  // The walk that a restart threw away, for as long as undo can bring it back.
+  pub readonly set_aside: Attempt? = none,
   // The hidden walk so far, while it's being shown after a win.
   pub readonly replay: Attempt? = none,
 }
@@ -32,6 +34,19 @@ pub type App {
     @number == old @number
       and @attempt.mystery == old @attempt.mystery
       and (is_under_way(old self) or @attempt == old @attempt)
+  }
+
+  // A walk is set aside only until she takes a new step, and it's an unfinished walk of this case.
+  claim if @set_aside is some(earlier) {
+    @attempt.steps.is_empty()
+      and not earlier.steps.is_empty()
+      and earlier.mystery == @attempt.mystery
+      and not is_solved(earlier)
+  }
+
+  // Nothing but that step loses it.
+  claim every pub method except [next_case, undo] {
+    if old @set_aside is not none and @attempt.steps.is_empty() { @set_aside == old @set_aside }
   }
 
   // The hidden walk stays hidden until the case is solved.
@@ -175,7 +190,13 @@ fn App.make(edit self, move: Move) {
   claim if is_under_way(old self) { has_tried(old @attempt, move, @attempt, @news) }
 
   if not @can_change_walk() { return }
-  @news = if @attempt.advance(move) is some(refusal) { :refused(refusal) } else { :stepped }
+  if @attempt.advance(move) is some(refusal) {
+    @news = :refused(refusal)
+  } else {
+    @news = :stepped
+    @set_aside = none
+  }
+
   @survey.look_from(@attempt.mystery.hotel, @attempt.pose().at)
 }
 
@@ -198,17 +219,36 @@ pub fn App.ask_for_hint(edit self) {
 
 pub fn App.undo(edit self) {
   claim if is_under_way(old self) {
-    @attempt.steps == (old @attempt.steps)[..max(old @attempt.steps.size - 1, 0)]
+    if old @set_aside is some(earlier) {
+      @attempt == earlier and @news == :resumed
+    } else {
+      @attempt.steps == (old @attempt.steps)[..max(old @attempt.steps.size - 1, 0)]
+    }
+  } else {
+    identical(self, old self)
   }
 
-  if Size.of(@attempt.steps.size - 1) is some(count) { @rewind_to(count) }
+  if not @can_change_walk() { return }
+  if @set_aside.take() is some(earlier) {
+    @attempt = earlier
+    @news = :resumed
+  } else if Size.of(@attempt.steps.size - 1) is some(count) {
+    @rewind_to(count)
+  }
 }
 
 pub fn App.restart(edit self) {
   claim if is_under_way(old self) { @attempt.steps.is_empty() }
+  claim if is_under_way(old self) and not old @attempt.steps.is_empty() {
+    @set_aside == some(old @attempt)
+  }
+
   claim @day == old @day
 
+  if not @can_change_walk() { return }
+  earlier = copy @attempt
   @rewind_to(0)
+  if not earlier.steps.is_empty() { @set_aside = earlier }
 }
 
 fn App.rewind_to(edit self, count: Size) {

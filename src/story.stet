@@ -224,5 +224,6 @@ pub fn narrate(app: App) -> Text {
       "No walk from here fits the evidence. You went wrong {ago} ago. Press i again to go back there."
     }
     :rewound => "No, that isn't how it went."
+    :resumed => "You pick up where you left off."
   }
 }

@@ -102,8 +102,41 @@ test "a print changes once she has left it, and changes back when that's undone"
   expect press(edit app, "").contains("[]→↓→ []")
   expect press(edit app, keys("s3 e11")).contains("[]↓▸▸ @")
   expect press(edit app, "uuu").contains("@ →↓→ []")
-  _ = press(edit app, "Ru")
+  _ = press(edit app, "R")
   expect app.attempt.steps.is_empty()
+}
+
+// Case 1, with two of its nine prints left.
+fn two_prints_in() -> App {
+  var app = App(1)
+  expect press(edit app, "\r" + repeated("s3 d10")).contains("Footprints      2/9")
+  app
+}
+
+test "undo brings back a restarted walk, and then takes back its steps" {
+  var app = two_prints_in()
+
+  // A second restart, a look at today, a walk there, a refused move, or a hint.
+  meanwhile = each("", "R\r\r", "\rssu\r", "b", "ii")
+  screen = press(edit app, "R{meanwhile}u")
+  expect app.attempt == two_prints_in().attempt and screen.contains("Footprints      2/9")
+  expect screen.contains("You pick up where you left off.")
+  expect press(edit app, "u").contains("Footprints      1/9")
+
+  // Once it's back, it isn't brought back again.
+  _ = press(edit app, repeated("u13"))
+  expect app.attempt.steps.is_empty()
+}
+
+test "a new step lets a restarted walk go" {
+  var app = two_prints_in()
+  expect press(edit app, "Rsuu").contains("Footprints      0/9") and app.attempt.steps.is_empty()
+}
+
+test "undo brings back the walk of the latest restart" {
+  var app = two_prints_in()
+  _ = press(edit app, "RddRu")
+  expect app.attempt.steps.map(step => step.move) == walk.parse_moves("e2")
 }
 
 test "a print that she has left points the way that she stepped" {
@@ -531,7 +564,7 @@ type Keys = List<Key> where it.size <= 30
 
 test "the keys do what README.md says, from anywhere on the way" (head_start: u8, typed: Keys) {
   set_time_limit(120s)
-  var app = App(1), model = copy app.attempt, is_tomorrow = true
+  var app = App(1), model = copy app.attempt, is_tomorrow = true, restarted: Attempt? = none
   solution = model.mystery.hidden_walk.map(step => step.move)
   opening = solution[..head_start % solution.size]
   for move in opening { _ = model.advance(move) }
@@ -559,10 +592,16 @@ test "the keys do what README.md says, from anywhere on the way" (head_start: u8
         :onward if onward is :go(_) => _ = model.advance(onward)
         :walk(direction) => _ = model.advance(:go(direction))
         :onward | :bolt => for side in Direction.all { _ = model.advance(:bolt(side)) }
+        :undo | :backspace if restarted is some(earlier) => model = earlier
         :undo | :backspace => model.rewind_to(max(model.steps.size - 1, 0))
-        :restart => model.rewind_to(0)
+        :restart => {
+          if not model.steps.is_empty() { restarted = model }
+          model.rewind_to(0)
+        }
         :enter | :view => {}
       }
+
+      if not model.steps.is_empty() { restarted = none }
     }
 
     expect app.attempt == model and (app.day == :tomorrow) == is_tomorrow
