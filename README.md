@@ -18,7 +18,8 @@ It's best on a terminal of at least 80 by 24 with 256 colors. The smallest that 
 | Shift-R | Start tomorrow again. Until you take a new step tomorrow, undo brings back the whole walk |
 | i | Ask for a hint, which marks a place and says how to come at it. If you can no longer win it says so, and a second press goes back to where you could |
 | v | Watch the hidden walk, once you've solved the case |
-| q | Quit |
+| q | Quit. If you've moved in this case and it's unsolved, it asks first: `y` quits, and any other key carries on |
+| Ctrl-C | Quit at once |
 
 - Each step onto snow or dust leaves a print, which points the way that you stepped. `→` is a print that you have yet to leave, and `▸` is one that you've left. A cell may hold two.
 - Carpets and swept paths hold no prints, so go as you like on those.

@@ -24,6 +24,10 @@ pub type App {
   pub readonly news: News = :new_day,
   // The walk that a restart threw away, for as long as undo can bring it back.
   pub readonly set_aside: Attempt? = none,
+  // Whether she has moved in this case, on either day, even if that was taken back.
+  pub readonly has_moved: Bool = false,
+  // The question is kept apart from the news, which shows again once it's dismissed.
+  pub readonly is_asking_to_quit: Bool = false,
   // The hidden walk so far, while it's being shown after a win.
   pub readonly replay: Attempt? = none,
 }
@@ -48,6 +52,17 @@ pub type App {
   claim every pub method except [next_case, undo] {
     if old @set_aside is not none and @attempt.steps.is_empty() { @set_aside == old @set_aside }
   }
+
+  // A change of place today or a step tomorrow is a move, nothing else is, and none is forgotten.
+  claim every pub method except [next_case] {
+    @has_moved
+      == (old @has_moved
+        or @survey.at != old @survey.at
+        or @attempt.steps.size > old @attempt.steps.size)
+  }
+
+  // Until she has moved, there's no walk to lose.
+  claim @has_moved or (@attempt.steps.is_empty() and @set_aside is none)
 
   // The hidden walk stays hidden until the case is solved.
   claim if @replay is not none { is_solved(@attempt) }
@@ -82,6 +97,7 @@ spec fn has_tried(before: Attempt, move: Move, after: Attempt, news: News) -> Bo
 
 pub fn App.new(number: Number) -> App {
   claim result.number == number and result.day == :today and result.attempt.steps.is_empty()
+  claim not result.has_moved
 
   Case { title, briefing, signs, mystery } = casebook.open(number)
   App { number, title, briefing, signs, survey: Survey(mystery.hotel), attempt: Attempt(mystery) }
@@ -90,7 +106,7 @@ pub fn App.new(number: Number) -> App {
 // After the largest number comes the first again.
 pub fn App.next_case(edit self) {
   claim if is_solved(old @attempt) {
-    @number == if old @number == Int.max_value() { 1 } else { old @number + 1 }
+    not @has_moved and @number == if old @number == Int.max_value() { 1 } else { old @number + 1 }
   } else {
     identical(self, old self)
   }
@@ -127,7 +143,9 @@ pub fn App.go(edit self, direction: Direction) {
 
   match @day {
     :today => {
+      from = @survey.at
       @survey.go(@attempt.mystery, direction)
+      if @survey.at != from { @has_moved = true }
       @news = :stepped
     }
     :tomorrow => @make(:go(direction))
@@ -195,6 +213,7 @@ fn App.make(edit self, move: Move) {
   } else {
     @news = :stepped
     @set_aside = none
+    @has_moved = true
   }
 
   @survey.look_from(@attempt.mystery.hotel, @attempt.pose().at)
@@ -255,6 +274,26 @@ fn App.rewind_to(edit self, count: Size) {
   if not @can_change_walk() { return }
   @attempt.rewind_to(count)
   @news = :rewound
+}
+
+// Returns true if the game can end at once, and otherwise asks her first.
+pub fn App.request_quit(edit self) -> Bool {
+  claim result == (is_solved(@attempt) or not @has_moved)
+  claim identical(self, App { ..old self, is_asking_to_quit: not result })
+
+  // It never ends unasked while she has an unsolved walk, even one that's set aside.
+  claim if result {
+    is_solved(@attempt) or (@attempt.steps.is_empty() and @set_aside is none)
+  }
+
+  @is_asking_to_quit = @has_moved and not @attempt.is_won()
+  not @is_asking_to_quit
+}
+
+pub fn App.carry_on(edit self) {
+  claim identical(self, App { ..old self, is_asking_to_quit: false })
+
+  @is_asking_to_quit = false
 }
 
 pub fn App.start_replay(edit self) {

@@ -205,6 +205,8 @@ fn instinct(move: Move, is_underfoot: Bool) -> Text {
   }
 }
 
+pub const quit_question = "Give up this case? Press y to quit, or any other key to carry on."
+
 pub fn narrate(app: App) -> Text {
   if app.day == :today {
     return if app.news is :new_day { app.briefing } else { exploring(app) }

@@ -26,12 +26,36 @@ pub fn show(edit app: App) {
   }))
 
   ui.column(height: :fixed(story_rows), padding: (1, 0), () => {
-    match app.contradiction() {
-      some(mark) => contradiction.show(app, mark)
-      none => ui.text(story.narrate(app))
+    if app.is_asking_to_quit {
+      ui.text(story.quit_question, style: Style { bold: true })
+    } else if app.contradiction() is some(mark) {
+      contradiction.show(app, mark)
+    } else {
+      ui.text(story.narrate(app))
     }
   })
 
+  if app.is_asking_to_quit { question_keys(edit app) } else { game_keys(edit app) }
+  ui.row(height: :fixed(1), gap: 2, padding: (1, 0), () => {
+    if not app.is_asking_to_quit {
+      ui.styled_text([Run { text: "arrows" }, Run { text: " walk", style: Style { dim: true } }])
+    }
+
+    ui.key_help()
+  })
+}
+
+fn question_keys(edit app: App) {
+  if ui.is_pressed(:char('y'), help: "quit") { ui.quit() }
+  ui.on_event(event => {
+    // Ctrl-C is passed on, so that it interrupts the game as it always does.
+    is_dismissal = event is :key(_, _) and event != :key(:char('c'), :ctrl)
+    if is_dismissal { app.carry_on() }
+    is_dismissal
+  })
+}
+
+fn game_keys(edit app: App) {
   for direction in Direction.all {
     for key in keys_for(direction) {
       if ui.is_pressed(key) { app.go(direction) }
@@ -44,11 +68,7 @@ pub fn show(edit app: App) {
     :tomorrow => tomorrow_keys(edit app)
   }
 
-  if ui.is_pressed(:char('q'), help: "quit") { ui.quit() }
-  ui.row(height: :fixed(1), gap: 2, padding: (1, 0), () => {
-    ui.styled_text([Run { text: "arrows" }, Run { text: " walk", style: Style { dim: true } }])
-    ui.key_help()
-  })
+  if ui.is_pressed(:char('q'), help: "quit") and app.request_quit() { ui.quit() }
 }
 
 fn tomorrow_keys(edit app: App) {

@@ -626,3 +626,89 @@ test "after the largest number comes case 1" {
   _ = press(edit app, "\r" + keys_of(app.attempt.mystery.hidden_walk.map(step => step.move)))
   expect press(edit app, "\r").contains("Case 1: The Blue Vase · TODAY")
 }
+
+const question = "Give up this case? Press y to quit, or any other key to carry on."
+
+// Types these keys, and returns whether that ended the game.
+fn quits(edit app: App, typed: Str) -> Bool {
+  var session = ui.Session.new((80, 24))
+  session.send_keys(typed)
+  _ = session.render((edit provider) => with ui.View = edit provider { show(edit app) })
+  session.has_quit()
+}
+
+test "q quits at once until she has moved" {
+  // Nothing, a night's sleep, and then a refused bolt, hints, an undo and a restart.
+  var app = App(1)
+  expect quits(edit app, each("", "\r", "\rbiiuR\r") + "q")
+}
+
+test "q quits at once in a solved case, and in the next one" {
+  var app = App(4)
+  expect quits(edit app, "\r" + keys_around_the_thief() + each("", "v", "\r") + "q")
+}
+
+test "q asks once she has moved on either day, even if that was taken back" {
+  var app = App(1)
+  expect not quits(edit app, each("d", "da", "d\r", "\rd", "\rd\r", "\rdu", "\rdR") + "q")
+  expect words_in(press(edit app, "", each((80, 24), (40, 16))).lines()).contains(question)
+  expect quits(edit app, "y")
+}
+
+test "a step or another q only dismisses the question, and y quits" {
+  var app = two_prints_in()
+  expect press(edit app, "q").contains(question)
+  screen = press(edit app, "a")
+  expect not screen.contains(question) and screen.contains("Footprints      2/9")
+  expect app.attempt == two_prints_in().attempt
+  expect not quits(edit app, "qq") and not press(edit app, "").contains(question)
+  expect not quits(edit app, "y") and quits(edit app, "qy")
+}
+
+test "resizing leaves the question on the screen" {
+  var app = two_prints_in(), session = ui.Session.new((80, 24))
+  session.send_keys("q")
+  for size in [(80, 24), (100, 30)] {
+    session.resize(size)
+    frame = session.render((edit provider) => with ui.View = edit provider { show(edit app) })
+    expect frame.text().contains(question)
+  }
+}
+
+// Each ASCII key but Ctrl-C, then arrows, Shift-Tab, Delete, F1, Ctrl-Up, Alt-y and an accent.
+fn every_key() -> List<Text> {
+  ascii = List.filled_by(128, code => "{Char(u8(code))}").filter(key => key != "\x03")
+  ascii + [
+    "\x1b[A", "\x1b[B", "\x1b[C", "\x1b[D", "\x1b[Z", "\x1b[3~", "\x1bOP", "\x1b[1;5A", "\x1by",
+    "é",
+  ]
+}
+
+test "any key but y leaves the game and the screen just as they were before q" {
+  set_time_limit(120s)
+
+  // A walk, a contradiction, a hint, a hint's offer to go back, a restart, and today.
+  var before = two_prints_in()
+  screen = press(edit before, each("", "w", "i", keys("e3 s3 w12") + "i", "R", "\rs"))
+  for key in every_key().filter(key => key != "y") {
+    var app = copy before
+    expect not quits(edit app, "q{key}") and app == before and press(edit app, "") == screen
+  }
+}
+
+test "no single key loses her walk" {
+  set_time_limit(120s)
+
+  // A walk, a contradiction, a hint, a walk that can't win, and today.
+  var before = two_prints_in()
+  _ = press(edit before, each("", "w", "i", keys("e3 s3 w12"), "\r"))
+  steps = before.attempt.steps
+  for key in every_key() {
+    var app = copy before
+    expect not quits(edit app, key)
+    if key == "R" { _ = press(edit app, "u") }
+
+    // At worst, undo took back the last step.
+    expect app.attempt.steps.first_items(steps.size - 1) == steps[..steps.size - 1]
+  }
+}

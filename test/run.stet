@@ -13,8 +13,8 @@ fn wait_for(terminal: net.Conn, edit screen: tui.Pane, text: Str) {
   }
 }
 
-// Types each group of keys, and waits for the text that goes with it.
-fn play(case: Int, turns: [(Str, Str)]) {
+// Types each group of keys, and waits for the text that goes with it. The last keys end the game.
+fn play(case: Int, turns: [(Str, Str)], last_keys: Str = "q") {
   program = settings.program("PROGRAM") else panic("PROGRAM isn't set")
   options = exec.Start {
     input: :terminal,
@@ -33,7 +33,7 @@ fn play(case: Int, turns: [(Str, Str)]) {
     wait_for(terminal, edit screen, text)
   }
 
-  terminal.add("q".bytes)
+  terminal.add(last_keys.bytes)
 
   // Read to the end, since it can't end while the terminal's buffer is full.
   while tasks.limit_waits(10s, () => terminal.next()) is not none {}
@@ -50,6 +50,18 @@ fn main() {
     ("wddsddsss", "Solved!"),
     ("\r", "The Nervous Man"),
   ])
+
+  // A slipped q or Shift-R doesn't cost her the walk.
+  play(
+    1,
+    [
+      ("\rsssdddddddddd", "Footprints      2/9"),
+      ("q", "Give up this case?"),
+      ("aR", "Footprints      0/9"),
+      ("qqu", "You pick up where you left off."),
+    ],
+    last_keys: "qy",
+  )
 
   // An optimized build invents the same case from a number as the tests' build does.
   play(Int.max_value(), [("", "██← ←↑[]    @"), ("", "Footprints     4/51")])
