@@ -22,7 +22,7 @@
 - A cell never holds more than two prints, or one mark of another kind, and only one door is in reach wherever she has to bolt one.
 - A restart doesn't ask. Until she takes a new step tomorrow or begins a new case, undo brings back the whole walk that it threw away. A second restart, a refused step, a hint or a look at today doesn't lose that walk.
 - `q` asks first if the case is unsolved and she has moved in it, on either day, even if that was taken back. Walking into a wall, or a step that's refused, isn't a move.
-- At that question, only a plain `y` quits, with exit code 0. Ctrl-C interrupts as it always does. Any other key only dismisses it, and leaves the screen as it was before `q`. Resizing isn't a key.
+- At that question, only a plain `y` quits, with exit code 0. Ctrl-C interrupts as it always does. Any other key only dismisses it, and leaves the screen as it was before `q`. Resizing isn't a key, and nor is a paste. The question also stays up at a key that the terminal library doesn't report, such as the keypad's 5 without Num Lock.
 - Once a case is solved, her walk can't be changed.
 - A case's number always gives the same case. After the largest number comes case 1.
 - On a small terminal the board scrolls to follow her, and under 50 columns the notebook is left out. A hint scrolls it to the marked cell until her next move, even if that takes her out of sight.

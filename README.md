@@ -52,6 +52,7 @@ The proofs run from the laws of a step up to the player's commands, and stop sho
 - Otherwise, a restart takes back all of her steps, and sets that walk aside. Nothing loses it but a new step tomorrow. Undo brings it back whole, or if there is none, takes back just the last step.
 - If she owes a bolt from where she stands, that's the door that she bolts.
 - Asking for a hint leaves the walk alone, unless a hint has just offered to go back. Then it goes back to just that step, which is an earlier one. Whether a hint is right is only tested.
+- The command to quit asks first just when the case is unsolved and she has moved in it, so it never ends the game unasked while she has an unsolved walk, even one that's set aside. Asking, and carrying on, change nothing else. Which key answers is only tested.
 - A step today can always go onto a carpet, a path, snow or dust that the thief isn't on.
 
 ## What's checked on every case
@@ -61,6 +62,7 @@ It's proved that no case reaches the player without passing these checks. The ch
 
 ## What's only tested
 - That the keys give the right commands, and all that's drawn or said. Tests read every trace off the board in cases 1 to 10, and every refused step beside the hidden walk in cases 1 to 5. In cases 1 and 3, they check that the screen doesn't give away the hidden walk's order. Each sentence that a refusal gets beside the hidden walk in cases 1 to 10 is read at every width from 40 to 80.
+- That no single key loses her walk, and that any key but `y` and Ctrl-C only dismisses the question about quitting. Every other ASCII key and ten more are tried, at several points in case 1.
 - The reasons in the summing up. Those for a window are checked at every window of cases 1 to 10, with the thief in each place indoors and each door bolted in turn.
 - That inventing a case finishes, and that a number keeps its case. Checksums pin the cases of 25 numbers.
 - Hints. They're compared with a plain search in seven cases and in small random hotels, and followed from the screen to a win in ten cases. In four cases, their marks are looked for at every step, on five sizes of screen.
