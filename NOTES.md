@@ -9,6 +9,10 @@
 6. **A mistake never costs me the case.** Until it's solved, any step can be taken back.
 7. **No single slipped key, other than Ctrl-C, loses my unsolved walk.** Quitting asks first, undo brings back a restarted walk, and a hint goes back only once it has offered to.
 8. **A reason for a window never blames a bolt or a thief that wasn't in her way.**
+9. **In an invented case, every crash, ladder and pair of boots that I find a trace of was needed.** Even ignoring the evidence, no legal walk recovers the necklace with fewer crashes, or without that ladder or those boots.
+10. **She never gets past the dog tomorrow without the boots, or through a window with them.**
+
+These hold for every plot, and for bootprints and kicked-off boots as for any other trace.
 
 ## Other rules
 - Treading in an old print leaves another, so a print that was foreseen once can be made only once.
@@ -18,8 +22,16 @@
 - Going back to today keeps tomorrow's walk, and the story goes on from there when she returns. She can't take or change anything today, but may climb a ladder that's already at a window.
 - She sees five steps away, through anything but walls.
 - The ladder can be put down only at a window, where it stays. Undo is the way to be rid of it.
-- A hint marks a cell, and says which way to enter it, or from which side to bolt it. Doing just that never loses the case. The mark is `**`, or `@*` if she's standing there.
-- A cell never holds more than two prints, or one mark of another kind, and only one door is in reach wherever she has to bolt one.
+- A hint marks a cell, and says which way to enter it, or from which side to bolt it, or to kick off the boots there. Doing just that never loses the case. The mark is `**`, or `@*` if she's standing there.
+- A cell never holds more than two prints, counting bootprints, or one mark of another kind, and only one door is in reach wherever she has to bolt one.
+- The boots are never found kicked off on the dog, on the thief's post, or where anything lies in the morning. So `x` on the dog is always a contradiction.
+- `x` does nothing unless she's wearing the boots, and is only listed among the keys then. A doorway and a broken vase aren't carpet, so it's refused there. Kicking them off is a step, which undo takes back.
+- She's told of `x` wherever it's owed, even before she has put the boots on.
+- In a vase's reason, the things that she may have yet to pick up are the key, the diary, the ladder and the boots. The strongbox counts until she has emptied it. A way past the dog is a way there, and one through a bolted door isn't.
+- Neighboring numbers never share a plot. Any 40 invented cases in a row have at least ten plots, and each twist is in at least eight of them and missing from at least eight.
+- An invented case has a thief, a ladder, or boots and a dog only if its plot calls for them. A second crash comes only with the thief. If the key is in a vase and there's no second crash, that vase is the one that draws him off.
+- An invented case's title and briefing don't depend on its plot.
+- A case opens, and a hint answers, within a second. At 80 by 24, the whole board, notebook and summing up fit.
 - A restart doesn't ask. Until she takes a new step tomorrow or begins a new case, undo brings back the whole walk that it threw away. A second restart, a refused step, a hint or a look at today doesn't lose that walk.
 - `q` asks first if the case is unsolved and she has moved in it, on either day, even if that was taken back. Walking into a wall, or a step that's refused, isn't a move.
 - At that question, only a plain `y` quits, with exit code 0. Ctrl-C interrupts as it always does. Any other key only dismisses it, and leaves the screen as it was before `q`. Resizing isn't a key, and nor is a paste. The question also stays up at a key that the terminal library doesn't report, such as the keypad's 5 without Num Lock.
