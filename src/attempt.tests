@@ -65,3 +65,14 @@ test "rewinding takes back the marks and the key" {
   attempt.rewind_to(1)
   expect not attempt.pose().has_key and attempt.times_owed(print(1, 1, :north)) == 1
 }
+
+test "a print and a bootprint don't stand in for each other" {
+  porch = hotel.parse("b@:kD B")
+  var attempt = Attempt(Mystery(porch, walk.parse_moves("w e5 bolt-w e")))
+  expect attempt.advance(:go(:east)) == :unforeseen(print(2, 0, :east))
+
+  attempt = Attempt(Mystery(porch, walk.parse_moves("e4 bolt-w e")))
+  for move in walk.parse_moves("w e") { expect attempt.advance(move) is none }
+  expect attempt.advance(:go(:east))
+    == :unforeseen(Mark { at: Cell { x: 2, y: 0 }, kind: :bootprint(:east) })
+}

@@ -46,6 +46,7 @@ pub fn scene_of(app: App, day: Day) -> Scene {
 
 pub const key_glyph = "o¬"
 pub const diary_glyph = "≡≡"
+const boots_glyph = "▙▙"
 pub const hint_glyph = "**"
 pub const hint_underfoot_glyph = "@*"
 
@@ -109,10 +110,25 @@ table left_print(toes: Direction) -> Str {
   :west  => "◂"
 }
 
+table owed_bootprint(toes: Direction) -> Str {
+  :north => "⇑"
+  :east  => "⇒"
+  :south => "⇓"
+  :west  => "⇐"
+}
+
+table left_bootprint(toes: Direction) -> Str {
+  :north => "△"
+  :east  => "▷"
+  :south => "▽"
+  :west  => "◁"
+}
+
 // As she finds it today.
 pub fn found_glyph(kind: MarkKind) -> Str {
   match kind {
     :print(toes) => owed_print(toes)
+    :bootprint(toes) => owed_bootprint(toes)
     :shards => ";,"
     :bolt(_) => "╪╪"
     :open_window => "//"
@@ -124,6 +140,7 @@ pub fn found_glyph(kind: MarkKind) -> Str {
 pub fn owed_glyph(kind: MarkKind) -> Str {
   match kind {
     :print(toes) => owed_print(toes)
+    :bootprint(toes) => owed_bootprint(toes)
     :shards => "(!"
     :bolt(_) => "[!"
     :open_window => "/!"
@@ -132,13 +149,18 @@ pub fn owed_glyph(kind: MarkKind) -> Str {
 }
 
 fn left_glyph(kind: MarkKind) -> Str {
-  if kind is :print(toes) { left_print(toes) } else { found_glyph(kind) }
+  match kind {
+    :print(toes) => left_print(toes)
+    :bootprint(toes) => left_bootprint(toes)
+    else => found_glyph(kind)
+  }
 }
 
 fn Scene.item_at(self, cell: Cell) -> Str? {
   if cell == @hotel.key and not @pose.has_key { return key_glyph }
   if cell == @hotel.diary and not @pose.has_diary { return diary_glyph }
   if cell == @hotel.ladder and @pose.ladder == :stored { return "╞╡" }
+  if cell == @hotel.boots and @pose.boots == :stored { return boots_glyph }
   none
 }
 
@@ -153,7 +175,7 @@ fn Scene.owed_glyphs(self, cell: Cell) -> List<Str> {
 // How a cell looks with nobody in it.
 fn Scene.ground(self, cell: Cell, tile: Tile) -> Run {
   if @refused is some(mark) and mark.at == cell {
-    text = "{found_glyph(mark.kind)}{if mark.kind is :print(_) { "✗" } else { "" }}"
+    text = "{found_glyph(mark.kind)}{if mark.kind.is_print() { "✗" } else { "" }}"
     return Run {
       text,
       style: Style { color: :numbered(231), background: :numbered(160), bold: true },
@@ -175,6 +197,13 @@ fn Scene.ground(self, cell: Cell, tile: Tile) -> Run {
     return Run {
       text: "Th",
       style: Style { color: :numbered(231), background: :numbered(91), bold: true },
+    }
+  }
+
+  if cell == @hotel.dog {
+    return Run {
+      text: "Dg",
+      style: Style { color: :numbered(231), background: :numbered(130), bold: true },
     }
   }
 

@@ -30,6 +30,9 @@ pub data Hotel {
   // Where the thief keeps watch, if he does.
   thief: Cell?,
   ladder: Cell?,
+  // Where the thief has left his boots, and where his dog lies.
+  boots: Cell?,
+  dog: Cell?,
 }
 
 // Returns none beyond the edge of the grounds.
@@ -52,6 +55,7 @@ pub type PlanError =
 //     + door            D suite door    B strongbox     @ where she wakes
 //     V vase            k the key       Y a vase with the key in it
 //     T the thief       L a ladder      d the thief's diary
+//     b his boots       g his dog
 pub fn parse(plan: Str) -> Hotel {
   claim if succeeds { result.tile(result.suite_door) == :door }
 
@@ -82,6 +86,8 @@ pub fn parse(plan: Str) -> Hotel {
     diary: locate(lines, "d"),
     thief: locate(lines, "T"),
     ladder: locate(lines, "L"),
+    boots: locate(lines, "b"),
+    dog: locate(lines, "g"),
   }
 }
 
@@ -95,7 +101,7 @@ fn symbol_at(lines: [Str], cell: Cell) -> u8? { (try lines.get(cell.y)).get(cell
 
 fn tile_at(lines: [Str], cell: Cell) -> Tile {
   match lines[cell.y][cell.x] {
-    ' ' | '@' | 'k' | 'd' | 'T' | 'L' => :carpet
+    ' ' | '@' | 'k' | 'd' | 'T' | 'L' | 'b' | 'g' => :carpet
     '=' => :path
     '.' => :snow
     ':' => :dust

@@ -16,6 +16,11 @@ spec fn has_been_to(steps: [Step], cell: Cell) -> Bool {
   any step in steps { step.pose.at == cell }
 }
 
+// Neither the thief nor his dog keeps her from this cell.
+spec fn is_unguarded(hotel: Hotel, pose: Pose, cell: Cell) -> Bool {
+  pose.thief != cell and (hotel.dog != cell or pose.boots == :worn)
+}
+
 spec fn leaves(outcome: Outcome, at: Cell, kind: MarkKind) -> Bool {
   outcome is :done(step) and step.mark == Mark { at, kind }
 }
@@ -30,7 +35,7 @@ spec fn enters_leaving(outcome: Outcome, cell: Cell, kind: MarkKind) -> Bool {
 
 spec fn fits_its_tile(hotel: Hotel, mark: Mark) -> Bool {
   match mark.kind {
-    :print(_) => hotel.tile(mark.at) is some(:snow | :dust)
+    :print(_) | :bootprint(_) => hotel.tile(mark.at) is some(:snow | :dust)
     :shards => hotel.tile(mark.at) is some(:vase)
     :bolt(_) => hotel.tile(mark.at) is some(:door)
     :open_window | :ladder => hotel.tile(mark.at) is some(:window(_))
@@ -47,21 +52,23 @@ pub proof fn each_mark_is_on_its_own_kind_of_tile(hotel: Hotel, steps: [Step]) {
 pub proof fn she_wakes_with_nothing(hotel: Hotel) {
   spec pose = pose_after(hotel, [])
   claim pose.at == hotel.start and pose.thief == hotel.thief and pose.ladder == :stored
-  claim not pose.has_key and not pose.has_diary and not pose.has_necklace
+  claim not pose.has_key and not pose.has_diary and not pose.has_necklace and pose.boots == :stored
 }
 
 pub proof fn a_print_points_the_way_she_faces(hotel: Hotel, past: [Step], direction: Direction) {
   spec before = pose_after(hotel, past)
   spec target = before.at.toward(direction)
 
-  require hotel.tile(target) is some(:snow | :dust) and before.thief != target
+  require hotel.tile(target) is some(:snow | :dust) and is_unguarded(hotel, before, target)
 
   // The toes point ahead of her, unless she's hauling the ladder, when they point at the cell that
-  // she came from.
+  // she came from. It's a bootprint just if she's wearing the boots.
   claim next_step(hotel, past, :go(direction)) is :done(step)
     and step.pose.at == target
-    and step.mark is some(Mark { at, kind: :print(toes) })
+    and step.mark is some(Mark { at, kind })
     and at == target
+    and kind is :print(toes) | :bootprint(toes)
+    and (kind is :bootprint(_)) == (before.boots == :worn)
     and if before.ladder == :hauled { target.toward(toes) == before.at } else { toes == direction }
 }
 
@@ -70,7 +77,7 @@ pub proof fn a_vase_breaks_once(hotel: Hotel, past: [Step], direction: Direction
   spec vase = before.at.toward(direction)
   spec outcome = next_step(hotel, past, :go(direction))
 
-  require is_legal(hotel, past) and hotel.tile(vase) == :vase and before.thief != vase
+  require is_legal(hotel, past) and hotel.tile(vase) == :vase and is_unguarded(hotel, before, vase)
 
   claim if was_left(past, vase, :shards) {
     enters_cleanly(outcome, vase)
@@ -87,7 +94,7 @@ pub proof fn a_window_lets_her_out(hotel: Hotel, past: [Step], outward: Directio
   spec outcome = next_step(hotel, past, :go(outward))
 
   require is_legal(hotel, past) and hotel.tile(window) == :window(outward)
-  require before.thief != window
+  require is_unguarded(hotel, before, window) and before.boots != :worn
 
   // One that she has climbed in by is already open.
   claim if was_left(past, window, :open_window) or was_left(past, window, :ladder) {
@@ -105,7 +112,7 @@ pub proof fn getting_in_takes_the_ladder(hotel: Hotel, past: [Step], direction: 
   spec outcome = next_step(hotel, past, :go(direction))
 
   require hotel.tile(window) is some(:window(outward)) and direction != outward
-  require before.thief != window
+  require is_unguarded(hotel, before, window) and before.boots != :worn
 
   claim if before.ladder == :hauled {
     enters_leaving(outcome, window, :ladder)
@@ -141,7 +148,7 @@ pub proof fn a_door_lets_her_by_until_bolted(hotel: Hotel, past: [Step], directi
   spec door = before.at.toward(direction)
   spec outcome = next_step(hotel, past, :go(direction))
 
-  require is_legal(hotel, past) and hotel.tile(door) == :door and before.thief != door
+  require is_legal(hotel, past) and hotel.tile(door) == :door and is_unguarded(hotel, before, door)
 
   claim if is_bolted(past, door) {
     outcome == :blocked(:bolted_door)
@@ -159,6 +166,17 @@ pub proof fn solid_things_and_the_thief_stop_her(hotel: Hotel, past: [Step], dir
   require hotel.tile(target) is none | some(:wall | :fir | :furniture) or before.thief == target
 
   claim next_step(hotel, past, :go(direction)) is :blocked(_)
+}
+
+pub proof fn the_dog_and_the_boots_stop_her(hotel: Hotel, past: [Step], direction: Direction) {
+  spec before = pose_after(hotel, past)
+  spec target = before.at.toward(direction)
+  spec outcome = next_step(hotel, past, :go(direction))
+
+  claim if hotel.dog == target and before.boots != :worn { outcome is :blocked(_) }
+  claim if hotel.tile(target) is some(:window(_)) and before.boots == :worn {
+    outcome is :blocked(_)
+  }
 }
 
 pub proof fn only_a_crash_moves_the_thief(hotel: Hotel, past: [Step], move: Move) {
@@ -189,6 +207,12 @@ pub proof fn she_takes_what_she_walks_into(hotel: Hotel, past: [Step], move: Mov
         } else {
           before.ladder
         }
+      and after.boots
+        == if before.boots == :stored and has_moved and after.at == hotel.boots {
+          Boots.worn
+        } else {
+          before.boots
+        }
   }
 }
 
@@ -198,7 +222,7 @@ pub proof fn the_strongbox_needs_all_three(hotel: Hotel, past: [Step], direction
   spec outcome = next_step(hotel, past, :go(direction))
 
   require is_legal(hotel, past) and hotel.tile(hotel.suite_door) == :door
-  require hotel.tile(box) == :strongbox and before.thief != box
+  require hotel.tile(box) == :strongbox and is_unguarded(hotel, before, box)
 
   claim (outcome is :done(_))
     == (not before.has_necklace
@@ -219,6 +243,7 @@ pub proof fn there_is_no_short_cut(hotel: Hotel, steps: [Step]) {
   spec pose = pose_after(hotel, steps)
   claim if pose.has_key { has_been_to(steps, hotel.key) }
   claim if pose.has_diary { hotel.diary is some(diary) and has_been_to(steps, diary) }
+  claim if pose.boots != :stored { hotel.boots is some(boots) and has_been_to(steps, boots) }
   claim if pose.has_necklace {
     pose.has_key and (pose.has_diary or hotel.diary is none) and is_bolted(steps, hotel.suite_door)
   }

@@ -12,6 +12,7 @@ pub const columns = 25
 
 table Heading | label: Str    | sample: MarkKind {
   prints      | "Footprints"  | :print(:north)
+  bootprints  | "Bootprints"  | :bootprint(:north)
   vases       | "Broken vase" | :shards
   doors       | "Locked door" | :bolt(:north)
   windows     | "Open window" | :open_window
@@ -19,11 +20,12 @@ table Heading | label: Str    | sample: MarkKind {
 }
 
 table heading_of(kind: MarkKind) -> Heading {
-  :print(_)    => :prints
-  :shards      => :vases
-  :bolt(_)     => :doors
-  :open_window => :windows
-  :ladder      => :ladders
+  :print(_)     => :prints
+  :bootprint(_) => :bootprints
+  :shards       => :vases
+  :bolt(_)      => :doors
+  :open_window  => :windows
+  :ladder       => :ladders
 }
 
 fn tally(marks: [Mark], heading: Heading) -> Int {

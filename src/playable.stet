@@ -9,10 +9,10 @@ pub fn is_playable(mystery: Mystery) -> Bool {
   fits_the_board(mystery.traces) and bolts_are_unambiguous(mystery) and can_all_be_found(mystery)
 }
 
-// A cell has room to show two prints, or one mark of another kind.
+// A cell has room to show two prints of either kind, or one mark of another kind.
 fn fits_the_board(traces: [Mark]) -> Bool {
   traces.all(
-    mark => traces.count(other => other.at == mark.at) <= if mark.kind is :print(_) { 2 } else { 1 }
+    mark => traces.count(other => other.at == mark.at) <= if mark.kind.is_print() { 2 } else { 1 }
   )
 }
 

@@ -10,6 +10,11 @@ test "a cell may hold two prints, but not three" {
   expect not is_playable(mystery(":@kD B", "w e w e w e4 bolt-w e"))
 }
 
+test "a bootprint counts as one of those prints" {
+  expect is_playable(mystery("b:@kD B", "w2 e5 bolt-w e"))
+  expect not is_playable(mystery("b:@kD B", "w2 e2 w e4 bolt-w e"))
+}
+
 test "a window can't be both opened and given a ladder" {
   plan = "=WL@kD B"
   expect is_playable(mystery(plan, "w2 e5 bolt-w e"))

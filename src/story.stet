@@ -4,13 +4,15 @@ import ./attempt { Attempt }
 import ./board { hint_glyph, hint_underfoot_glyph }
 import ./grid { Cell, Direction, opposite }
 import ./mystery { Mystery }
-import ./walk { Mark, Move, Obstacle }
+import ./walk { Mark, MarkKind, Move, Obstacle }
 
 table blocked_by(obstacle: Obstacle) -> Str {
   :solid          => "There's no way through."
   :thief          => "The thief is in the way, and only a fresh crash will move him."
+  :dog            => "The dog growls, and won't let you by. It knows its master by his boots."
   :bolted_door    => "The door is bolted, and bolted is how you found it. It has to stay so."
   :high_window    => "The sill is too high to climb from outside without a ladder."
+  :big_boots      => "You can't climb through a window in these boots. They're far too big."
   :no_door        => "There's no door beside you to bolt."
   :no_key         => "The strongbox is locked, and you haven't found its key."
   :no_combination => "The key turns, but there's a dial too. He must have written the number down."
@@ -20,7 +22,11 @@ table blocked_by(obstacle: Obstacle) -> Str {
 
 fn contradiction(mystery: Mystery, mark: Mark) -> Text {
   match mark.kind {
-    :print(toes) => print_contradiction(mystery, mark.at, toes)
+    :print(toes) | :bootprint(toes) => {
+      found = mystery.traces.filter(trace => trace.at == mark.at).map(trace => trace.kind)
+      ground = if mystery.hotel.tile(mark.at) == :dust { "dust" } else { "snow" }
+      print_contradiction(found, ground, mark.kind, toes)
+    }
     :shards => "You found this vase whole, and that step would smash it."
     :bolt(_) if mystery.traces.any(trace => trace.at == mark.at) =>
       "You found this door bolted from the other side."
@@ -30,25 +36,37 @@ fn contradiction(mystery: Mystery, mark: Mark) -> Text {
   }
 }
 
-fn print_contradiction(mystery: Mystery, cell: Cell, toes: Direction) -> Text {
-  found = mystery.traces.filter_map(trace => if trace.at == cell and trace.kind is :print(way) {
-    way
-  } else {
-    none
-  })
-
+// Each sentence has to fit in three rows of 38 columns.
+fn print_contradiction(found: [MarkKind], ground: Str, print: MarkKind, toes: Direction) -> Text {
+  noun = if print is :bootprint(_) { "bootprint" } else { "print" }
   if found.is_empty() {
-    ground = if mystery.hotel.tile(cell) == :dust { "dust" } else { "snow" }
-    return "You found the {ground} here untouched, and that step would leave a print pointing {toes}."
+    return "You found the {ground} here untouched, and that step would leave a {noun} pointing {toes}."
   }
 
-  same = found.count(way => way == toes)
+  same = found.count(kind => kind == print)
   if same > 0 {
-    return "You found {same.with_noun("print", "prints")} pointing {toes} here, and that step would leave one too many."
+    return "You found {same.with_noun(noun, "{noun}s")} pointing {toes} here, and that step would leave one too many."
   }
 
-  ways = found.map(way => "{way}").sorted().join(" and ")
-  "You found {found.size.with_noun("print", "prints")} pointing {ways} here, and that step would leave one pointing {toes}."
+  // They're sorted, so that they don't give away which comes first.
+  own = found.filter_map(kind => if kind is :print(way) { some("{way}") } else { none }).sorted()
+  his = found
+    .filter_map(kind => if kind is :bootprint(way) { some("{way}") } else { none })
+    .sorted()
+  if print is :print(_) and his.is_empty() {
+    return "You found {own.size.with_noun("print", "prints")} pointing {own.join(" and ")} here, and that step would leave one pointing {toes}."
+  }
+
+  what = if his.is_empty() {
+    "your own {if own.size == 1 { "print" } else { "prints" }} pointing {own.join(" and ")}"
+  } else if own.is_empty() {
+    "{if his.size == 1 { "a bootprint" } else { "bootprints" }} pointing {his.join(" and ")}"
+  } else {
+    "your own print pointing {own[0]} and a bootprint {his[0]}"
+  }
+
+  instead = if print is :bootprint(_) { "a bootprint" } else { "your own print" }
+  "You found {what}, but would leave {instead} pointing {toes}."
 }
 
 // It's empty if nothing much happened on that step.
@@ -66,12 +84,18 @@ fn event_at(attempt: Attempt, index: Size) -> Text {
     some(:ladder) => sentences.push(
       "You prop the ladder under the window and climb up. You can face forward again."
     )
-    some(:print(_)) | none => {}
+    some(:print(_) | :bootprint(_)) | none => {}
   }
 
   if step.pose.ladder == :hauled and before.ladder == :stored {
     sentences.push(
       "The ladder is too heavy to carry, so you haul it, walking backward. Your prints now point the way you came."
+    )
+  }
+
+  if step.pose.boots == :worn and before.boots == :stored {
+    sentences.push(
+      "You step into the thief's boots. So the stranger was you! You now leave bootprints in place of your own."
     )
   }
 
@@ -113,7 +137,10 @@ fn walking(attempt: Attempt) -> Text {
   }
 
   if pose.ladder == :hauled {
-    "You're walking backward with the ladder, so step onto each print against its arrow."
+    noun = if pose.boots == :worn { "bootprint" } else { "print" }
+    "You're walking backward with the ladder, so step onto each {noun} against its arrow."
+  } else if pose.boots == :worn {
+    "You're wearing the thief's boots, so step onto each bootprint in the direction of its arrow."
   } else {
     "Step onto each print in the direction of its arrow. A ! marks something else that you have yet to do."
   }
@@ -125,6 +152,10 @@ fn clue_at(mystery: Mystery, cell: Cell) -> Str? {
     return "The thief, keeping watch on a door. He's a nervous man: he'd run to any crash, and then stand over it all day."
   }
 
+  if cell == mystery.hotel.dog {
+    return "The thief's dog, so fast asleep that you can step over it. Tomorrow it will be awake, and will let by only its master's boots."
+  }
+
   has_key = cell == mystery.hotel.key
   match mystery.traces.first_where(mark => mark.at == cell)?.kind {
     some(:shards) if has_key => return "A vase in pieces, with a scrape of brass inside one shard. Why would you break it? Was something hidden in it?"
@@ -134,13 +165,14 @@ fn clue_at(mystery: Mystery, cell: Cell) -> Str? {
     some(:open_window) =>
       return "A window left open, with your own thread caught on the sill. Why not use the door?"
     some(:ladder) => return "A ladder under a window. You'll have to bring it here yourself, but along which trail, and facing which way?"
-    some(:print(_)) | none => {}
+    some(:print(_) | :bootprint(_)) | none => {}
   }
 
   match try mystery.hotel.tile(cell) {
     :strongbox => "The thief's strongbox. The necklace must be inside."
     :vase => "This vase is whole, so tomorrow you mustn't touch it."
     _ if cell == mystery.hotel.ladder => "The ladder, where it will be in the morning. It's so heavy that you could only haul it by walking backward."
+    _ if cell == mystery.hotel.boots => "The thief's boots, where they will be in the morning. They're far too big for you, and you could never climb in them."
     _ if cell == mystery.hotel.diary => "The thief's diary, which must have the strongbox's combination. Tomorrow you can take it unseen."
     _ if has_key => "The strongbox's key. It's watched today, but tomorrow it won't be."
     else => none
@@ -164,8 +196,13 @@ fn unfound_count(app: App) -> Int {
 }
 
 fn exploring(app: App) -> Text {
+  underfoot = app.attempt.mystery.traces.filter(mark => mark.at == app.survey.at)
+  if underfoot.any(mark => mark.kind is :bootprint(_)) {
+    return "A stranger's bootprint, much bigger than yours. A double arrow shows which way its toes point. But who else will be out here?"
+  }
+
   if nearest_clue(app) is some(clue) { return clue }
-  if app.attempt.mystery.traces.any(mark => mark.at == app.survey.at) {
+  if not underfoot.is_empty() {
     return "Your own boot, down to the mended heel. An arrow shows which way the toes point. Where were you going, and why?"
   }
 

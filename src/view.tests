@@ -456,14 +456,18 @@ test "the mark that a hint speaks of is on the board, wherever she is and on any
 
 // These are written out again, so that a slip in the board's own tables shows.
 table as_found(kind: MarkKind) -> Str {
-  :print(:north) => "↑"
-  :print(:east)  => "→"
-  :print(:south) => "↓"
-  :print(:west)  => "←"
-  :shards        => ";,"
-  :bolt(_)       => "╪╪"
-  :open_window   => "//"
-  :ladder        => "╞╡"
+  :print(:north)     => "↑"
+  :print(:east)      => "→"
+  :print(:south)     => "↓"
+  :print(:west)      => "←"
+  :bootprint(:north) => "⇑"
+  :bootprint(:east)  => "⇒"
+  :bootprint(:south) => "⇓"
+  :bootprint(:west)  => "⇐"
+  :shards            => ";,"
+  :bolt(_)           => "╪╪"
+  :open_window       => "//"
+  :ladder            => "╞╡"
 }
 
 test "once she has walked everywhere, the board shows every trace in its place" {
@@ -501,7 +505,7 @@ test "every refusal beside the hidden walk crosses out the mark that was refused
         and not screen.contains("…")
       crossed_out = "{as_found(mark.kind)}✗".char_list()
       expect glyphs_at(screen, before.pose().at, mark.at) == "{crossed_out[0]}{crossed_out[1]}"
-      if mark.kind is :print(toes) {
+      if mark.kind is :print(toes) | :bootprint(toes) {
         expect screen.words().has("{toes}.") or screen.words().has("many.")
       }
 

@@ -8,12 +8,24 @@ part laws
 // Going toward the strongbox opens it.
 pub type Move = go(Direction) | bolt(Direction)
 
-pub type MarkKind = print(toes: Direction) | shards | bolt(facing: Direction) | open_window | ladder
+pub type MarkKind =
+  | print(toes: Direction)
+  | bootprint(toes: Direction)
+  | shards
+  | bolt(facing: Direction)
+  | open_window
+  | ladder
+
+// Whether it's a print of either kind.
+pub fn MarkKind.is_print(self) -> Bool { self is :print(_) | :bootprint(_) }
 
 pub data Mark { at: Cell, kind: MarkKind }
 
 // She takes up the ladder by walking into it, and can only put it down at a window.
 pub type Ladder = stored | hauled | placed
+
+// She puts on the thief's boots by walking into them.
+pub type Boots = stored | worn
 
 // Where she is, what she has, and where the thief is.
 pub data Pose {
@@ -22,6 +34,7 @@ pub data Pose {
   has_diary: Bool = false,
   has_necklace: Bool = false,
   ladder: Ladder = :stored,
+  boots: Boots = :stored,
   thief: Cell?,
 }
 
@@ -31,8 +44,10 @@ pub data Step { move: Move, pose: Pose, mark: Mark? }
 pub type Obstacle =
   | solid
   | thief
+  | dog
   | bolted_door
   | high_window
+  | big_boots
   | no_door
   | no_key
   | no_combination
@@ -83,22 +98,23 @@ fn has_ladder(past: [Step], window: Cell) -> Bool {
 pub fn next_step(hotel: Hotel, past: [Step], move: Move) -> Outcome {
   claim if result is :done(step) { step.move == move }
 
-  // Each step onto snow or dust leaves a print there, and no other step leaves a print anywhere.
+  // Each step onto snow or dust leaves a print or a bootprint there, and no other step leaves
+  // either anywhere.
   claim if result is :done(step) {
     if step.pose.at != pose_after(hotel, past).at
         and hotel.tile(step.pose.at) is some(:snow | :dust) {
-      step.mark is some(Mark { at, kind: :print(_) }) and at == step.pose.at
+      step.mark is some(Mark { at, kind: :print(_) | :bootprint(_) }) and at == step.pose.at
     } else {
-      step.mark?.kind is not some(:print(_))
+      step.mark?.kind is not some(:print(_) | :bootprint(_))
     }
   }
 
-  // She can always walk onto a carpet or a swept path that the thief isn't on, and it leaves no
+  // She can always walk onto a carpet or a swept path that nobody keeps her from, and it leaves no
   // mark.
   claim if move is :go(direction) {
     before = pose_after(hotel, past)
     target = before.at.toward(direction)
-    if hotel.tile(target) is some(:carpet | :path) and before.thief != target {
+    if hotel.tile(target) is some(:carpet | :path) and is_unguarded(hotel, before, target) {
       result is :done(step) and step.pose.at == target and step.mark is none
     }
   }
@@ -112,6 +128,13 @@ pub fn next_step(hotel: Hotel, past: [Step], move: Move) -> Outcome {
       and (tile != :door or every side: Direction {
         times_left(past, Mark { at: step.pose.at, kind: :bolt(side) }) == 0
       })
+  }
+
+  // She never gets past the dog without the boots, or through a window with them.
+  claim if result is :done(step) and step.pose.at != pose_after(hotel, past).at {
+    is_booted = pose_after(hotel, past).boots == :worn
+    (is_booted or step.pose.at != hotel.dog)
+      and (not is_booted or hotel.tile(step.pose.at) is not some(:window(_)))
   }
 
   // The necklace comes only from the strongbox, with its key, and is never lost again.
@@ -138,15 +161,16 @@ fn go(hotel: Hotel, past: [Step], pose: Pose, direction: Direction) -> Outcome {
   target = pose.at.toward(direction)
   tile = hotel.tile(target) else return :blocked(:solid)
   if pose.thief == target { return :blocked(:thief) }
+  if hotel.dog == target and pose.boots != :worn { return :blocked(:dog) }
 
   kind: MarkKind? = match tile {
     :carpet | :path => none
-    // She walks backward while she hauls the ladder.
-    :snow | :dust => :print(if pose.ladder == :hauled { opposite(direction) } else { direction })
+    :snow | :dust => print_of(pose, direction)
     :wall | :fir | :furniture => return :blocked(:solid)
     :strongbox => return open_strongbox(hotel, past, pose, direction)
     :door if is_marked(past, target) => return :blocked(:bolted_door)
     :door => none
+    :window(_) if pose.boots == :worn => return :blocked(:big_boots)
     :window(outward) if direction == outward => if is_marked(past, target) {
       none
     } else {
@@ -165,12 +189,19 @@ fn go(hotel: Hotel, past: [Step], pose: Pose, direction: Direction) -> Outcome {
   })
 }
 
+fn print_of(pose: Pose, direction: Direction) -> MarkKind {
+  // She walks backward while she hauls the ladder.
+  toes = if pose.ladder == :hauled { opposite(direction) } else { direction }
+  if pose.boots == :worn { :bootprint(toes) } else { :print(toes) }
+}
+
 fn arrive(hotel: Hotel, before: Pose, at: Cell, left: MarkKind?) -> Pose {
   var pose = Pose { ..before, at }
   if at == hotel.key { pose.has_key = true }
   if at == hotel.diary { pose.has_diary = true }
   if at == hotel.ladder and pose.ladder == :stored { pose.ladder = :hauled }
   if left == :ladder { pose.ladder = :placed }
+  if at == hotel.boots and pose.boots == :stored { pose.boots = :worn }
 
   // A crash brings the thief to the shards, and there he stays until the next one.
   if left == :shards and pose.thief is not none { pose.thief = at }

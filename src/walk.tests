@@ -92,5 +92,24 @@ test "the ladder stays at its window, and lets her in again" {
   expect walked("w e3 w6", "kW.L@.WD") fails IllegalMove { obstacle: :high_window, .. }
 }
 
+test "in the boots she leaves bootprints, which point backward while she hauls the ladder" {
+  expect marks("w2 e4", "b.@.LkD")
+    == [mark(1, 0, :print(:west)), mark(1, 0, :bootprint(:east)), mark(3, 0, :bootprint(:east))]
+  expect marks("w2 e3", "bL@:kD") == [mark(3, 0, :bootprint(:west))]
+}
+
+test "the dog stays put, and lets her by only in the boots" {
+  plan = "bV@gkD"
+  expect walked(each("e", "w e2"), plan) fails IllegalMove { obstacle: :dog, .. }
+  expect ending("w2 e4", plan).has_key
+}
+
+test "in the boots, no window lets her by" {
+  // A shut one, an open one, one that she brings the ladder to, and one that has it already.
+  (plan, notation) =
+    each(("kDb@W.", "w e2"), ("kDb@W.", "e w2 e2"), ("kDbL@.W", "w2 e4"), ("kDbL@.W", "w e3 w4 e4"))
+  expect walked(notation, plan) fails IllegalMove { obstacle: :big_boots, .. }
+}
+
 expect parse_moves("e2 n bolt-w") == [:go(:east), :go(:east), :go(:north), :bolt(:west)]
 expect parse_moves(each("x", "ee", "bolt-", "é")) fails UnknownMove { .. }
