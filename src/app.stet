@@ -204,6 +204,13 @@ spec fn owes_bolt(attempt: Attempt, side: Direction) -> Bool {
     and times_left(attempt.steps, mark) < times_left(attempt.mystery.hidden_walk, mark)
 }
 
+pub fn App.kick_off(edit self) {
+  claim if is_under_way(old self) { has_tried(old @attempt, :kick_off, @attempt, @news) }
+  claim @day == old @day
+
+  @make(:kick_off)
+}
+
 fn App.make(edit self, move: Move) {
   claim if is_under_way(old self) { has_tried(old @attempt, move, @attempt, @news) }
 
@@ -334,6 +341,7 @@ pub fn is_won_by(take app: App, steps: [Step]) -> Bool {
     match step.move {
       :go(direction) => app.go(direction)
       :bolt(_) => app.bolt()
+      :kick_off => app.kick_off()
     }
   }
 

@@ -5,12 +5,13 @@ import ./mystery { Mystery }
 import ./view
 import ./walk
 
-type Command = go(Direction) | bolt | undo | restart | hint
+type Command = go(Direction) | bolt | kick_off | undo | restart | hint
 
 fn App.obey(edit self, command: Command) {
   match command {
     :go(direction) => @go(direction)
     :bolt => @bolt()
+    :kick_off => @kick_off()
     :undo => @undo()
     :restart => @restart()
     :hint => @ask_for_hint()
@@ -32,14 +33,14 @@ const up_to_the_bolt = "s3 e13 n2 s5 w12 n6 e3"
 test "no command changes the walk today" {
   var app = after(up_to_the_bolt)
   app.switch_day()
-  app.obey(each(Command.go(:east), :bolt, :undo, :restart, :hint))
+  app.obey(each(Command.go(:east), :bolt, :kick_off, :undo, :restart, :hint))
   expect app.attempt == after(up_to_the_bolt).attempt and app.news is :new_day | :stepped
 }
 
 test "no command changes a solved case" {
   solved = after("{up_to_the_bolt} bolt-w e2 n e2 s e2 s3")
   var app = copy solved
-  app.obey(each(Command.go(:west), :bolt, :undo, :restart, :hint))
+  app.obey(each(Command.go(:west), :bolt, :kick_off, :undo, :restart, :hint))
   expect solved.attempt.is_won() and app == solved
 }
 

@@ -133,6 +133,7 @@ pub fn found_glyph(kind: MarkKind) -> Str {
     :bolt(_) => "╪╪"
     :open_window => "//"
     :ladder => "╞╡"
+    :boots => boots_glyph
   }
 }
 
@@ -145,6 +146,7 @@ pub fn owed_glyph(kind: MarkKind) -> Str {
     :bolt(_) => "[!"
     :open_window => "/!"
     :ladder => "╞!"
+    :boots => "▙!"
   }
 }
 
@@ -241,11 +243,15 @@ pub fn Scene.draw_cell(self, edit frame: Frame, column: Int, row: Int, cell: Cel
   look = @ground(cell, tile)
   frame.put(column, row, " ".repeat(cell_width), look.style)
   if @shows_her and cell == @pose.at {
-    // She takes one column, so that a hint, or a print which is still owed here, shows beside her.
+    // She takes one column, so that a hint, a refusal or what's still owed here shows beside her.
     if cell == @hinted {
       frame.put(column, row, hint_underfoot_glyph, look.style)
+    } else if cell == @refused?.at {
+      frame.put(column + 1, row, "✗", look.style)
     } else if tile.holds_prints() and @owed_glyphs(cell).first() is some(print) {
       frame.put(column + 1, row, print, look.style)
+    } else if @owed.has(Mark { at: cell, kind: :boots }) {
+      frame.put(column, row, look.text, look.style)
     }
 
     frame.put(column, row, "@", Style { color: :numbered(16), background: gold, bold: true })

@@ -35,7 +35,9 @@ fn pictures(app: App, center: Cell) {
     width: :fixed(picture_columns),
     (edit frame) => picture(edit frame, "You found", found, center),
   )
-  refused = board.scene_of(app, :tomorrow)
+
+  // She would stand in front of boots that she kicked off.
+  refused = Scene { ..board.scene_of(app, :tomorrow), shows_her: center != app.attempt.pose().at }
   ui.canvas(
     width: :fixed(picture_columns),
     (edit frame) => picture(edit frame, "This step", refused, center),

@@ -39,6 +39,7 @@ spec fn fits_its_tile(hotel: Hotel, mark: Mark) -> Bool {
     :shards => hotel.tile(mark.at) is some(:vase)
     :bolt(_) => hotel.tile(mark.at) is some(:door)
     :open_window | :ladder => hotel.tile(mark.at) is some(:window(_))
+    :boots => hotel.tile(mark.at) is some(:carpet | :path)
   }
 }
 
@@ -179,6 +180,17 @@ pub proof fn the_dog_and_the_boots_stop_her(hotel: Hotel, past: [Step], directio
   }
 }
 
+pub proof fn the_boots_come_off_on_clean_ground(hotel: Hotel, past: [Step]) {
+  spec before = pose_after(hotel, past)
+  spec outcome = next_step(hotel, past, :kick_off)
+
+  claim (outcome is :done(_))
+    == (before.boots == :worn and hotel.tile(before.at) is some(:carpet | :path))
+  claim if outcome is :done(step) {
+    step.pose == Pose { ..before, boots: :kicked_off } and leaves(outcome, before.at, :boots)
+  }
+}
+
 pub proof fn only_a_crash_moves_the_thief(hotel: Hotel, past: [Step], move: Move) {
   spec before = pose_after(hotel, past)
 
@@ -208,7 +220,9 @@ pub proof fn she_takes_what_she_walks_into(hotel: Hotel, past: [Step], move: Mov
           before.ladder
         }
       and after.boots
-        == if before.boots == :stored and has_moved and after.at == hotel.boots {
+        == if move == :kick_off {
+          Boots.kicked_off
+        } else if before.boots == :stored and has_moved and after.at == hotel.boots {
           Boots.worn
         } else {
           before.boots

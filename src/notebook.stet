@@ -17,6 +17,7 @@ table Heading | label: Str    | sample: MarkKind {
   doors       | "Locked door" | :bolt(:north)
   windows     | "Open window" | :open_window
   ladders     | "Ladder up"   | :ladder
+  boots       | "Boots off"   | :boots
 }
 
 table heading_of(kind: MarkKind) -> Heading {
@@ -26,6 +27,7 @@ table heading_of(kind: MarkKind) -> Heading {
   :bolt(_)      => :doors
   :open_window  => :windows
   :ladder       => :ladders
+  :boots        => :boots
 }
 
 fn tally(marks: [Mark], heading: Heading) -> Int {

@@ -6,7 +6,10 @@ import ./survey
 import ./walk { Mark, times_left }
 
 pub fn is_playable(mystery: Mystery) -> Bool {
-  fits_the_board(mystery.traces) and bolts_are_unambiguous(mystery) and can_all_be_found(mystery)
+  fits_the_board(mystery.traces)
+    and boots_lie_clear(mystery)
+    and bolts_are_unambiguous(mystery)
+    and can_all_be_found(mystery)
 }
 
 // A cell has room to show two prints of either kind, or one mark of another kind.
@@ -14,6 +17,14 @@ fn fits_the_board(traces: [Mark]) -> Bool {
   traces.all(
     mark => traces.count(other => other.at == mark.at) <= if mark.kind.is_print() { 2 } else { 1 }
   )
+}
+
+// Kicked off on something else, they would hide it today, or be hidden. On the dog, they would also
+// let her past it without them.
+fn boots_lie_clear(mystery: Mystery) -> Bool {
+  hotel = mystery.hotel
+  taken = [some(hotel.key), hotel.diary, hotel.ladder, hotel.boots, hotel.thief, hotel.dog]
+  mystery.traces.all(mark => mark.kind != :boots or not taken.has(mark.at))
 }
 
 // The key for bolting doesn't say which door, so only one may be in reach.

@@ -15,6 +15,18 @@ test "a bootprint counts as one of those prints" {
   expect not is_playable(mystery("b:@kD B", "w2 e2 w e4 bolt-w e"))
 }
 
+test "the boots can't be kicked off where something else is shown" {
+  // That's on their own place, the dog, the key, the diary, the ladder and the thief's post.
+  plan = """
+    bgkdLT D B
+    @      ###
+    V#########
+    """
+  x = each(0..=6)
+  case = mystery(plan, "s n2 e6 w{6 - x} kick s e{6 - x} n e2 bolt-w e")
+  expect is_playable(case) == (x == 6)
+}
+
 test "a window can't be both opened and given a ladder" {
   plan = "=WL@kD B"
   expect is_playable(mystery(plan, "w2 e5 bolt-w e"))

@@ -1,6 +1,6 @@
 // Searches every way to finish an attempt.
 import ./attempt { Attempt }
-import ./grid { Cell, Direction }
+import ./grid { Cell }
 import ./mystery { Mystery }
 import ./walk { Mark, Move, Pose, Step }
 
@@ -19,22 +19,20 @@ fn choices(attempt: Attempt) -> List<Choice> {
   pending.push_back((start.at, []))
 
   while pending.pop_front() is some((at, approach)) {
-    for direction in Direction.all {
-      for move in [Move.go(direction), Move.bolt(direction)] {
-        outcome = walk.step_from(attempt.mystery.hotel, attempt.steps, Pose { ..start, at }, move)
-        :done(step) = outcome else continue
-        if step.mark is some(mark) and attempt.times_owed(mark) == 0 { continue }
+    for move in walk.all_moves {
+      outcome = walk.step_from(attempt.mystery.hotel, attempt.steps, Pose { ..start, at }, move)
+      :done(step) = outcome else continue
+      if step.mark is some(mark) and attempt.times_owed(mark) == 0 { continue }
 
-        if step.mark is not none or Pose { ..step.pose, at: start.at } != start {
-          if not found.any(
-            choice => choice.step.pose == step.pose and choice.step.mark == step.mark
-          ) {
-            found.push(Choice { approach, step, target: at.toward(direction) })
-          }
-        } else if not reached.has(step.pose.at) {
-          reached.add(step.pose.at)
-          pending.push_back((step.pose.at, approach + [move]))
+      if step.mark is not none or Pose { ..step.pose, at: start.at } != start {
+        if not found.any(
+          choice => choice.step.pose == step.pose and choice.step.mark == step.mark
+        ) {
+          found.push(Choice { approach, step, target: move.target(at) })
         }
+      } else if not reached.has(step.pose.at) {
+        reached.add(step.pose.at)
+        pending.push_back((step.pose.at, approach + [move]))
       }
     }
   }

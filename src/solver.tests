@@ -1,5 +1,6 @@
 import random { Rng }
 import ./casebook
+import ./grid { Direction }
 import ./hotel
 
 fn after(mystery: Mystery, notation: Str) -> Attempt {
@@ -23,6 +24,11 @@ test "a hint points at the next print, door or strongbox" {
     == :head_for(Cell { x: 10, y: 3 }, :go(:east))
 }
 
+test "a hint points to where the boots come off" {
+  mystery = Mystery(hotel.parse("b@gkD B"), walk.parse_moves("w e5 bolt-w kick e"))
+  expect hint(after(mystery, "w e5 bolt-w e")) == :head_for(Cell { x: 5, y: 0 }, :kick_off)
+}
+
 test "a hint finds the step that lost the case" {
   // She leaves the chapel without the key, and can't go back once she's on the snow.
   expect hint(after(casebook.blue_vase().mystery, "s3 e13 s3 w12")) == :go_back_to(23)
@@ -35,18 +41,20 @@ test "luck is measured, unless a case has too many positions" {
   expect odds_by_luck(casebook.blue_vase().mystery, 5) is none
 }
 
+fn every_move() -> List<Move> {
+  Direction.all.flat_map(direction => [Move.go(direction), Move.bolt(direction)]) + [Move.kick_off]
+}
+
 // Tries every move from every position, one step at a time.
 fn can_be_won(attempt: Attempt) -> Bool {
   var pending: List<Attempt> = [attempt], seen = Set<(Pose, List<Mark>)>()
   while pending.pop() is some(current) {
     if current.is_won() { return true }
-    for direction in Direction.all {
-      for move in [Move.go(direction), Move.bolt(direction)] {
-        var next = copy current
-        if next.advance(move) is none and not seen.has((next.pose(), next.owed())) {
-          seen.add((next.pose(), next.owed()))
-          pending.push(next)
-        }
+    for move in every_move() {
+      var next = copy current
+      if next.advance(move) is none and not seen.has((next.pose(), next.owed())) {
+        seen.add((next.pose(), next.owed()))
+        pending.push(next)
       }
     }
   }
@@ -149,13 +157,23 @@ const sketch = """
   ?V???#???
   """
 
+// The same, with the boots at hand and the dog by the suite.
+const sketch_with_boots = """
+  =W B#?=??
+  .#  ##W#?
+  ?##D##d#?
+  ???g?+???
+  b@k?LW=??
+  ?V?T?#???
+  """
+
 // Wanders a little, and then takes the fewest steps to the necklace, if she still can.
-fn random_mystery(edit rng: Rng) -> Mystery? {
+fn random_mystery(edit rng: Rng, outline: Str) -> Mystery? {
   tiles = "......:::=== V"
   plan =
-    sketch.bytes.map(symbol => if symbol == '?' { tiles[rng.below(tiles.size)] } else { symbol })
+    outline.bytes.map(symbol => if symbol == '?' { tiles[rng.below(tiles.size)] } else { symbol })
   site = hotel.parse(plan.utf8_lossy())
-  moves = Direction.all.flat_map(direction => [Move.go(direction), Move.bolt(direction)])
+  moves = every_move()
 
   var wander = List<Step>()
   for _ in 0..rng.below(30) {
@@ -187,15 +205,16 @@ fn random_mystery(edit rng: Rng) -> Mystery? {
 test "hints agree with a plain search in random hotels" (seed: Int) {
   set_time_limit(120s)
   var rng = random.new(seed)
-  mystery = random_mystery(edit rng) else return
+  mystery = random_mystery(edit rng, each(sketch, sketch_with_boots)) else return
   _ = check_strays(mystery, rng.below(mystery.hidden_walk.size))
 }
 
 test "most random hotels have a case, and both verdicts come up" {
   set_time_limit(120s)
   var rng = random.new(1), case_count = 0, verdicts = Set<Bool>()
+  outline = each(sketch, sketch_with_boots)
   for _ in 0..10 {
-    mystery = random_mystery(edit rng) else continue
+    mystery = random_mystery(edit rng, outline) else continue
     case_count += 1
     verdicts.add_all(check_strays(mystery, 0))
   }

@@ -7,17 +7,19 @@ import ./mystery { Mystery }
 import ./walk { Mark, MarkKind, Move, Obstacle }
 
 table blocked_by(obstacle: Obstacle) -> Str {
-  :solid          => "There's no way through."
-  :thief          => "The thief is in the way, and only a fresh crash will move him."
-  :dog            => "The dog growls, and won't let you by. It knows its master by his boots."
-  :bolted_door    => "The door is bolted, and bolted is how you found it. It has to stay so."
-  :high_window    => "The sill is too high to climb from outside without a ladder."
-  :big_boots      => "You can't climb through a window in these boots. They're far too big."
-  :no_door        => "There's no door beside you to bolt."
-  :no_key         => "The strongbox is locked, and you haven't found its key."
-  :no_combination => "The key turns, but there's a dial too. He must have written the number down."
-  :no_privacy     => "Its hinges will shriek, and the thief will come running. Not while the door is unbolted."
-  :empty_box      => "The strongbox is empty now."
+  :solid           => "There's no way through."
+  :thief           => "The thief is in the way, and only a fresh crash will move him."
+  :dog             => "The dog growls, and won't let you by. It knows its master by his boots."
+  :bolted_door     => "The door is bolted, and bolted is how you found it. It has to stay so."
+  :high_window     => "The sill is too high to climb from outside without a ladder."
+  :big_boots       => "You can't climb through a window in these boots. They're far too big."
+  :no_door         => "There's no door beside you to bolt."
+  :no_boots        => "You aren't wearing the thief's boots."
+  :no_clean_ground => "You can kick off the boots only on a carpet or a swept path."
+  :no_key          => "The strongbox is locked, and you haven't found its key."
+  :no_combination  => "The key turns, but there's a dial too. He must have written the number down."
+  :no_privacy      => "Its hinges will shriek, and the thief will come running. Not while the door is unbolted."
+  :empty_box       => "The strongbox is empty now."
 }
 
 fn contradiction(mystery: Mystery, mark: Mark) -> Text {
@@ -33,6 +35,7 @@ fn contradiction(mystery: Mystery, mark: Mark) -> Text {
     :bolt(_) => "You found this door unbolted, and a bolt once shot stays shot."
     :open_window => "You found this window shut, and you'd leave it hanging open."
     :ladder => "You found no ladder at this window, and climbing in would leave one."
+    :boots => "You found no boots here, and kicking them off would leave them lying."
   }
 }
 
@@ -84,6 +87,9 @@ fn event_at(attempt: Attempt, index: Size) -> Text {
     some(:ladder) => sentences.push(
       "You prop the ladder under the window and climb up. You can face forward again."
     )
+    some(:boots) => sentences.push(
+      "You kick off the boots, and they lie just as you saw them. Your prints are your own again."
+    )
     some(:print(_) | :bootprint(_)) | none => {}
   }
 
@@ -124,6 +130,11 @@ const linger = 6
 
 fn walking(attempt: Attempt) -> Text {
   pose = attempt.pose()
+  if attempt.times_owed(Mark { at: pose.at, kind: :boots }) > 0 {
+    when = if pose.boots == :worn { "When you're ready" } else { "Once you're wearing them" }
+    return "This is where you found the boots lying. {when}, press x to kick them off."
+  }
+
   for side in Direction.all {
     if attempt.times_owed(Mark { at: pose.at.toward(side), kind: :bolt(side) }) > 0 {
       return "This is the door that you found locked from within. When you're ready, press b to bolt it."
@@ -165,6 +176,7 @@ fn clue_at(mystery: Mystery, cell: Cell) -> Str? {
     some(:open_window) =>
       return "A window left open, with your own thread caught on the sill. Why not use the door?"
     some(:ladder) => return "A ladder under a window. You'll have to bring it here yourself, but along which trail, and facing which way?"
+    some(:boots) => return "The thief's boots, kicked off and left lying. But that isn't where he keeps them. Who'd take them off here, and why?"
     some(:print(_) | :bootprint(_)) | none => {}
   }
 
@@ -239,6 +251,8 @@ fn instinct(move: Move, is_underfoot: Bool) -> Text {
       "Your instinct is to walk into the place that's marked {hint_glyph}, heading {direction}."
     :bolt(side) if is_underfoot => "Your instinct is to leave the doorway that's marked {hint_underfoot_glyph}, and bolt it from its {opposite(side)} side."
     :bolt(side) => "Your instinct is to bolt the door that's marked {hint_glyph}, from its {opposite(side)} side."
+    :kick_off if is_underfoot => "Your instinct is to stay in the place that's marked {hint_underfoot_glyph}, and press x to kick off the boots."
+    :kick_off => "Your instinct is to go to the place that's marked {hint_glyph}, and press x to kick off the boots."
   }
 }
 

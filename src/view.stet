@@ -73,6 +73,10 @@ fn game_keys(edit app: App) {
 
 fn tomorrow_keys(edit app: App) {
   if ui.is_pressed(:char('b'), help: "bolt") { app.bolt() }
+  if app.attempt.pose().boots == :worn and ui.is_pressed(:char('x'), help: "unboot") {
+    app.kick_off()
+  }
+
   if ui.is_pressed(:char('u'), help: "undo") or ui.is_pressed(:backspace) { app.undo() }
   if ui.is_pressed(:char('i'), help: "hint") { app.ask_for_hint() }
   if ui.is_pressed(:char('R'), help: "restart") { app.restart() }

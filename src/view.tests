@@ -13,6 +13,7 @@ fn keys_of(moves: [Move]) -> Text {
       :go(:south) => "s"
       :go(:west) => "a"
       :bolt(_) => "b"
+      :kick_off => "x"
     })
     .join("")
 }
@@ -267,16 +268,14 @@ fn routes_to(attempt: Attempt, goal: Cell) -> List<List<Move>> {
   var routes = List<List<Move>>(), reached = Set.of([start.at])
   var pending: List<(Cell, List<Move>)> = [(start.at, [])]
   while pending.pop() is some((at, route)) {
-    for direction in Direction.all {
-      for move in [Move.go(direction), Move.bolt(direction)] {
-        pose = Pose { ..start, at }
-        :done(step) = walk.step_from(attempt.mystery.hotel, attempt.steps, pose, move) else continue
-        if step.mark is not none or Pose { ..step.pose, at } != pose {
-          if at.toward(direction) == goal { routes.push(route + [move]) }
-        } else if not reached.has(step.pose.at) {
-          reached.add(step.pose.at)
-          pending.push((step.pose.at, route + [move]))
-        }
+    for move in walk.all_moves {
+      pose = Pose { ..start, at }
+      :done(step) = walk.step_from(attempt.mystery.hotel, attempt.steps, pose, move) else continue
+      if step.mark is not none or Pose { ..step.pose, at } != pose {
+        if move.target(at) == goal { routes.push(route + [move]) }
+      } else if not reached.has(step.pose.at) {
+        reached.add(step.pose.at)
+        pending.push((step.pose.at, route + [move]))
       }
     }
   }
@@ -288,6 +287,7 @@ fn words_for(move: Move) -> Text {
   match move {
     :go(direction) => "heading {direction}"
     :bolt(side) => "from its {grid.opposite(side)} side"
+    :kick_off => "kick off the boots"
   }
 }
 
@@ -468,6 +468,7 @@ table as_found(kind: MarkKind) -> Str {
   :bolt(_)           => "╪╪"
   :open_window       => "//"
   :ladder            => "╞╡"
+  :boots             => "▙▙"
 }
 
 test "once she has walked everywhere, the board shows every trace in its place" {
@@ -525,12 +526,10 @@ fn contradictions_up_to(last_case: Int) -> Map<Text, App> {
     var app = App(number)
     app.switch_day()
     for step in copy app.attempt.mystery.hidden_walk {
-      for direction in Direction.all {
-        for move in [Move.go(direction), Move.bolt(direction)] {
-          var strayed = copy app
-          make(edit strayed, move)
-          if strayed.contradiction() is not none { games[story.narrate(strayed)] = strayed }
-        }
+      for move in walk.all_moves {
+        var strayed = copy app
+        make(edit strayed, move)
+        if strayed.contradiction() is not none { games[story.narrate(strayed)] = strayed }
       }
 
       make(edit app, step.move)
@@ -541,7 +540,11 @@ fn contradictions_up_to(last_case: Int) -> Map<Text, App> {
 }
 
 fn make(edit app: App, move: Move) {
-  if move is :go(direction) { app.go(direction) } else { app.bolt() }
+  match move {
+    :go(direction) => app.go(direction)
+    :bolt(_) => app.bolt()
+    :kick_off => app.kick_off()
+  }
 }
 
 test "from 40 by 16 up, a contradiction has its whole sentence, and its pictures if they fit" {

@@ -6,7 +6,15 @@ import ./hotel { Hotel }
 part laws
 
 // Going toward the strongbox opens it.
-pub type Move = go(Direction) | bolt(Direction)
+pub type Move = go(Direction) | bolt(Direction) | kick_off
+
+pub const all_moves: List<Move> =
+  Direction.all.flat_map(side => [Move.go(side), Move.bolt(side)]) + [Move.kick_off]
+
+// The cell that this move acts on, if she makes it from `at`.
+pub fn Move.target(self, at: Cell) -> Cell {
+  if self is :go(side) | :bolt(side) { at.toward(side) } else { at }
+}
 
 pub type MarkKind =
   | print(toes: Direction)
@@ -15,6 +23,7 @@ pub type MarkKind =
   | bolt(facing: Direction)
   | open_window
   | ladder
+  | boots
 
 // Whether it's a print of either kind.
 pub fn MarkKind.is_print(self) -> Bool { self is :print(_) | :bootprint(_) }
@@ -24,8 +33,8 @@ pub data Mark { at: Cell, kind: MarkKind }
 // She takes up the ladder by walking into it, and can only put it down at a window.
 pub type Ladder = stored | hauled | placed
 
-// She puts on the thief's boots by walking into them.
-pub type Boots = stored | worn
+// She puts on the thief's boots by walking into them, but only once.
+pub type Boots = stored | worn | kicked_off
 
 // Where she is, what she has, and where the thief is.
 pub data Pose {
@@ -49,6 +58,8 @@ pub type Obstacle =
   | high_window
   | big_boots
   | no_door
+  | no_boots
+  | no_clean_ground
   | no_key
   | no_combination
   | no_privacy
@@ -154,6 +165,7 @@ pub fn step_from(hotel: Hotel, past: [Step], pose: Pose, move: Move) -> Outcome 
   match move {
     :go(direction) => go(hotel, past, pose, direction)
     :bolt(direction) => bolt(hotel, past, pose, direction)
+    :kick_off => kick_off(hotel, pose)
   }
 }
 
@@ -225,6 +237,17 @@ fn bolt(hotel: Hotel, past: [Step], pose: Pose, direction: Direction) -> Outcome
   :done(Step { move: :bolt(direction), pose, mark: Mark { at: door, kind: :bolt(direction) } })
 }
 
+fn kick_off(hotel: Hotel, pose: Pose) -> Outcome {
+  if pose.boots != :worn { return :blocked(:no_boots) }
+  if hotel.tile(pose.at) is not some(:carpet | :path) { return :blocked(:no_clean_ground) }
+
+  :done(Step {
+    move: :kick_off,
+    pose: Pose { ..pose, boots: :kicked_off },
+    mark: Mark { at: pose.at, kind: :boots },
+  })
+}
+
 pub data IllegalMove { index: Size, obstacle: Obstacle }
 
 // Makes these moves from dawn.
@@ -244,8 +267,8 @@ pub fn perform(hotel: Hotel, moves: [Move]) -> List<Step> {
 
 pub data UnknownMove { word: Text }
 
-// Reads moves such as "e3 n bolt-w", which goes east three times, north once, and then bolts the
-// door to the west.
+// Reads moves such as "e3 n bolt-w kick", which goes east three times and north once, bolts the
+// door to the west, and kicks off the boots.
 pub fn parse_moves(notation: Str) -> List<Move> {
   var moves = List<Move>()
   for word in notation.words() {
@@ -256,6 +279,7 @@ pub fn parse_moves(notation: Str) -> List<Move> {
 }
 
 fn parse_word(word: Str) -> List<Move>? {
+  if word == "kick" { return [:kick_off] }
   if word.strip_prefix("bolt-") is some(side) { return [:bolt(try direction_named(side))] }
 
   letter = word.first_bytes(1)

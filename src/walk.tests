@@ -111,5 +111,13 @@ test "in the boots, no window lets her by" {
   expect walked(notation, plan) fails IllegalMove { obstacle: :big_boots, .. }
 }
 
+test "the boots come off only on a carpet or a path, and can't be put on again" {
+  plan = "b@=.:+VkD"
+  expect marks("w e kick", plan) == [mark(1, 0, :boots)]
+  expect marks("w e2 kick w2 e3", plan) == [mark(2, 0, :boots), mark(3, 0, :print(:east))]
+  expect walked("w e{each(3..=6)} kick", plan) fails IllegalMove { obstacle: :no_clean_ground, .. }
+  expect walked(each("kick", "w e kick kick"), plan) fails IllegalMove { obstacle: :no_boots, .. }
+}
+
 expect parse_moves("e2 n bolt-w") == [:go(:east), :go(:east), :go(:north), :bolt(:west)]
 expect parse_moves(each("x", "ee", "bolt-", "é")) fails UnknownMove { .. }
