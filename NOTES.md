@@ -20,12 +20,13 @@ These hold for every plot, and for bootprints and kicked-off boots as for any ot
 - Traces are compared by place, kind and direction, and not by their order. Until a case is solved, only a hint can give that order away.
 - A trace that she didn't find today still binds her, and she's warned of that in the morning. She keeps finding traces as she walks tomorrow.
 - Going back to today keeps tomorrow's walk, and the story goes on from there when she returns. She can't take or change anything today, but may climb a ladder that's already at a window.
+- Today she remarks on the nearest clue within two steps, and on kicked-off boots within two steps as well. A bootprint that she's standing on comes before those.
 - She sees five steps away, through anything but walls.
 - The ladder can be put down only at a window, where it stays. Undo is the way to be rid of it.
 - A hint marks a cell, and says which way to enter it, or from which side to bolt it, or to kick off the boots there. Doing just that never loses the case. The mark is `**`, or `@*` if she's standing there.
 - A cell never holds more than two prints, counting bootprints, or one mark of another kind, and only one door is in reach wherever she has to bolt one.
 - The boots are never found kicked off on the dog, on the thief's post, or where anything lies in the morning. So `x` on the dog is always a contradiction.
-- `x` does nothing unless she's wearing the boots, and is only listed among the keys then. A doorway and a broken vase aren't carpet, so it's refused there. Kicking them off is a step, which undo takes back.
+- `x` does nothing unless she's wearing the boots, and is only listed among the keys then, in place of the arrows. A doorway and a broken vase aren't carpet, so it's refused there. Kicking them off is a step, which undo takes back.
 - She's told of `x` wherever it's owed, even before she has put the boots on.
 - In a vase's reason, the things that she may have yet to pick up are the key, the diary, the ladder and the boots. The strongbox counts until she has emptied it. A way past the dog is a way there, and one through a bolted door isn't.
 - Neighboring numbers never share a plot. Any 40 invented cases in a row have at least ten plots, and each twist is in at least eight of them and missing from at least eight.

@@ -55,7 +55,7 @@ test "with no door beside her, she's told so" {
 }
 
 test "the hidden walk wins after a false start, and half of it doesn't" {
-  var app = App(each(1..=6))
+  var app = App(each(1..=7))
   app.switch_day()
   app.go(:south)
   app.switch_day()

@@ -25,7 +25,7 @@ fn written(plan: Str, hidden_walk: Str) -> Mystery {
   mystery
 }
 
-pub const written_count = 4
+pub const written_count = 5
 
 // The first case is number 1.
 pub type Number = Int where it >= 1
@@ -38,6 +38,7 @@ pub fn open(number: Number) -> Case {
     2 => nervous_man()
     3 => no_way_out()
     4 => second_crash()
+    5 => strangers_boots()
     else => invent(number)
   }
 }
@@ -206,6 +207,32 @@ fn second_crash() -> Case {
         w6 s3 w2 e s4 e5 n e n6 e10 s w2 n w5 s6 w4 s3 w7
         e3 s e4 n4 e5 n2 w n4 w10 bolt-e w n w2 s w2 s6 e9
         """,
+    ),
+  }
+}
+
+fn strangers_boots() -> Case {
+  Case {
+    title: "A Stranger's Boots",
+    briefing: "The thief has left his dog on guard, and this time yours aren't the only prints in the snow. Who is the stranger in the big boots, and what does he want here?",
+    signs: [sign(3, 1, "SUITE"), sign(11, 1, "LOBBY"), sign(20, 1, "CHAPEL"), sign(3, 9, "PORCH")],
+    mystery: written(
+      """
+        ^^.......................^^
+        ^.###############..######.^
+        ..#   ####o    o#..# Y V#..
+        ..W B D g    @  +..+    #..
+        ..#   ####      #..##+###..
+        ..#########+#####....=.....
+        ...=========.........=.....
+        ..^........===....====..^..
+        ...........=...............
+        ..######...=....^^........^
+        ..#b   +...=...^^^^.....^^^
+        ^.#o   #........^......^^^^
+        ^^######..............^^^^^
+        """,
+      "e8 n s5 w10 s3 w8 e6 n4 e2 n3 w6 bolt-e w n w2 s kick w2 s3 e",
     ),
   }
 }

@@ -10,7 +10,7 @@ import ./view
 
 // Solve a case while leaving exactly the traces that you found the day before.
 data Options {
-  // the case to begin with: 1 to 4 teach the game, and the rest never run out
+  // the case to begin with: 1 to 5 teach the game, and the rest never run out
   case: casebook.Number = 1,
 }
 

@@ -49,6 +49,6 @@ test "a door behind the thief has to be in sight too" {
 }
 
 test "what can be seen is just what she sees by walking everywhere" {
-  case = casebook.open(each(1..=8)).mystery
+  case = casebook.open(each(1..=9)).mystery
   expect survey.all_that_can_be_seen(case) == survey_everything(case).seen
 }

@@ -29,6 +29,8 @@ fn reason(hotel: Hotel, past: [Step], step: Step) -> Str? {
       "I took a window to keep clear of the thief."
     some(:open_window) => "I took a window because I'd found it open."
     some(:ladder) => "I walked backward to haul the ladder there."
+    _ if step.pose.boots == :worn and before.boots == :stored =>
+      "I wore the thief's boots to get past his dog."
     _ if takes_key => "I went out of my way for the key."
     _ if step.pose.has_diary and not before.has_diary => "I wanted the diary for its combination."
     else => none
@@ -45,9 +47,10 @@ fn is_cut_off_by_thief(hotel: Hotel, past: [Step], pose: Pose) -> Bool {
     and not has_way_out(hotel, past, pose.at, pose.thief)
 }
 
+// A way past the dog doesn't count.
 fn has_way_out(hotel: Hotel, past: [Step], from: Cell, thief: Cell?) -> Bool {
   can_reach(hotel, from, tile => tile is :snow | :path, is_barred: cell => {
-    cell == thief or (hotel.tile(cell) == :door and walk.is_marked(past, cell))
+    cell == thief or cell == hotel.dog or (hotel.tile(cell) == :door and walk.is_marked(past, cell))
   })
 }
 

@@ -83,7 +83,9 @@ fn check_every_window(hotel: Hotel, suite_window: Cell) -> Set<Text> {
           can_walk_outdoors(hotel, past, alone) and not can_walk_outdoors(hotel, past, pose)
         if text == thief_reason { expect is_thief_in_the_way }
         if text == bolt_reason {
-          expect can_walk_outdoors(hotel, [], alone) and not can_walk_outdoors(hotel, past, alone)
+          // The boots take her past any dog, as they did on her way in.
+          booted = Pose { ..alone, boots: :worn }
+          expect can_walk_outdoors(hotel, [], booted) and not can_walk_outdoors(hotel, past, booted)
         }
 
         expect text
@@ -103,7 +105,7 @@ fn check_every_window(hotel: Hotel, suite_window: Cell) -> Set<Text> {
 
 test "a window's reason is the first that fits, wherever the thief is and whichever door is bolted" {
   set_time_limit(120s)
-  mystery = casebook.open(each(1..=10)).mystery
+  mystery = casebook.open(each(1..=11)).mystery
 
   // Every hidden walk ends by leaving the suite.
   suite_window = mystery.traces.last_where(mark => mark.kind == :open_window)?.at
@@ -123,4 +125,17 @@ test "the same holds of a hall with two windows and two ways out, one past a vas
     ..=........
     """
   expect check_every_window(hotel.parse(plan), Cell { x: 6, y: 1 }).size == 3
+}
+
+test "a way past the dog isn't a way outdoors" {
+  // With the thief by the east door, the only other way out is past the dog.
+  plan = """
+    .....=.....
+    .####W####.
+    .+ g @   +.
+    .####D####.
+    .#Bbk    W.
+    .#########.
+    """
+  expect check_every_window(hotel.parse(plan), Cell { x: 9, y: 4 }).has(thief_reason)
 }

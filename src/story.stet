@@ -194,12 +194,17 @@ fn clue_at(mystery: Mystery, cell: Cell) -> Str? {
 // She remarks on the nearest clue that's within this many steps.
 const reach = 2
 
-fn nearest_clue(app: App) -> Str? {
+fn nearest_clue(app: App) -> Text? {
   at = app.survey.at
   mystery = app.attempt.mystery
   near = app.survey.seen.keys()
     .filter(cell => cell.distance(at) <= reach and clue_at(mystery, cell) is not none)
-  clue_at(mystery, try near.min_by(cell => cell.distance(at)))
+  nearest = try near.min_by(cell => cell.distance(at))
+
+  // Boots that lie inside a window are never nearer than it is, so she remarks on both.
+  boots =
+    near.filter(cell => cell != nearest and mystery.traces.has(Mark { at: cell, kind: :boots }))
+  ([nearest] + boots).filter_map(cell => clue_at(mystery, cell)).join(" ")
 }
 
 fn unfound_count(app: App) -> Int {

@@ -37,13 +37,16 @@ pub fn show(edit app: App) {
 
   if app.is_asking_to_quit { question_keys(edit app) } else { game_keys(edit app) }
   ui.row(height: :fixed(1), gap: 2, padding: (1, 0), () => {
-    if not app.is_asking_to_quit {
+    // The key for the boots needs this room.
+    if not app.is_asking_to_quit and not is_wearing_boots(app) {
       ui.styled_text([Run { text: "arrows" }, Run { text: " walk", style: Style { dim: true } }])
     }
 
     ui.key_help()
   })
 }
+
+fn is_wearing_boots(app: App) -> Bool { app.day == :tomorrow and app.attempt.pose().boots == :worn }
 
 fn question_keys(edit app: App) {
   if ui.is_pressed(:char('y'), help: "quit") { ui.quit() }
@@ -73,9 +76,7 @@ fn game_keys(edit app: App) {
 
 fn tomorrow_keys(edit app: App) {
   if ui.is_pressed(:char('b'), help: "bolt") { app.bolt() }
-  if app.attempt.pose().boots == :worn and ui.is_pressed(:char('x'), help: "unboot") {
-    app.kick_off()
-  }
+  if is_wearing_boots(app) and ui.is_pressed(:char('x'), help: "kick off") { app.kick_off() }
 
   if ui.is_pressed(:char('u'), help: "undo") or ui.is_pressed(:backspace) { app.undo() }
   if ui.is_pressed(:char('i'), help: "hint") { app.ask_for_hint() }

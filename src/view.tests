@@ -74,7 +74,7 @@ test "coming back from today, she isn't told that her broken vase is whole" {
 
 test "a look back at today leaves tomorrow's screen as it was, at any point of a walk" {
   set_time_limit(120s)
-  var app = App(each(1..=5))
+  var app = App(each(1..=6))
   var screen = press(edit app, "\r")
   for step in copy app.attempt.mystery.hidden_walk {
     if app.attempt.is_won() { break }
@@ -294,8 +294,12 @@ fn words_for(move: Move) -> Text {
 // Cases 14, 16 and 29 each have a marked cell that can be entered two ways, of which one loses.
 test "a player who does just what the hints show wins" {
   set_time_limit(120s)
-  var app = App(each(1, 2, 3, 4, 5, 6, 7, 14, 16, 29))
+  var app = App(each(1, 2, 3, 4, 5, 6, 7, 8, 14, 16, 29))
   _ = press(edit app, "\r")
+  follow_hints(edit app)
+}
+
+fn follow_hints(edit app: App) {
   while not app.attempt.is_won() {
     screen = press(edit app, "i")
     words = screen.words().list().join(" ")
@@ -343,11 +347,22 @@ fn summing_up(screen: Str) -> List<Text> {
 }
 
 test "a thief who's in nobody's way isn't why she took a window" {
-  var app = App(5)
-  typed = repeated("d5 w4 d2 s2 d s d3 s5 d s4 a4 d4 w2 a w2 a15 s4 a5 w a d s d5 s d5 w d3 w3 d")
-    + repeated("w5 a3 w a7 d a s2 a4 w2 a w a3 s3 d4 w2 b w")
-  reasons = summing_up(press(edit app, "\r" + typed))
-  expect reasons.size == 6 and reasons[4] == "I took a window because I'd found it open."
+  var app = App(6)
+  mystery = copy app.attempt.mystery
+  moves = mystery.hidden_walk.map(step => step.move)
+  bolt = moves.find_where(move => move is :bolt(_)) else panic("she bolts the door")
+  _ = press(edit app, "\r" + keys_of(moves[..bolt]))
+
+  // She opens the suite's window before she bolts its door, and steps back in.
+  window =
+    mystery.traces.last_where(mark => mark.kind == :open_window) else panic("she leaves by one")
+  some(:window(outward)) = mystery.hotel.tile(window.at) else panic("it's a window")
+  _ = press(edit app, keys_of(routes_to(app.attempt, window.at)[0] + [:go(grid.opposite(outward))]))
+  follow_hints(edit app)
+
+  expect mystery.hotel.thief is not none
+  expect summing_up(press(edit app, "")).last_items(2)
+    == ["I took a window because I'd found it open.", "I locked myself in to rob the box in peace."]
 }
 
 test "the suite's bolt isn't why she took the study's window" {
@@ -387,7 +402,7 @@ test "an event lingers for a few steps, and she's told when she can bolt the doo
 
 test "every case can be solved from the keyboard, and nothing is cut off on the way" {
   set_time_limit(120s)
-  var app = App(each(1..=5))
+  var app = App(each(1..=6))
   expect not press(edit app, "").contains("…") and not press(edit app, "\r").contains("…")
   solution = app.attempt.mystery.hidden_walk
   for step in solution {
@@ -429,7 +444,7 @@ fn marker_spoken_of(screen: Str) -> Text {
 
 test "the mark that a hint speaks of is on the board, wherever she is and on any screen" {
   set_time_limit(120s)
-  var app = App(each(1, 2, 3, 5))
+  var app = App(each(1, 2, 3, 5, 6))
   _ = press(edit app, "\r")
   for step in copy app.attempt.mystery.hidden_walk {
     if app.attempt.is_won() { break }
@@ -473,7 +488,7 @@ table as_found(kind: MarkKind) -> Str {
 
 test "once she has walked everywhere, the board shows every trace in its place" {
   set_time_limit(120s)
-  var app = App(each(1..=10))
+  var app = App(each(1..=11))
   mystery = app.attempt.mystery
   for direction in helpers.tour(mystery) { app.go(direction) }
   screen = press(edit app, "")
@@ -487,7 +502,7 @@ test "once she has walked everywhere, the board shows every trace in its place" 
 
 test "every refusal beside the hidden walk crosses out the mark that was refused" {
   set_time_limit(120s)
-  var app = App(each(1..=5)), refusal_count = 0
+  var app = App(each(1..=6)), refusal_count = 0
   _ = press(edit app, "\r")
   mystery = app.attempt.mystery
   for step in mystery.hidden_walk {
@@ -550,7 +565,7 @@ fn make(edit app: App, move: Move) {
 test "from 40 by 16 up, a contradiction has its whole sentence, and its pictures if they fit" {
   set_time_limit(120s)
   rows = each(16, 24)
-  for sentence, game in contradictions_up_to(last_case: 10) {
+  for sentence, game in contradictions_up_to(last_case: 11) {
     var app = copy game
     for columns in 40..=80 {
       screen = press(edit app, "", (columns, rows))
@@ -718,4 +733,127 @@ test "no single key loses her walk" {
     // At worst, undo took back the last step.
     expect app.attempt.steps.first_items(steps.size - 1) == steps[..steps.size - 1]
   }
+}
+
+// Case 5 after these keys, which begin tomorrow.
+fn strangers_boots(typed: Str) -> App {
+  var app = App(5)
+  _ = press(edit app, "\r" + repeated(typed))
+  app
+}
+
+const into_the_boots = "d8 w s5 a10 s3 a8"
+const past_the_dog = "d8 w s5 a10 s3 a8 d6 w4 d2 w3 a6"
+
+test "the case after the fourth is A Stranger's Boots" {
+  var app = App(4)
+  screen = press(edit app, "\r" + keys_around_the_thief() + "\r")
+  expect screen.contains("Case 5: A Stranger's Boots · TODAY")
+  expect ["SUITE", "LOBBY", "CHAPEL", "PORCH"].all(room => screen.contains(room))
+}
+
+test "the stranger's trail is hers" {
+  var app = strangers_boots("{past_the_dog} b a w a2 s x a2 s3")
+  screen = press(edit app, "")
+  expect screen.contains("Footprints    13/14") and screen.contains("Bootprints      5/5 ✓")
+  for trace in ["Broken vase", "Locked door", "Open window", "Boots off"] {
+    expect screen.contains("{trace.pad_end(16)}1/1 ✓")
+  }
+
+  expect summing_up(press(edit app, "d")) == [
+    "I broke the vase for the key inside it.",
+    "I wore the thief's boots to get past his dog.",
+    "I locked myself in to rob the box in peace.",
+    "I left by the window, as the door was bolted.",
+  ]
+  expect app.attempt.steps == app.attempt.mystery.hidden_walk
+}
+
+test "she steps over the dog today, and it blocks her tomorrow" {
+  var app = App(5)
+  expect press(edit app, repeated("a6")).contains("╪╪@ Dg")
+
+  screen = press(edit app, "\r" + repeated("a5"))
+  expect screen.contains("Dg@") and screen.contains("The dog growls")
+  expect not screen.contains("Contradiction!") and app.attempt.steps.size == 4
+  expect press(edit app, "x") == screen
+}
+
+test "today shows the boots in both places, and she remarks on them, the dog and the bootprints" {
+  (typed, remark) = each(
+    ("a4", "The thief's dog"),
+    ("a2 s3 a10 w3", "The thief's boots, kicked off"),
+    ("a2 s7 a", "Your own boot"),
+    ("a2 s7 a2", "A stranger's bootprint"),
+    ("a2 s7 a7", "The thief's boots, where they will be in the morning"),
+  )
+  var app = App(5)
+  expect press(edit app, repeated(typed)).contains(remark)
+
+  app = App(5)
+  for direction in helpers.tour(app.attempt.mystery) { app.go(direction) }
+  screen = press(edit app, "")
+  expect glyphs_at(screen, app.survey.at, Cell { x: 3, y: 10 }) == "▙▙"
+  expect glyphs_at(screen, app.survey.at, Cell { x: 3, y: 3 }) == "▙▙"
+  expect screen.contains("⇑  Bootprints      5/5 ✓") and screen.contains("▙▙ Boots off       1/1 ✓")
+}
+
+test "a bootprint can't stand in for her own print" {
+  var app = strangers_boots("a2 s7 a8 d6 w4 d2 w3 d6")
+  screen = press(edit app, "", (40, 16))
+  expect words_in(screen.lines()).contains(
+    "Contradiction! You found your own print pointing east, but would leave a bootprint pointing east."
+  )
+  expect press(edit app, "i").contains("You went wrong 28 steps ago")
+  _ = press(edit app, "i")
+  expect app.attempt.pose() == Pose { at: Cell { x: 11, y: 10 }, thief: none }
+}
+
+test "a cell shows a print and a bootprint, each owed or left" {
+  var app = strangers_boots("d8 w s5 a10 s3")
+  expect press(edit app, "").contains("[]←⇒←⇒← @")
+  expect press(edit app, repeated("a8")).contains("[]⇒◂⇒◂◂ ░░")
+  expect press(edit app, repeated("d6 w")).contains("[]◂▷◂▷◂ ░░")
+}
+
+test "the boots can't be kicked off on snow, nor where they weren't found" {
+  var app = strangers_boots("{into_the_boots} d6 w")
+  before = copy app.attempt
+  expect not press(edit app, "x").contains("Contradiction!") and app.attempt == before
+
+  screen = press(edit app, repeated("w3 x"))
+  expect screen.contains("Contradiction!") and screen.contains("You found no boots here")
+  expect screen.contains("░░@✗░░") and screen.contains("░░▙▙░░")
+  expect app.attempt.pose().boots == :worn
+}
+
+test "kicking off the boots on the dog doesn't get her past it without them" {
+  var app = strangers_boots("{into_the_boots} d6 w4 d2 w3 a3")
+  expect press(edit app, "x").contains("Contradiction!") and app.attempt.pose().boots == :worn
+}
+
+test "she's told of x where it's owed, and a hint and undo know of it" {
+  var app = strangers_boots("{past_the_dog} b a w a2 s")
+  screen = press(edit app, "")
+  expect app.attempt.pose().has_necklace
+    and words_in(screen.lines()).contains("press x to kick them off")
+  expect screen.contains("@!") and screen.contains("x kick off") and screen.contains("q quit")
+
+  before = copy app.attempt
+  expect press(edit app, "a").contains("You can't climb") and app.attempt == before
+
+  hinted = press(edit app, "i")
+  expect find_on_board(hinted, '*') == find_on_board(hinted, '@')
+  expect words_in(hinted.lines()).contains("press x to kick off the boots")
+
+  expect press(edit app, "x").contains("Boots off       1/1 ✓")
+  expect press(edit app, "u").contains("Boots off       0/1") and app.attempt == before
+}
+
+test "once the boots are off, they stay off, and the dog blocks her" {
+  var app = strangers_boots("{past_the_dog} w a2 s x w d2 s d3")
+  expect press(edit app, "").contains("The dog growls")
+
+  screen = press(edit app, repeated("a2 w a2 s a d w d2 s b a w a2 s a2 s3 d"))
+  expect summing_up(screen)[2] == "I took a window because I'd found it open."
 }
