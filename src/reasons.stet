@@ -1,7 +1,7 @@
 // The detective's summing up: why she did each odd thing on a walk.
 import ./attempt { Attempt }
 import ./grid { Cell, Direction }
-import ./hotel { Hotel, Tile }
+import ./hotel { Hotel }
 import ./walk { Pose, Step }
 
 pub fn of(attempt: Attempt) -> List<Text> {
@@ -18,6 +18,8 @@ fn reason(hotel: Hotel, past: [Step], step: Step) -> Str? {
   takes_key = step.pose.has_key and not before.has_key
   match step.mark?.kind {
     some(:shards) if takes_key => "I broke the vase for the key inside it."
+    some(:shards) if not is_kept_from_something(hotel, past, before) =>
+      "I broke a vase because I'd found it broken."
     some(:shards) if before.thief == hotel.thief =>
       "I broke a vase to draw the thief from his post."
     some(:shards) => "I broke another to get him out of my way."
@@ -38,27 +40,76 @@ fn reason(hotel: Hotel, past: [Step], step: Step) -> Str? {
 }
 
 fn is_in_suite(hotel: Hotel, at: Cell) -> Bool {
-  can_reach(hotel, at, tile => tile == :strongbox, is_barred: cell => hotel.tile(cell) == :door)
+  can_reach(
+    hotel,
+    at,
+    cell => hotel.tile(cell) == :strongbox,
+    is_barred: cell => hotel.tile(cell) == :door,
+  )
 }
 
-// Whether she could get outdoors without a window, but only through the place where he stands.
+// Whether the thief stands in her only way to the strongbox, or to something that she has yet to
+// pick up.
+fn is_kept_from_something(hotel: Hotel, past: [Step], pose: Pose) -> Bool {
+  if not pose.has_necklace
+      and is_thief_in_only_way(hotel, past, pose, cell => hotel.tile(cell) == :strongbox) {
+    return true
+  }
+
+  things = [
+    (some(hotel.key), pose.has_key),
+    (hotel.diary, pose.has_diary),
+    (hotel.ladder, pose.ladder != :stored),
+    (hotel.boots, pose.boots != :stored),
+  ]
+  things.any(
+    ((place, is_taken)) => not is_taken
+      and is_thief_in_only_way(hotel, past, pose, cell => cell == place)
+  )
+}
+
+// Whether she could get outdoors without a window or passing the dog, but only through the place
+// where he stands.
 fn is_cut_off_by_thief(hotel: Hotel, past: [Step], pose: Pose) -> Bool {
-  has_way_out(hotel, past, pose.at, thief: none)
-    and not has_way_out(hotel, past, pose.at, pose.thief)
+  is_thief_in_only_way(
+    hotel,
+    past,
+    pose,
+    cell => hotel.tile(cell) is some(:snow | :path),
+    avoiding: hotel.dog,
+  )
 }
 
-// A way past the dog doesn't count.
-fn has_way_out(hotel: Hotel, past: [Step], from: Cell, thief: Cell?) -> Bool {
-  can_reach(hotel, from, tile => tile is :snow | :path, is_barred: cell => {
-    cell == thief or cell == hotel.dog or (hotel.tile(cell) == :door and walk.is_marked(past, cell))
-  })
+fn is_thief_in_only_way(
+  hotel: Hotel,
+  past: [Step],
+  pose: Pose,
+  is_goal: fn(Cell) -> Bool,
+  avoiding: Cell? = none,
+) -> Bool {
+  can_reach(
+    hotel,
+    pose.at,
+    is_goal,
+    is_barred: cell => cell == avoiding or is_bolted(hotel, past, cell),
+  )
+    and not can_reach(
+      hotel,
+      pose.at,
+      is_goal,
+      is_barred: cell => cell == pose.thief or cell == avoiding or is_bolted(hotel, past, cell),
+    )
 }
 
-// Whether there's a way to such a tile that uses no window, whatever marks it would leave.
+fn is_bolted(hotel: Hotel, past: [Step], cell: Cell) -> Bool {
+  hotel.tile(cell) == :door and walk.is_marked(past, cell)
+}
+
+// Whether there's a way to such a cell that uses no window, whatever marks it would leave.
 fn can_reach(
   hotel: Hotel,
   from: Cell,
-  is_goal: fn(Tile) -> Bool,
+  is_goal: fn(Cell) -> Bool,
   is_barred: fn(Cell) -> Bool,
 ) -> Bool {
   var reached = Set.of([from]), pending: List<Cell> = [from]
@@ -67,7 +118,7 @@ fn can_reach(
       next = at.toward(direction)
       tile = hotel.tile(next) else continue
       if reached.has(next) or is_barred(next) { continue }
-      if is_goal(tile) { return true }
+      if is_goal(next) { return true }
       if tile is :wall | :fir | :furniture | :strongbox | :window(_) { continue }
       reached.add(next)
       pending.push(next)

@@ -11,6 +11,17 @@ fn reasons_for(number: casebook.Number) -> List<Text> {
 }
 
 test "each odd trace gets its reason, in the order of the walk" {
+  expect reasons_for(1) == [
+    "I broke the vase for the key inside it.",
+    "I locked myself in to rob the box in peace.",
+    "I left by the window, as the door was bolted.",
+  ]
+  expect reasons_for(2) == [
+    "I went out of my way for the key.",
+    "I broke a vase to draw the thief from his post.",
+    "I locked myself in to rob the box in peace.",
+    "I left by the window, as the door was bolted.",
+  ]
   expect reasons_for(3) == [
     "I walked backward to haul the ladder there.",
     "I broke the vase for the key inside it.",
@@ -26,6 +37,49 @@ test "each odd trace gets its reason, in the order of the walk" {
     "I locked myself in to rob the box in peace.",
     "I left by the window, as the door was bolted.",
   ]
+}
+
+const post_reason = "I broke a vase to draw the thief from his post."
+const another_reason = "I broke another to get him out of my way."
+const broken_reason = "I broke a vase because I'd found it broken."
+
+// The reason for the last of these moves.
+fn last_reason(plan: Str, notation: Str) -> Text? {
+  site = hotel.parse(plan)
+  steps = walk.perform(site, walk.parse_moves(notation))
+  reason(site, steps[..steps.size - 1], steps[steps.size - 1])
+}
+
+test "a vase is put down to a thief who keeps her from the strongbox or from something to pick up" {
+  expect last_reason(each("V@TkDB", "V@kTDB", "V@TgDB\n#k####"), "w") == post_reason
+  expect last_reason("BDk@T{each("d", "L", "b")}\n###V##", "s") == post_reason
+}
+
+test "a thief who's absent, guards nothing or can be walked around isn't why she broke a vase" {
+  plan = each("V@kDB", "V@ T \n#kDB#", "V@T DB\n#k  ##", "V@T DB\n#kg ##")
+  expect last_reason(plan, "w") == broken_reason
+}
+
+test "a window isn't a way around the thief, and a bolted door isn't either" {
+  expect last_reason("V@TkDB\n#W#W##\n......", "w") == post_reason
+  plan = "V@T DB\n#+k ##"
+  expect last_reason(plan, "w") == broken_reason and last_reason(plan, "bolt-s w") == post_reason
+}
+
+test "a second vase is put down to him only if the first brought him into her way" {
+  expect last_reason("V @VkDB\n##T####", "e w3") == another_reason
+  expect last_reason("V @kDB\n#TV###", "s n w2") == broken_reason
+}
+
+test "he isn't blamed for keeping her from what she already has" {
+  // She breaks the first vase on her way to the diary, and goes back by the window.
+  plan = """
+    dV@kDB
+    W#V#T#
+    ==+###
+    """
+  expect last_reason(plan, "w e s") == another_reason
+  expect last_reason(plan, "w2 s2 e2 n") == broken_reason
 }
 
 const bolt_reason = "I left by the window, as the door was bolted."
