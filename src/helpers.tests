@@ -1,6 +1,7 @@
 import ./grid { Cell, Direction }
 import ./mystery { Mystery }
 import ./survey { Survey }
+import ./walk { Mark, Move, Pose, Step }
 
 // The steps that take her everywhere that she can go today, and back.
 pub fn tour(mystery: Mystery) -> List<Direction> {
@@ -33,4 +34,40 @@ pub fn survey_everything(mystery: Mystery) -> Survey {
   var survey = Survey(mystery.hotel)
   for direction in tour(mystery) { survey.go(mystery, direction) }
   survey
+}
+
+// Whether a legal walk gets the necklace with a crash fewer than the traces show, or without the
+// hidden walk's ladder or boots. For each of those, it forbids that one thing and tries every step.
+pub fn can_skip_a_twist(mystery: Mystery) -> Bool {
+  crashes = mystery.traces.count(mark => mark.kind == :shards)
+  can_rob(mystery, (_, lasting) => lasting.count(step => step.mark?.kind == :shards) < crashes)
+    or (mystery.traces.any(mark => mark.kind == :ladder)
+      and can_rob(mystery, (pose, _) => pose.ladder != :placed))
+    or (mystery.hidden_walk.any(step => step.pose.boots == :worn)
+      and can_rob(mystery, (pose, _) => pose.boots == :stored))
+}
+
+fn can_rob(mystery: Mystery, is_allowed: fn(Pose, [Step]) -> Bool) -> Bool {
+  hotel = mystery.hotel
+  var pending: List<(Pose, List<Step>)> = [(walk.pose_after(hotel, []), [])]
+  var seen = Set<(Pose, List<Mark>)>()
+  while pending.pop() is some((pose, past)) {
+    doors = Direction.all.filter(side => pose.at.toward(side) == hotel.suite_door)
+    for move in Direction.all.map(side => Move.go(side))
+        + doors.map(side => Move.bolt(side))
+        + [Move.kick_off] {
+      :done(step) = walk.step_from(hotel, past, pose, move) else continue
+
+      // Prints and boots that she has left make no difference to a later step.
+      is_lasting = step.mark?.kind is some(:shards | :bolt(_) | :ladder | :open_window)
+      lasting = if is_lasting { past + [step] } else { past }
+      position = (step.pose, walk.marks_of(lasting))
+      if seen.has(position) or not is_allowed(step.pose, lasting) { continue }
+      if step.pose.has_necklace { return true }
+      seen.add(position)
+      pending.push((step.pose, lasting))
+    }
+  }
+
+  false
 }
