@@ -6,7 +6,9 @@ import ./grounds
 import ./hotel { Sign }
 import ./mystery { Mystery }
 import ./playable { is_playable }
+import ./plots
 import ./plotter
+import ./shortcut
 import ./solver
 import ./walk
 
@@ -32,6 +34,7 @@ pub type Number = Int where it >= 1
 
 pub fn open(number: Number) -> Case {
   claim is_playable(result.mystery)
+  claim if number > written_count { not shortcut.exists(result.mystery) }
 
   match number {
     1 => blue_vase()
@@ -46,6 +49,10 @@ pub fn open(number: Number) -> Case {
 // The hardest of this many drafts is kept.
 const draft_count = 4
 
+// With some plots, most layouts are too tangled. After this many, one draft will do, so that the
+// case still opens quickly.
+const patience = 30
+
 // A case with more positions than this is a tangle to read, and would make hints slow.
 const max_positions = 1500
 
@@ -59,28 +66,33 @@ const invented_briefings = [
   "Another hotel, another blizzard, and the Countess has packed the necklace again. Your prints got here before you did.",
   "The porter says that nobody has been out since the snow stopped. The grounds say that you'll be all over them.",
   "You came here for a rest. Then you looked out of the window, and saw what sort of day you're going to have.",
-  "The manager has already added one vase to your bill. You had better find out what it was for.",
+  "The manager has already added the damage to your bill. You had better find out what it was for.",
 ]
 
 fn invent(number: Number) -> Case {
-  claim is_playable(result.mystery)
+  claim is_playable(result.mystery) and not shortcut.exists(result.mystery)
 
+  // The title and the briefing are drawn by lot, so that they say nothing of the plot.
   var rng = random.new(number)
   title = "The {adjectives[rng.below(adjectives.size)]} {nouns[rng.below(nouns.size)]}"
-  briefing = invented_briefings[number % invented_briefings.size]
+  briefing = invented_briefings[rng.below(invented_briefings.size)]
+  plot = plots.at(number - written_count - 1)
 
-  var drafts = List<(F64, Case)>()
-  while drafts.size < draft_count {
-    invariant every draft in drafts { is_playable(draft.1.mystery) }
+  var drafts = List<(F64, Case)>(), layouts = 0
+  while drafts.size < if layouts < patience { draft_count } else { 1 } {
+    invariant every draft in drafts {
+      is_playable(draft.1.mystery) and not shortcut.exists(draft.1.mystery)
+    }
 
-    site = grounds.lay_out(edit rng)
-    moves = plotter.plot(edit rng, site) else continue
+    layouts += 1
+    site = grounds.lay_out(edit rng, plot)
+    moves = plotter.plot(site) else continue
     mystery = Mystery(site.hotel, moves) catch _ {
       panic("a plotted walk is legal, and gets the necklace")
     }
 
     odds = solver.odds_by_luck(mystery, max_positions) else continue
-    if not is_playable(mystery) { continue }
+    if not is_playable(mystery) or shortcut.exists(mystery) { continue }
     drafts.push((odds, Case { title, briefing, signs: site.signs, mystery }))
   }
 

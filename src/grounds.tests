@@ -1,20 +1,29 @@
-test "a hotel has six named pavilions, and everything that a case needs" (seed: Int) {
+test "a hotel has six named pavilions, and everything that its plot needs" (seed: Int) {
   var rng = random.new(seed)
-  grounds = lay_out(edit rng)
+  plot = plots.at(seed)
+  grounds = lay_out(edit rng, plot)
   built = grounds.hotel
   expect built.width() == width and built.height() == height and grounds.signs.size == 6
-  expect built.thief is not none and built.tile(grounds.strongbox) == :strongbox
+  expect (built.thief is not none) == plot.has(:thief)
+    and built.tile(grounds.strongbox) == :strongbox
   expect built.tile(grounds.suite_window) is some(:window(_))
 
-  stops = grounds.errands.flat_map(errand => errand)
-  expect stops.has(built.key)
-  expect stops.any(stop => stop == built.diary) and stops.any(stop => stop == built.ladder)
-  expect stops.any(stop => built.tile(stop) == :vase)
+  expect (built.tile(built.key) == :vase) == plot.has(:key_in_vase)
+  expect (built.ladder is not none) == plot.has(:ladder)
+  expect (built.boots is not none) == plot.has(:boots)
+    and (built.dog is not none) == plot.has(:boots)
+
+  for thing in [some(built.key), built.diary, built.ladder, built.boots] {
+    if thing is some(cell) { expect grounds.stops.has(cell) }
+  }
+
+  expect grounds.stops.count(stop => built.tile(stop) == :vase)
+    == if plot.has(:second_crash) { 2 } else { 1 }
 }
 
 test "a sign covers nothing but wall" (seed: Int) {
   var rng = random.new(seed)
-  grounds = lay_out(edit rng)
+  grounds = lay_out(edit rng, plots.at(seed))
   for sign in grounds.signs {
     for column in 0..sign.text.size {
       expect grounds.hotel.tile(Cell { x: sign.at.x + column / 2, y: sign.at.y }) == :wall

@@ -1,4 +1,5 @@
 import ./grid { Cell, Direction }
+import ./hotel { Hotel }
 import ./mystery { Mystery }
 import ./survey { Survey }
 import ./walk { Mark, Move, Pose, Step }
@@ -40,15 +41,17 @@ pub fn survey_everything(mystery: Mystery) -> Survey {
 // hidden walk's ladder or boots. For each of those, it forbids that one thing and tries every step.
 pub fn can_skip_a_twist(mystery: Mystery) -> Bool {
   crashes = mystery.traces.count(mark => mark.kind == :shards)
-  can_rob(mystery, (_, lasting) => lasting.count(step => step.mark?.kind == :shards) < crashes)
+  can_rob(
+    mystery.hotel,
+    (_, lasting) => lasting.count(step => step.mark?.kind == :shards) < crashes,
+  )
     or (mystery.traces.any(mark => mark.kind == :ladder)
-      and can_rob(mystery, (pose, _) => pose.ladder != :placed))
+      and can_rob(mystery.hotel, (pose, _) => pose.ladder != :placed))
     or (mystery.hidden_walk.any(step => step.pose.boots == :worn)
-      and can_rob(mystery, (pose, _) => pose.boots == :stored))
+      and can_rob(mystery.hotel, (pose, _) => pose.boots == :stored))
 }
 
-fn can_rob(mystery: Mystery, is_allowed: fn(Pose, [Step]) -> Bool) -> Bool {
-  hotel = mystery.hotel
+pub fn can_rob(hotel: Hotel, is_allowed: fn(Pose, [Step]) -> Bool) -> Bool {
   var pending: List<(Pose, List<Step>)> = [(walk.pose_after(hotel, []), [])]
   var seen = Set<(Pose, List<Mark>)>()
   while pending.pop() is some((pose, past)) {

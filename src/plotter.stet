@@ -1,6 +1,5 @@
 // Invents a hidden walk. Each leg is a sensible way to somewhere that she needs to be, so that
 // every trail has a reason.
-import random { Rng }
 import ./grid { Cell, Direction, opposite }
 import ./grounds { Grounds }
 import ./hotel { Hotel }
@@ -16,11 +15,10 @@ const overlap_cost = 4
 const max_prints_in_a_cell = 2
 
 // Returns none if her own prints hem her in.
-pub fn plot(edit rng: Rng, grounds: Grounds) -> List<Move>? {
+pub fn plot(grounds: Grounds) -> List<Move>? {
   hotel = grounds.hotel
-  var errands = grounds.errands, steps = List<Step>()
-  rng.shuffle(edit errands)
-  for stop in errands.flat_map(errand => errand) { steps.append(try leg(hotel, steps, stop)) }
+  var steps = List<Step>()
+  for stop in grounds.stops { steps.append(try go_to(hotel, steps, stop)) }
 
   steps.append(try leg(hotel, steps, hotel.suite_door))
   some(:go(inward)) = steps.last()?.move else panic("she has just walked into the doorway")
@@ -31,10 +29,39 @@ pub fn plot(edit rng: Rng, grounds: Grounds) -> List<Move>? {
   }
 
   for stop in [grounds.strongbox, grounds.suite_window, hotel.start] {
-    steps.append(try leg(hotel, steps, stop))
+    steps.append(try go_to(hotel, steps, stop))
   }
 
   steps.map(step => step.move)
+}
+
+// She keeps the boots on until she has to climb, and then kicks them off as near as she can.
+fn go_to(hotel: Hotel, past: [Step], stop: Cell) -> List<Step>? {
+  pose = walk.pose_after(hotel, past)
+  some(:window(outward)) = hotel.tile(stop) else return leg(hotel, past, stop)
+  if pose.boots != :worn { return leg(hotel, past, stop) }
+
+  is_leaving = pose.has_necklace
+  var steps = try leg(
+    hotel,
+    past,
+    if is_leaving { stop.toward(opposite(outward)) } else { nearest_path(hotel, stop) },
+  )
+  :done(kick) =
+    walk.next_step(hotel, past + steps, :kick_off) else panic("she's on a carpet or a path")
+  steps.push(kick)
+  steps + try leg(hotel, past + steps, stop)
+}
+
+fn nearest_path(hotel: Hotel, to: Cell) -> Cell {
+  var swept = List<Cell>()
+  for y, row in hotel.rows {
+    for x, tile in row {
+      if tile == :path { swept.push(Cell { x, y }) }
+    }
+  }
+
+  swept.min_by(cell => cell.distance(to)) else panic("some paths are always swept")
 }
 
 // One step of a route, which follows the one at `previous` in the list of those that were tried.
@@ -73,7 +100,7 @@ fn is_cheaper(a: Stride, b: Stride) -> Bool { a.cost < b.cost }
 // Returns none for a step that she wouldn't take in passing.
 fn cost_of(step: Step, is_turn: Bool, prints_there: Int) -> Int? {
   mark = step.mark else return clean_cost
-  if mark.kind is not :print(_) or prints_there >= max_prints_in_a_cell { return none }
+  if not mark.kind.is_print() or prints_there >= max_prints_in_a_cell { return none }
   print_cost + prints_there * overlap_cost + if is_turn { turn_cost } else { 0 }
 }
 

@@ -1,4 +1,6 @@
+import random
 import ./mystery { Mystery }
+import ./plots
 
 test "a leg goes a long way round by the path to save a few prints" {
   yard = hotel.parse("@...k\n=...=\n=====\nD####")
@@ -12,17 +14,17 @@ test "a leg breaks no vase and picks nothing up on the way" {
 
 test "a plotted walk is legal, and gets the necklace" (seed: Int) {
   var rng = random.new(seed)
-  site = grounds.lay_out(edit rng)
-  moves = plot(edit rng, site) else return
+  site = grounds.lay_out(edit rng, plots.at(seed))
+  moves = plot(site) else return
   mystery = Mystery(site.hotel, moves)
   expect walk.pose_after(site.hotel, mystery.hidden_walk).at == site.hotel.start
 }
 
 test "most hotels can be plotted" {
   var rng = random.new(1), plotted = 0
-  for _ in 0..50 {
-    site = grounds.lay_out(edit rng)
-    if plot(edit rng, site) is not none { plotted += 1 }
+  for index in 0..50 {
+    site = grounds.lay_out(edit rng, plots.at(index))
+    if plot(site) is not none { plotted += 1 }
   }
 
   expect plotted >= 25

@@ -3,6 +3,8 @@ import unicode/wrapping
 import ./attempt { Attempt }
 import ./grid { Cell }
 import ./helpers
+import ./reasons
+import ./solver
 import ./walk { Mark, MarkKind, Move, Pose }
 
 fn keys_of(moves: [Move]) -> Text {
@@ -291,28 +293,63 @@ fn words_for(move: Move) -> Text {
   }
 }
 
-// Cases 14, 16 and 29 each have a marked cell that can be entered two ways, of which one loses.
-test "a player who does just what the hints show wins" {
+test "a player who does just what the hints show wins, and it all fits at 80 by 24" {
   set_time_limit(120s)
-  var app = App(each(1, 2, 3, 4, 5, 6, 7, 8, 14, 16, 29))
+  var app = App(each(1..=45))
+  mystery = copy app.attempt.mystery
+  for direction in helpers.tour(mystery) { app.go(direction) }
+
+  // The board has room, and the notebook shows down to its last line.
+  screen = press(edit app, "")
+  expect mystery.hotel.width() * board.cell_width < 80 - notebook.columns
+    and mystery.hotel.height() <= 24 - story_rows - 2
+  expect screen.contains("swept path") and not screen.contains("…")
+
   _ = press(edit app, "\r")
   follow_hints(edit app)
+  given = summing_up(press(edit app, ""))
+  expect given == reasons.of(app.attempt)
+  expect not given.has("I broke a vase because I'd found it broken.")
+}
+
+test "a hint says which way to enter a cell that can be entered two ways, of which one loses" {
+  set_time_limit(120s)
+  var app = App(each(25, 52, 99)), has_a_trap = false
+  _ = press(edit app, "\r")
+  while not app.attempt.is_won() {
+    screen = press(edit app, "i")
+    for route in routes_to(app.attempt, marked_cell(app, screen, '*')) {
+      var strayed = copy app
+      for move in route { make(edit strayed, move) }
+      if strayed.news == :stepped
+          and not strayed.attempt.is_won()
+          and solver.hint(strayed.attempt) is :go_back_to(_) {
+        has_a_trap = true
+      }
+    }
+
+    follow_hint(edit app)
+  }
+
+  expect has_a_trap
 }
 
 fn follow_hints(edit app: App) {
-  while not app.attempt.is_won() {
-    screen = press(edit app, "i")
-    words = screen.words().list().join(" ")
-    expect words.contains("It can all still come true") and not screen.contains("…")
+  while not app.attempt.is_won() { follow_hint(edit app) }
+}
 
-    routes = routes_to(app.attempt, marked_cell(app, screen, '*'))
-      .filter(route => words.contains(words_for(route[route.size - 1])))
-    expect routes.size == 1
+fn follow_hint(edit app: App) {
+  screen = press(edit app, "i")
+  words = screen.words().list().join(" ")
+  expect words.contains("It can all still come true") and not screen.contains("…")
 
-    step_count = app.attempt.steps.size
-    _ = press(edit app, keys_of(routes[0]))
-    expect app.attempt.steps.size == step_count + routes[0].size
-  }
+  routes = routes_to(app.attempt, marked_cell(app, screen, '*'))
+    .filter(route => words.contains(words_for(route[route.size - 1])))
+  expect routes.size == 1
+
+  step_count = app.attempt.steps.size
+  _ = press(edit app, keys_of(routes[0]))
+  expect app.attempt.steps.size == step_count + routes[0].size
 }
 
 test "a walk in another order wins too, and then the hidden one can be watched" {

@@ -64,7 +64,7 @@ fn main() {
   )
 
   // An optimized build invents the same case from a number as the tests' build does.
-  play(Int.max_value(), [("", "██← ←↑[]    @"), ("", "Footprints     4/51")])
+  play(Int.max_value(), [("", "▒▒→ []          ██"), ("", "Footprints      2/6")])
 
   // The fourth case has the longest search for a hint.
   for case in [4, Int.max_value()] { play(case, [("\ri", "It can all still come true")]) }
