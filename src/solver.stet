@@ -14,15 +14,20 @@ data TooManyPositions {}
 
 fn choices(attempt: Attempt) -> List<Choice> {
   start = attempt.pose()
+
+  // These are worked out once, so that a long walk doesn't slow every step of the search.
+  owed = attempt.owed()
+  past = attempt.steps.filter(step => step.mark is not none)
+
   var found = List<Choice>(), reached = Set.of([start.at])
   var pending = Deque<(Cell, List<Move>)>()
   pending.push_back((start.at, []))
 
   while pending.pop_front() is some((at, approach)) {
     for move in walk.all_moves {
-      outcome = walk.step_from(attempt.mystery.hotel, attempt.steps, Pose { ..start, at }, move)
+      outcome = walk.step_from(attempt.mystery.hotel, past, Pose { ..start, at }, move)
       :done(step) = outcome else continue
-      if step.mark is some(mark) and attempt.times_owed(mark) == 0 { continue }
+      if step.mark is some(mark) and not owed.has(mark) { continue }
 
       if step.mark is not none or Pose { ..step.pose, at: start.at } != start {
         if not found.any(
