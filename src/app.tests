@@ -18,12 +18,18 @@ fn App.obey(edit self, command: Command) {
   }
 }
 
+fn command_for(move: Move) -> Command {
+  match move {
+    :go(direction) => :go(direction)
+    :bolt(_) => :bolt
+    :kick_off => :kick_off
+  }
+}
+
 fn after(notation: Str) -> App {
   var app = App(1)
   app.switch_day()
-  for move in walk.parse_moves(notation) {
-    app.obey(if move is :go(direction) { :go(direction) } else { :bolt })
-  }
+  for move in walk.parse_moves(notation) { app.obey(command_for(move)) }
 
   app
 }
@@ -72,6 +78,7 @@ fn screen_of(take app: App) -> Text {
 const other_walks: List<(Number, Text)> = [
   (1, "e4 n e3 s e2 s3 w e5 n2 s5 w12 n6 e3 bolt-w e2"),
   (3, "e3 n e2 s e2 s5 w3 s3 e w n3 w16 n6 w e s3 e6 n2 e9 bolt-w e"),
+  (5, "e8 n s5 w10 s3 w8 e6 n4 e2 n3 w6 n w2 s kick w e n e2 s bolt-e w n w2 s w2 s3 e"),
 ]
 
 test "until the case is solved, only a hint depends on which walk left the traces" {
@@ -99,8 +106,7 @@ test "until the case is solved, only a hint depends on which walk left the trace
       if not strayed.attempt.is_won() { expect screen_of(strayed) == screen_of(strayed_twin) }
     }
 
-    command: Command = if step.move is :go(direction) { :go(direction) } else { :bolt }
-    app.obey(command)
-    twin.obey(command)
+    app.obey(command_for(step.move))
+    twin.obey(command_for(step.move))
   }
 }

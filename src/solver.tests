@@ -140,7 +140,7 @@ fn check_strays(mystery: Mystery, kept: Int) -> Set<Bool> {
 
 test "hints agree with a plain search in real cases" {
   set_time_limit(120s)
-  mystery = casebook.open(each(1, 2, 3, 4, 5, 6, 7, 14)).mystery
+  mystery = casebook.open(each(1, 2, 3, 4, 5, 6, 7, 9, 14)).mystery
   var verdicts = Set<Bool>()
   for kept in 0..mystery.hidden_walk.size by 7 { verdicts.add_all(check_strays(mystery, kept)) }
   expect verdicts.size == 2

@@ -1,4 +1,5 @@
 import extra/tui { Run }
+import ./hotel
 
 fn every_print() -> List<MarkKind> {
   Direction.all.flat_map(toes => [MarkKind.print(toes), MarkKind.bootprint(toes)])
@@ -38,4 +39,14 @@ test "whatever prints a cell holds, the sentence fits at 40 by 16 and keeps thei
       }
     }
   }
+}
+
+test "she's told of x where it's owed, even before she has the boots" {
+  var attempt = Attempt(Mystery(hotel.parse("b @kD B"), walk.parse_moves("w2 e kick e4 bolt-w e")))
+  _ = attempt.advance(:go(:west))
+  expect walking(attempt).contains("Once you're wearing them, press x")
+  for move in walk.parse_moves("w e") { _ = attempt.advance(move) }
+  expect walking(attempt).contains("When you're ready, press x")
+  _ = attempt.advance(:kick_off)
+  expect not walking(attempt).contains("press x")
 }

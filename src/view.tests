@@ -5,6 +5,7 @@ import ./grid { Cell }
 import ./helpers
 import ./reasons
 import ./solver
+import ./story
 import ./walk { Mark, MarkKind, Move, Pose }
 
 fn keys_of(moves: [Move]) -> Text {
@@ -761,6 +762,18 @@ test "no single key loses her walk" {
   // A walk, a contradiction, a hint, a walk that can't win, and today.
   var before = two_prints_in()
   _ = press(edit before, each("", "w", "i", keys("e3 s3 w12"), "\r"))
+  check_no_key_loses_the_walk(before)
+}
+
+test "no single key loses her walk in the boots either" {
+  set_time_limit(120s)
+
+  // Where they can't be kicked off, where that's a contradiction, and where it's owed.
+  typed = each("{into_the_boots} d6", into_the_boots, "{past_the_dog} w a2 s")
+  check_no_key_loses_the_walk(strangers_boots(typed))
+}
+
+fn check_no_key_loses_the_walk(before: App) {
   steps = before.attempt.steps
   for key in every_key() {
     var app = copy before
@@ -893,4 +906,24 @@ test "once the boots are off, they stay off, and the dog blocks her" {
 
   screen = press(edit app, repeated("a2 w a2 s a d w d2 s b a w a2 s a2 s3 d"))
   expect summing_up(screen)[2] == "I took a window because I'd found it open."
+}
+
+test "in every plot with the boots, today shows them twice, and she remarks on all of it" {
+  set_time_limit(120s)
+  var app = App(each(5..=25)), said = ""
+  mystery = copy app.attempt.mystery
+  kicked_off = mystery.traces.first_where(mark => mark.kind == :boots) else return
+  for direction in helpers.tour(mystery) {
+    app.go(direction)
+    said.add(story.narrate(app))
+  }
+
+  for remark in ["dog", "boots, where they will be", "boots, kicked off", "stranger's bootprint"] {
+    expect said.contains(remark)
+  }
+
+  screen = press(edit app, "")
+  for cell in [kicked_off.at, mystery.hotel.boots else panic("there are boots")] {
+    expect glyphs_at(screen, app.survey.at, cell) == "▙▙"
+  }
 }

@@ -6,11 +6,15 @@ import tasks
 import extra/tui
 
 // Plays the program's output on `screen`, which is a terminal emulator, until that shows `text`.
+// A case has to open, and a hint has to answer, within a second.
 fn wait_for(terminal: net.Conn, edit screen: tui.Pane, text: Str) {
+  start = Clock.monotonic()
   while not screen.frame(0).text().contains(text) {
     output = tasks.limit_waits(10s, () => terminal.next()) catch _ { none }
     _ = screen.push(output else panic("it didn't show {text}, but {screen.frame(0).text()}"))
   }
+
+  if Clock.monotonic() - start > 1s { panic("it took more than a second to show {text}") }
 }
 
 // Types each group of keys, and waits for the text that goes with it. The last keys end the game.
@@ -63,9 +67,17 @@ fn main() {
     last_keys: "qy",
   )
 
+  play(5, [
+    ("\rddddddddwsssssaaaaaaaaaasssaaaaaaaa", "You step into the thief's boots"),
+    ("ddddddwwwwddwwwaaaaaabawaas", "x kick off"),
+    ("xaasssd", "Solved!"),
+  ])
+
   // An optimized build invents the same case from a number as the tests' build does.
   play(Int.max_value(), [("", "▒▒→ []          ██"), ("", "Footprints      2/6")])
 
-  // The fourth case has the longest search for a hint.
-  for case in [4, Int.max_value()] { play(case, [("\ri", "It can all still come true")]) }
+  // The fourth case has the longest search for a hint, and cases 6 to 25 have every plot.
+  for case in List.filled_by(22, index => 4 + index) + [Int.max_value()] {
+    play(case, [("\ri", "It can all still come true")])
+  }
 }
