@@ -61,3 +61,12 @@ pub proof fn a_foreseen_bolt_has_one_door(
   prove mystery.traces.has(mark)
   prove doors_beside(mystery.hotel, at) == 1
 }
+
+// She steps onto the dog only in the boots, so this is what keeps her from passing it without them.
+pub proof fn the_boots_are_never_foreseen_on_the_dog(mystery: Mystery, dog: Cell) {
+  require is_playable(mystery) and mystery.hotel.dog == dog
+
+  claim times_left(mystery.hidden_walk, Mark { at: dog, kind: :boots }) == 0
+
+  prove not mystery.traces.has(Mark { at: dog, kind: :boots })
+}
