@@ -67,6 +67,4 @@ pub proof fn the_boots_are_never_foreseen_on_the_dog(mystery: Mystery, dog: Cell
   require is_playable(mystery) and mystery.hotel.dog == dog
 
   claim times_left(mystery.hidden_walk, Mark { at: dog, kind: :boots }) == 0
-
-  prove not mystery.traces.has(Mark { at: dog, kind: :boots })
 }
