@@ -29,7 +29,7 @@ These hold for every plot, and for bootprints and kicked-off boots as for any ot
 - `x` does nothing unless she's wearing the boots, and is only listed among the keys then, in place of the arrows. A doorway and a broken vase aren't carpet, so it's refused there. Kicking them off is a step, which undo takes back.
 - She's told of `x` wherever it's owed, even before she has put the boots on.
 - In a vase's reason, the things that she may have yet to pick up are the key, the diary, the ladder and the boots. The strongbox counts until she has emptied it. A way past the dog is a way there, and one through a bolted door isn't.
-- Neighboring numbers never share a plot. Any 40 invented cases in a row have at least ten plots, and each twist is in at least eight of them and missing from at least eight.
+- Neighboring numbers never share a plot. Any 40 invented cases in a row have at least ten plots, and each twist is in at least eight of them and missing from at least eight. The plots come round in the same order every 20 cases, in new hotels.
 - An invented case has a thief, a ladder, or boots and a dog only if its plot calls for them. A second crash comes only with the thief. If the key is in a vase and there's no second crash, that vase is the one that draws him off.
 - An invented case's title and briefing don't depend on its plot.
 - A case opens, and a hint answers, within a second. At 80 by 24, the whole board, notebook and summing up fit.

@@ -4,7 +4,7 @@ A puzzle for the terminal. At a snowed-in hotel, evidence appears a day before i
 
     stet build
     tmp/main              # begins with the first case
-    tmp/main 12           # cases 1 to 4 teach the game, and the rest are invented from their numbers
+    tmp/main 12           # cases 1 to 5 teach the game, and the rest are invented from their numbers
 
 It's best on a terminal of at least 80 by 24 with 256 colors. The smallest that has to work is 40 by 16. From there up, a contradiction's whole sentence is on the screen, and its two pictures are left out only where they leave it no room. Other text may be cut short under 80 by 24. Nothing is saved, so note your case's number.
 
@@ -14,6 +14,7 @@ It's best on a terminal of at least 80 by 24 with 256 colors. The smallest that 
 | Arrows, WASD or HJKL | Walk. Walk into a thing to take, break, climb or open it |
 | Enter | Go from today to tomorrow or back, or on to the next case once this one is solved |
 | b | Bolt the door beside you |
+| x | Kick off the thief's boots, on a carpet or a swept path |
 | u or Backspace | Take back a step, or a restart |
 | Shift-R | Start tomorrow again. Until you take a new step tomorrow, undo brings back the whole walk |
 | i | Ask for a hint, which marks a place and says how to come at it. If you can no longer win it says so, and a second press goes back to where you could |
@@ -27,25 +28,33 @@ It's best on a terminal of at least 80 by 24 with 256 colors. The smallest that 
 - The strongbox `$$` needs its key `o¬`, the diary `≡≡` if there is one, and the suite's door bolted. A bolted door stays bolted.
 - The thief `Th` blocks your way. When a vase `()` breaks, he goes and stands there.
 - A window lets you out, but getting in takes the ladder `╞╡`. You haul that backward, so your prints point the other way.
+- His dog `Dg` never moves. Today it sleeps, and tomorrow it blocks you unless you're wearing his boots `▙▙`. Walk into them to put them on.
+- In the boots you leave bootprints in place of your own prints: `⇒` is one that you have yet to leave, and `▷` is one that you've left. Neither kind stands in for the other.
+- No window lets you by in the boots. Once you kick them off they lie there as a trace, and can't be put on again. Today shows them both where they'll be in the morning and where you'll leave them.
+
+An invented case has a plot, which is two to four of five twists: the key is in a vase, a crash must draw off the thief, a second crash, the ladder, and the boots. Each of them is needed to get the necklace.
 
 Once you've solved a case, she sums up why she went that way. Her motive for a window can't always be known, so as she opens one, the reason is the first of these that fits:
 1. It's the suite's window, and she has bolted the suite's door: "I left by the window, as the door was bolted."
-2. From the room that she's leaving, she could get outdoors without a window, but only through the place where the thief now stands: "I took a window to keep clear of the thief." Which prints or shards that way would leave doesn't matter.
+2. From the room that she's leaving, she could get outdoors without a window or passing the dog, but only through the place where the thief now stands: "I took a window to keep clear of the thief." Which prints or shards that way would leave doesn't matter.
 3. Otherwise: "I took a window because I'd found it open."
+
+A vase without the key is put down to the thief only if he stood in her only way, windows aside, to the strongbox or to something that she had yet to pick up. Otherwise: "I broke a vase because I'd found it broken."
 
 ## What's proved
 The proofs run from the laws of a step up to the player's commands, and stop short of the keys and the screen. They don't say that a call finishes, or that it can't panic.
 
 **Winning and refusing**
 - A case's traces are exactly the marks of a legal hidden walk that recovers the necklace.
-- After any mistakes, she can restart and play any legal walk that leaves the same traces and recovers the necklace, by the commands to walk and to bolt, and it wins. Nothing else wins.
+- After any mistakes, she can restart and play any legal walk that leaves the same traces and recovers the necklace, by the commands to walk, to bolt and to kick off the boots, and it wins. Nothing else wins.
 - A step that's physically possible is refused just when its mark wasn't foreseen, or has already been left as often as it was foreseen. The walk stays as it was, and the contradiction that's passed to the screen is that mark.
 
 **The laws of a step**
-- Each step onto snow or dust leaves a print there, and no other step leaves one. It points the way that she stepped, or backward while she hauls the ladder. She can always step onto a carpet or a path that the thief isn't on, and that leaves no mark.
-- A vase breaks the first time that she walks into it, and a shut window opens as she goes out. Getting in takes the ladder, which leaves its mark and stays there. A bolt marks its door, and the side that it was shot from.
+- Each step onto snow or dust leaves a print there, and no other step leaves one. It points the way that she stepped, or backward while she hauls the ladder, and it's a bootprint just if she's wearing the boots. She can always step onto a carpet or a path, unless the thief is there or the dog keeps her off, and that leaves no mark.
+- A vase breaks the first time that she walks into it. Out of the boots, a shut window opens as she goes out. Getting in takes the ladder, which leaves its mark and stays there. A bolt marks its door, and the side that it was shot from.
 - She never steps into a wall, a fir or furniture, onto the thief or through a door that she has bolted. The thief goes to each crash, and nothing else moves him.
-- She gets the key, the diary and the ladder just by walking into them. The necklace comes only from the strongbox, which opens just when she has the key, has the diary if there is one, and has bolted the suite's door.
+- She never steps onto the dog without the boots, or onto a window in them. They come off just on a carpet or a path, where they leave their mark, and never go on again. No case has that mark on the dog, so she can't kick them off there.
+- She gets the key, the diary, the ladder and the boots just by walking into them. The necklace comes only from the strongbox, which opens just when she has the key, has the diary if there is one, and has bolted the suite's door.
 
 **The commands**
 - No command changes tomorrow's walk today, or once the case is solved, but for going on to the next case. That, and watching the hidden walk, need a solved case.
@@ -56,14 +65,17 @@ The proofs run from the laws of a step up to the player's commands, and stop sho
 - A step today can always go onto a carpet, a path, snow or dust that the thief isn't on.
 
 ## What's checked on every case
-It's proved that no case reaches the player without passing these checks. The checks in the second line are themselves only tested, on cases that should pass and cases that shouldn't.
+It's proved that no case reaches the player without passing these checks. The checks after the first line are themselves only tested, on cases that should pass and cases that shouldn't.
 - Its hidden walk is legal, and recovers the necklace.
-- Every trace can be found today, no cell holds more marks than the board can show, and only one door is in reach wherever she has to bolt one.
+- Every trace can be found today, no cell holds more marks than the board can show, the kicked-off boots lie on nothing else, and only one door is in reach wherever she has to bolt one.
+- If it's invented, a search that ignores the evidence finds no walk to the necklace with fewer crashes, or without the hidden walk's ladder or boots. A plain search agrees in cases 6 to 45.
 
 ## What's only tested
-- That the keys give the right commands, and all that's drawn or said. Tests read every trace off the board in cases 1 to 10, and every refused step beside the hidden walk in cases 1 to 5. In cases 1 and 3, they check that the screen doesn't give away the hidden walk's order. Each sentence that a refusal gets beside the hidden walk in cases 1 to 10 is read at every width from 40 to 80.
-- That no single key loses her walk, and that any key but `y` and Ctrl-C only dismisses the question about quitting. Every other ASCII key and ten more are tried, at several points in case 1.
-- The reasons in the summing up. Those for a window are checked at every window of cases 1 to 10, with the thief in each place indoors and each door bolted in turn.
-- That inventing a case finishes, and that a number keeps its case. Checksums pin the cases of 25 numbers.
-- Hints. They're compared with a plain search in seven cases and in small random hotels, and followed from the screen to a win in ten cases. In four cases, their marks are looked for at every step, on five sizes of screen.
+- That the keys give the right commands, and all that's drawn or said. Tests read every trace off the board in cases 1 to 11, and every refused step beside the hidden walk in cases 1 to 6. In cases 1, 3 and 5, they check that the screen doesn't give away the hidden walk's order. Each sentence that a refusal gets beside the hidden walk in cases 1 to 11 is read at every width from 40 to 80. The notebook and the summing up are read at 80 by 24 in cases 1 to 45.
+- That no single key loses her walk, and that any key but `y` and Ctrl-C only dismisses the question about quitting. Every other ASCII key and ten more are tried, at several points in case 1, and for losing the walk in case 5 too.
+- The reasons in the summing up. Those for a window are checked at every window of cases 1 to 11, with the thief in each place indoors and each door bolted in turn. Those for a vase are checked in small hotels.
+- That inventing a case finishes, and that a number keeps its case. Checksums pin the cases of 30 numbers.
+- That the plots vary, which is tested on every run of 40. That a case has its number's plot, and that its thief has to be drawn off, are tested in cases 6 to 45.
+- That a case opens and a first hint answers within a second, in the built program, in cases 4 to 25 and the last.
+- Hints. They're compared with a plain search in nine cases and in small random hotels, and followed from the screen to a win in 47 cases. In five cases, their marks are looked for at every step, on five sizes of screen.
 - Reading a floor plan, how far she sees, and how doors, vases and windows stop her today.
