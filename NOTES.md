@@ -1,5 +1,8 @@
 # Notes
 
+## Open question
+- **Should `n` and `p` ask before they give up an unsolved walk?** Their ticket has them open a case whether or not this one is solved, but then one slipped key would lose her walk, against rule 7. So they ask first, just when there's such a walk. If they should never ask, rule 7 needs an exception for them.
+
 ## Rules that must always hold
 1. **Every case can be solved.** Its traces are just those of a legal hidden walk that recovers the necklace.
 2. **My own solution counts.** Any legal walk that leaves the same traces and recovers the necklace wins, and nothing else does.
@@ -7,10 +10,12 @@
 4. **Carpets and swept paths hold no prints,** and soft ground always does.
 5. **Today is free.** Exploring changes nothing about tomorrow, and every trace can be found.
 6. **A mistake never costs me the case.** Until it's solved, any step can be taken back.
-7. **No single slipped key, other than Ctrl-C, loses my unsolved walk.** Quitting asks first, undo brings back a restarted walk, and a hint goes back only once it has offered to.
+7. **No single slipped key, other than Ctrl-C, loses my unsolved walk.** Quitting and skipping ask first, undo brings back a restarted walk, and a hint goes back only once it has offered to.
 8. **A reason for a window never blames a bolt or a thief that wasn't in her way.**
 9. **In an invented case, every crash, ladder and pair of boots that I find a trace of was needed.** Even ignoring the evidence, no legal walk recovers the necklace with fewer crashes, or without that ladder or those boots.
 10. **She never gets past the dog tomorrow without the boots, or through a window with them.**
+11. **A case that I reach by `n` or `p` is the very case that its number gives,** with nothing left over from another.
+12. **Skipping a case never counts as solving it,** and never shows me its hidden walk.
 
 These hold for every plot, and for bootprints and kicked-off boots as for any other trace.
 
@@ -35,7 +40,8 @@ These hold for every plot, and for bootprints and kicked-off boots as for any ot
 - A case opens, and a hint answers, within a second. At 80 by 24, the whole board, notebook and summing up fit.
 - A restart doesn't ask. Until she takes a new step tomorrow or begins a new case, undo brings back the whole walk that it threw away. A second restart, a refused step, a hint or a look at today doesn't lose that walk.
 - `q` asks first if the case is unsolved and she has moved in it, on either day, even if that was taken back. Walking into a wall, or a step that's refused, isn't a move.
-- At that question, only a plain `y` quits, with exit code 0. Ctrl-C interrupts as it always does. Any other key only dismisses it, and leaves the screen as it was before `q`. Resizing isn't a key, and nor is a paste. The question also stays up at a key that the terminal library doesn't report, such as the keypad's 5 without Num Lock.
+- `n` and `p` ask first if the case is unsolved and she has a walk tomorrow, even one that a restart set aside, and whichever day she's looking at. Unlike `q`, they don't ask if she has only explored today, or has undone every step. In case 1, `p` doesn't even ask.
+- At either question, only a plain `y` goes ahead, and quitting has exit code 0. Ctrl-C interrupts as it always does. Any other key, even `n`, `p` or `q`, only dismisses it, and leaves the screen as it was before she was asked. Resizing isn't a key, and nor is a paste. The question also stays up at a key that the terminal library doesn't report, such as the keypad's 5 without Num Lock.
 - Once a case is solved, her walk can't be changed.
 - A case's number always gives the same case. After the largest number comes case 1.
 - On a small terminal the board scrolls to follow her, and under 50 columns the notebook is left out. A hint scrolls it to the marked cell until her next move, even if that takes her out of sight.
