@@ -13,6 +13,9 @@ pub type Day = today | tomorrow
 // What the last command led to, which the screen puts into words.
 pub type News = new_day | stepped | refused(Refusal) | rewound | resumed | hint(Hint)
 
+// What she's being asked to confirm.
+pub type Question = quit
+
 pub type App {
   pub readonly number: Number,
   pub readonly title: Text,
@@ -27,7 +30,7 @@ pub type App {
   // Whether she has moved in this case, on either day, even if that was taken back.
   pub readonly has_moved: Bool = false,
   // The question is kept apart from the news, which shows again once it's dismissed.
-  pub readonly is_asking_to_quit: Bool = false,
+  pub readonly question: Question? = none,
   // The hidden walk so far, while it's being shown after a win.
   pub readonly replay: Attempt? = none,
 }
@@ -286,21 +289,21 @@ fn App.rewind_to(edit self, count: Size) {
 // Returns true if the game can end at once, and otherwise asks her first.
 pub fn App.request_quit(edit self) -> Bool {
   claim result == (is_solved(@attempt) or not @has_moved)
-  claim identical(self, App { ..old self, is_asking_to_quit: not result })
+  claim identical(self, App { ..old self, question: if result { none } else { some(:quit) } })
 
   // It never ends unasked while she has an unsolved walk, even one that's set aside.
   claim if result {
     is_solved(@attempt) or (@attempt.steps.is_empty() and @set_aside is none)
   }
 
-  @is_asking_to_quit = @has_moved and not @attempt.is_won()
-  not @is_asking_to_quit
+  @question = if @has_moved and not @attempt.is_won() { some(:quit) } else { none }
+  @question is none
 }
 
 pub fn App.carry_on(edit self) {
-  claim identical(self, App { ..old self, is_asking_to_quit: false })
+  claim identical(self, App { ..old self, question: none })
 
-  @is_asking_to_quit = false
+  @question = none
 }
 
 pub fn App.start_replay(edit self) {

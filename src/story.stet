@@ -1,5 +1,5 @@
 // Puts what happens into words.
-import ./app { App }
+import ./app { App, Question }
 import ./attempt { Attempt }
 import ./board { hint_glyph, hint_underfoot_glyph }
 import ./grid { Cell, Direction, opposite }
@@ -261,7 +261,16 @@ fn instinct(move: Move, is_underfoot: Bool) -> Text {
   }
 }
 
-pub const quit_question = "Give up this case? Press y to quit, or any other key to carry on."
+pub fn ask(question: Question) -> Text {
+  "Give up this case? Press y to {offer(question)}, or any other key to carry on."
+}
+
+// What `y` does.
+pub fn offer(question: Question) -> Text {
+  match question {
+    :quit => "quit"
+  }
+}
 
 pub fn narrate(app: App) -> Text {
   if app.day == :today {

@@ -1,7 +1,7 @@
 // What the screen shows, and what each key does.
 import extra/term_ui as ui
 import extra/tui { Run, Style }
-import ./app { App }
+import ./app { App, Question }
 import ./board
 import ./contradiction
 import ./grid { Direction }
@@ -26,8 +26,8 @@ pub fn show(edit app: App) {
   }))
 
   ui.column(height: :fixed(story_rows), padding: (1, 0), () => {
-    if app.is_asking_to_quit {
-      ui.text(story.quit_question, style: Style { bold: true })
+    if app.question is some(question) {
+      ui.text(story.ask(question), style: Style { bold: true })
     } else if app.contradiction() is some(mark) {
       contradiction.show(app, mark)
     } else {
@@ -35,10 +35,15 @@ pub fn show(edit app: App) {
     }
   })
 
-  if app.is_asking_to_quit { question_keys(edit app) } else { game_keys(edit app) }
+  if app.question is some(question) {
+    question_keys(edit app, question)
+  } else {
+    game_keys(edit app)
+  }
+
   ui.row(height: :fixed(1), gap: 2, padding: (1, 0), () => {
     // The key for the boots needs this room.
-    if not app.is_asking_to_quit and not is_wearing_boots(app) {
+    if app.question is none and not is_wearing_boots(app) {
       ui.styled_text([Run { text: "arrows" }, Run { text: " walk", style: Style { dim: true } }])
     }
 
@@ -48,8 +53,13 @@ pub fn show(edit app: App) {
 
 fn is_wearing_boots(app: App) -> Bool { app.day == :tomorrow and app.attempt.pose().boots == :worn }
 
-fn question_keys(edit app: App) {
-  if ui.is_pressed(:char('y'), help: "quit") { ui.quit() }
+fn question_keys(edit app: App, question: Question) {
+  if ui.is_pressed(:char('y'), help: story.offer(question)) {
+    match question {
+      :quit => ui.quit()
+    }
+  }
+
   ui.on_event(event => {
     // Ctrl-C is passed on, so that it interrupts the game as it always does.
     is_dismissal = event is :key(_, _) and event != :key(:char('c'), :ctrl)
