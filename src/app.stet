@@ -14,7 +14,9 @@ pub type Day = today | tomorrow
 pub type News = new_day | stepped | refused(Refusal) | rewound | resumed | hint(Hint)
 
 // What she's being asked to confirm.
-pub type Question = quit
+pub type Question = quit | skip_to(Number)
+
+pub type Skip = forward | back
 
 pub type App {
   pub readonly number: Number,
@@ -37,7 +39,7 @@ pub type App {
   claim is_playable(@attempt.mystery)
 
   // No command changes tomorrow's walk today, or once the case is solved.
-  claim every pub method except [next_case] {
+  claim every pub method except [next_case, skip, confirm_skip] {
     @number == old @number
       and @attempt.mystery == old @attempt.mystery
       and (is_under_way(old self) or @attempt == old @attempt)
@@ -52,12 +54,12 @@ pub type App {
   }
 
   // Nothing but that step loses it.
-  claim every pub method except [next_case, undo] {
+  claim every pub method except [next_case, skip, confirm_skip, undo] {
     if old @set_aside is not none and @attempt.steps.is_empty() { @set_aside == old @set_aside }
   }
 
   // A change of place today or a step tomorrow is a move, nothing else is, and none is forgotten.
-  claim every pub method except [next_case] {
+  claim every pub method except [next_case, skip, confirm_skip] {
     @has_moved
       == (old @has_moved
         or @survey.at != old @survey.at
@@ -106,7 +108,20 @@ pub fn App.new(number: Number) -> App {
   App { number, title, briefing, signs, survey: Survey(mystery.hotel), attempt: Attempt(mystery) }
 }
 
-// After the largest number comes the first again.
+// After the largest number comes the first again, but nothing comes before the first.
+fn neighbor(number: Number, skip: Skip) -> Number? {
+  claim match skip {
+    :forward => result is some(next)
+      and next == if number == Int.max_value() { 1 } else { number + 1 }
+    :back => if result is some(previous) { previous == number - 1 } else { number == 1 }
+  }
+
+  match skip {
+    :forward => number.checked_add(1) else 1
+    :back => Number.of(number - 1)
+  }
+}
+
 pub fn App.next_case(edit self) {
   claim if is_solved(old @attempt) {
     not @has_moved and @number == if old @number == Int.max_value() { 1 } else { old @number + 1 }
@@ -114,7 +129,45 @@ pub fn App.next_case(edit self) {
     identical(self, old self)
   }
 
-  if @attempt.is_won() { self = App(@number.checked_add(1) else 1) }
+  if @attempt.is_won() { @skip(:forward) }
+}
+
+// Opens a neighboring case afresh, but asks first if that would lose her walk.
+pub fn App.skip(edit self, skip: Skip) {
+  claim if neighbor(old @number, skip) is some(number) {
+    if has_unsolved_walk(old self) {
+      identical(self, App { ..old self, question: some(:skip_to(number)) })
+    } else {
+      self == App(number)
+    }
+  } else {
+    identical(self, old self)
+  }
+
+  // It never loses an unsolved walk, solves a case or shows a hidden walk.
+  claim if has_unsolved_walk(old self) { @attempt == old @attempt and @set_aside == old @set_aside }
+  claim identical(self, old self) or (not is_solved(@attempt) and @replay is none)
+
+  number = neighbor(@number, skip) else return
+  if @attempt.is_won() or (@attempt.steps.is_empty() and @set_aside is none) {
+    self = App(number)
+  } else {
+    @question = :skip_to(number)
+  }
+}
+
+spec fn has_unsolved_walk(app: App) -> Bool {
+  not is_solved(app.attempt) and (not app.attempt.steps.is_empty() or app.set_aside is not none)
+}
+
+pub fn App.confirm_skip(edit self) {
+  claim if old @question is some(:skip_to(number)) {
+    self == App(number) and not is_solved(@attempt) and @replay is none
+  } else {
+    identical(self, old self)
+  }
+
+  if @question is some(:skip_to(number)) { self = App(number) }
 }
 
 fn App.can_change_walk(self) -> Bool {

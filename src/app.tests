@@ -50,7 +50,7 @@ test "no command changes a solved case" {
   expect solved.attempt.is_won() and app == solved
 }
 
-test "an unsolved case can't be left for the next" {
+test "Enter's command to go on needs a solved case" {
   var app = after("e")
   app.next_case()
   expect app == after("e")

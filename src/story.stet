@@ -269,6 +269,7 @@ pub fn ask(question: Question) -> Text {
 pub fn offer(question: Question) -> Text {
   match question {
     :quit => "quit"
+    :skip_to(number) => "open case {number}"
   }
 }
 

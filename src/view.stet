@@ -57,6 +57,7 @@ fn question_keys(edit app: App, question: Question) {
   if ui.is_pressed(:char('y'), help: story.offer(question)) {
     match question {
       :quit => ui.quit()
+      :skip_to(_) => app.confirm_skip()
     }
   }
 
@@ -79,6 +80,16 @@ fn game_keys(edit app: App) {
     :today => if ui.is_pressed(:enter, help: "sleep until tomorrow") { app.switch_day() }
     :tomorrow if app.attempt.is_won() => solved_keys(edit app)
     :tomorrow => tomorrow_keys(edit app)
+  }
+
+  // Tomorrow's key help has no room for these.
+  is_listed = app.day == :today
+  if ui.is_pressed(:char('n'), help: if is_listed { "next case" } else { "" }) {
+    app.skip(:forward)
+  }
+
+  if ui.is_pressed(:char('p'), help: if is_listed { "previous case" } else { "" }) {
+    app.skip(:back)
   }
 
   if ui.is_pressed(:char('q'), help: "quit") and app.request_quit() { ui.quit() }

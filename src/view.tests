@@ -674,7 +674,7 @@ test "Backspace takes back a step" {
   expect app.attempt.steps.size == 1
 }
 
-test "no key but Enter changes a solved case" {
+test "the keys that change a walk leave a solved case alone" {
   var app = first_morning()
   solution = app.attempt.mystery.hidden_walk
   _ = press(edit app, keys_of(solution.map(step => step.move)))
@@ -925,5 +925,136 @@ test "in every plot with the boots, today shows them twice, and she remarks on a
   screen = press(edit app, "")
   for cell in [kicked_off.at, mystery.hotel.boots else panic("there are boots")] {
     expect glyphs_at(screen, app.survey.at, cell) == "▙▙"
+  }
+}
+
+// The screen when the game is started with this number.
+fn opening_screen(number: Int, size: (Int, Int) = (80, 24)) -> Text {
+  var app = App(number)
+  press(edit app, "", size)
+}
+
+fn key_help(screen: Str) -> Text { words_in(screen.lines().last_items(1)) }
+
+const strangers_solution = "{past_the_dog} b a w a2 s x a2 s3 d"
+
+test "today's key help lists n and p, and tomorrow's doesn't" {
+  var app = App(1)
+  expect key_help(press(edit app, ""))
+    == "arrows walk enter sleep until tomorrow n next case p previous case q quit"
+  expect key_help(press(edit app, "\r"))
+    == "arrows walk b bolt u undo i hint shift+r restart enter today q quit"
+
+  app = strangers_boots(strangers_solution)
+  expect key_help(press(edit app, ""))
+    == "arrows walk v view the hidden walk enter next case q quit"
+}
+
+test "p does nothing in case 1, and nor do capital N and P anywhere" {
+  (number, key) = each((1, "p"), (1, "N"), (1, "P"), (2, "N"), (2, "P"))
+  var app = App(number)
+  screen = press(edit app, each("", "\ri", "\rs"))
+  before = copy app
+  expect press(edit app, key) == screen and app == before
+}
+
+test "n skips the teaching cases, and q then quits without asking" {
+  var app = App(1)
+  screen = press(edit app, repeated("n5"))
+  expect screen.contains("Case 6: The Hollow Confession") and screen == opening_screen(6)
+  expect quits(edit app, "q")
+}
+
+test "p goes back from tomorrow, to a case whose hidden walk stays hidden" {
+  var app = App(7)
+  screen = press(edit app, "\rp")
+  expect screen.contains("Case 6: The Hollow Confession · TODAY") and screen == opening_screen(6)
+  expect words_in(screen.lines()).contains(app.briefing)
+  expect press(edit app, "p").contains("Case 5: A Stranger's Boots · TODAY")
+
+  morning = press(edit app, "\r")
+  expect press(edit app, "v") == morning and app.replay is none
+}
+
+test "a solved case opens afresh, and can be solved again" {
+  var app = strangers_boots(strangers_solution)
+  expect press(edit app, "").contains("Solved!")
+  expect press(edit app, "n") == opening_screen(6)
+
+  screen = press(edit app, "p")
+  expect screen == opening_screen(5) and screen.contains("Footprints     2/14") and app == App(5)
+  expect press(edit app, "\r" + repeated(strangers_solution)).contains("Solved!")
+}
+
+test "a skip ends the showing of the hidden walk" {
+  (key, number, title) = each(("p", 4, "The Second Crash"), ("n", 6, "The Hollow Confession"))
+  var app = strangers_boots(strangers_solution), session = ui.Session.new((80, 24))
+  session.send_keys("v")
+  for _ in 0..5 {
+    _ = session.render((edit provider) => with ui.View = edit provider { show(edit app) })
+    session.advance(replay_pace)
+  }
+
+  expect app.is_replaying() and not app.shown().steps.is_empty()
+
+  session.send_keys(key)
+  expected = opening_screen(number)
+  expect expected.contains("Case {number}: {title} · TODAY")
+  for _ in 0..=20 {
+    frame = session.render((edit provider) => with ui.View = edit provider { show(edit app) })
+    expect frame.text() == expected
+    session.advance(100ms)
+  }
+}
+
+test "p goes back from the largest number, and n goes on from it to case 1" {
+  var app = App(Int.max_value())
+  expect press(edit app, "p").contains("Case 9223372036854775806: The Hollow Heel")
+  expect press(edit app, repeated("n2")).contains("Case 1: The Blue Vase")
+}
+
+test "a hint isn't carried into the next case" {
+  var app = App(3)
+  expect find_on_board(press(edit app, "\ri", (40, 16)), '*') is not none
+
+  screen = press(edit app, "n", (40, 16))
+  expect screen == opening_screen(4, (40, 16))
+  expect not screen.contains("*") and not press(edit app, "\r", (40, 16)).contains("*")
+}
+
+test "n and p don't ask while she has no walk to lose" {
+  (key, number) = each(("n", 3), ("p", 1))
+
+  // She has explored today, undone her only step, or had a bolt refused.
+  var app = App(2)
+  _ = press(edit app, each("ss", "ss\r", "\rsu", "\rb") + key)
+  expect app == App(number)
+}
+
+test "n and p ask before they give up an unsolved walk, and y goes ahead" {
+  (key, number) = each(("n", 3), ("p", 1))
+
+  // A walk and one that's set aside, each seen from tomorrow and from today.
+  var app = App(2)
+  _ = press(edit app, each("\rs", "\rsR") + each("", "\r"))
+  before = copy app
+  screen = press(edit app, key, each((80, 24), (40, 16)))
+  expect words_in(screen.lines())
+    .contains("Give up this case? Press y to open case {number}, or any other key to carry on.")
+  expect key_help(screen) == "y open case {number}"
+  expect app.attempt == before.attempt and app.set_aside == before.set_aside
+  expect not quits(edit app, "y") and app == App(number)
+}
+
+test "any key but y only dismisses the question about skipping" {
+  set_time_limit(120s)
+
+  // A hint, and a restart.
+  var before = strangers_boots("d8")
+  screen = press(edit before, each("i", "R"))
+  skip = each("n", "p")
+  for key in every_key().filter(key => key != "y") {
+    var app = copy before
+    expect not quits(edit app, "{skip}{key}") and app == before and press(edit app, "") == screen
   }
 }
