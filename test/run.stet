@@ -73,6 +73,16 @@ fn main() {
     ("xaasssd", "Solved!"),
   ])
 
+  // A slipped n doesn't cost her the walk either, and she can skip on or back.
+  play(1, [
+    ("pnnnnn", "Case 6: The Hollow Confession"),
+    ("p\rdn", "Press y to open case 6"),
+    ("nRu", "You pick up where you left off."),
+    ("py", "Case 4: The Second Crash · TODAY"),
+  ])
+
+  play(Int.max_value(), [("p", "The Hollow Heel"), ("nn", "Case 1: The Blue Vase")])
+
   // An optimized build invents the same case from a number as the tests' build does.
   play(Int.max_value(), [("", "▒▒→ []          ██"), ("", "Footprints      2/6")])
 
