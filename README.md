@@ -19,6 +19,7 @@ It's best on a terminal of at least 80 by 24 with 256 colors. The smallest that 
 | Shift-R | Start tomorrow again. Until you take a new step tomorrow, undo brings back the whole walk |
 | i | Ask for a hint, which marks a place and says how to come at it. If you can no longer win it says so, and a second press goes back to where you could |
 | v | Watch the hidden walk, once you've solved the case |
+| n, p | Open the next case, or the one before, from its beginning. After the largest number comes case 1, and in case 1 `p` does nothing. If that would lose an unsolved walk through tomorrow, it asks first: `y` goes ahead, and any other key carries on |
 | q | Quit. If you've moved in this case and it's unsolved, it asks first: `y` quits, and any other key carries on |
 | Ctrl-C | Quit at once |
 
@@ -57,11 +58,12 @@ The proofs run from the laws of a step up to the player's commands, and stop sho
 - She gets the key, the diary, the ladder and the boots just by walking into them. The necklace comes only from the strongbox, which opens just when she has the key, has the diary if there is one, and has bolted the suite's door.
 
 **The commands**
-- No command changes tomorrow's walk today, or once the case is solved, but for going on to the next case. That, and watching the hidden walk, need a solved case.
-- Otherwise, a restart takes back all of her steps, and sets that walk aside. Nothing loses it but a new step tomorrow. Undo brings it back whole, or if there is none, takes back just the last step.
+- No command changes tomorrow's walk today, or once the case is solved, but for opening another case. Going on as Enter does, and watching the hidden walk, need a solved case.
+- Otherwise, a restart takes back all of her steps, and sets that walk aside. Nothing loses it but a new step tomorrow, or a skip that she has confirmed. Undo brings it back whole, or if there is none, takes back just the last step.
 - If she owes a bolt from where she stands, that's the door that she bolts.
 - Asking for a hint leaves the walk alone, unless a hint has just offered to go back. Then it goes back to just that step, which is an earlier one. Whether a hint is right is only tested.
 - The command to quit asks first just when the case is unsolved and she has moved in it, so it never ends the game unasked while she has an unsolved walk, even one that's set aside. Asking, and carrying on, change nothing else. Which key answers is only tested.
+- A skip goes to the next number or the one before. From the largest it goes on to 1, and going back from 1 changes nothing. It asks first just when she has an unsolved walk, even one that's set aside, and asking changes nothing else. Otherwise, or once she confirms, the whole game is just as if it had been started with that number: the case is unsolved, and its hidden walk isn't being shown.
 - A step today can always go onto a carpet, a path, snow or dust that the thief isn't on.
 
 ## What's checked on every case
@@ -72,7 +74,7 @@ It's proved that no case reaches the player without passing these checks. The ch
 
 ## What's only tested
 - That the keys give the right commands, and all that's drawn or said. Tests read every trace off the board in cases 1 to 11, and every refused step beside the hidden walk in cases 1 to 6. In cases 1, 3 and 5, they check that the screen doesn't give away the hidden walk's order. Each sentence that a refusal gets beside the hidden walk in cases 1 to 11 is read at every width from 40 to 80. The notebook and the summing up are read at 80 by 24 in cases 1 to 45.
-- That no single key loses her walk, and that any key but `y` and Ctrl-C only dismisses the question about quitting. Every other ASCII key and ten more are tried, at several points in case 1, and for losing the walk in case 5 too.
+- That no single key loses her walk, and that any key but `y` and Ctrl-C only dismisses a question about quitting or skipping. Every other ASCII key and ten more are tried: for quitting at several points in case 1, for skipping in case 5, and for losing the walk in both.
 - The reasons in the summing up. Those for a window are checked at every window of cases 1 to 11, with the thief in each place indoors and each door bolted in turn. Those for a vase are checked in small hotels.
 - That inventing a case finishes, and that a number keeps its case. Checksums pin the cases of 30 numbers.
 - That the plots vary, which is tested on every run of 40. That a case has its number's plot, and that its thief has to be drawn off, are tested in cases 6 to 45.
