@@ -43,12 +43,12 @@ Once you've solved a case, she sums up why she went that way. Her motive for a w
 A vase without the key is put down to the thief only if he stood in her only way, windows aside, to the strongbox or to something that she had yet to pick up. Otherwise: "I broke a vase because I'd found it broken."
 
 ## What's proved
-The proofs run from the laws of a step up to the player's commands, and stop short of the keys and the screen. They don't say that a call finishes, or that it can't panic.
+The proofs cover the laws of a step and the player's commands, such as undo, but not the keys or the screen. They don't rule out a hang or a panic. "She" is the detective whom you play.
 
 **Winning and refusing**
 - A case's traces are exactly the marks of a legal hidden walk that recovers the necklace.
-- After any mistakes, she can restart and play any legal walk that leaves the same traces and recovers the necklace, by the commands to walk, to bolt and to kick off the boots, and it wins. Nothing else wins.
-- A step that's physically possible is refused just when its mark wasn't foreseen, or has already been left as often as it was foreseen. The walk stays as it was, and the contradiction that's passed to the screen is that mark.
+- After any mistakes, she can restart and play any legal walk that leaves the same traces and recovers the necklace, and it wins. Nothing else wins.
+- A step that's physically possible is refused just when its mark wasn't foreseen, or has already been left as often as it was foreseen. The walk stays as it was, and that mark is the one that the screen is asked to show. What the screen then draws and says about it is only tested.
 
 **The laws of a step**
 - Each step onto snow or dust leaves a print there, and no other step leaves one. It points the way that she stepped, or backward while she hauls the ladder, and it's a bootprint just if she's wearing the boots. She can always step onto a carpet or a path, unless the thief is there or the dog keeps her off, and that leaves no mark.
@@ -58,16 +58,17 @@ The proofs run from the laws of a step up to the player's commands, and stop sho
 - She gets the key, the diary, the ladder and the boots just by walking into them. The necklace comes only from the strongbox, which opens just when she has the key, has the diary if there is one, and has bolted the suite's door.
 
 **The commands**
-- No command changes tomorrow's walk today, or once the case is solved, but for opening another case. Going on as Enter does, and watching the hidden walk, need a solved case.
-- Otherwise, a restart takes back all of her steps, and sets that walk aside. Nothing loses it but a new step tomorrow, or a skip that she has confirmed. Undo brings it back whole, or if there is none, takes back just the last step.
-- If she owes a bolt from where she stands, that's the door that she bolts.
+- While she's looking at today, and once the case is solved, nothing changes tomorrow's walk but opening another case.
+- She has to solve a case before she can watch its hidden walk, or go on by Enter's command.
+- Tomorrow, in an unsolved case, a restart takes back all of her steps and sets that walk aside. Until the game ends, nothing loses it but a new step tomorrow, or a skip that she has confirmed. Undo brings it back whole. If no walk is set aside, undo takes back just the last step.
+- If she stands where she still has to bolt a door, the command to bolt picks that door.
 - Asking for a hint leaves the walk alone, unless a hint has just offered to go back. Then it goes back to just that step, which is an earlier one. Whether a hint is right is only tested.
 - The command to quit asks first just when the case is unsolved and she has moved in it, so it never ends the game unasked while she has an unsolved walk, even one that's set aside. Asking, and carrying on, change nothing else. Which key answers is only tested.
 - A skip goes to the next number or the one before. From the largest it goes on to 1, and going back from 1 changes nothing. It asks first just when she has an unsolved walk, even one that's set aside, and asking changes nothing else. Otherwise, or once she confirms, the whole game is just as if it had been started with that number: the case is unsolved, and its hidden walk isn't being shown.
 - A step today can always go onto a carpet, a path, snow or dust that the thief isn't on.
 
 ## What's checked on every case
-It's proved that no case reaches the player without passing these checks. The checks after the first line are themselves only tested, on cases that should pass and cases that shouldn't.
+It's proved that no case reaches the player without passing these checks. The first check is proved to be right. The other two are only tested, on cases that should pass and cases that shouldn't.
 - Its hidden walk is legal, and recovers the necklace.
 - Every trace can be found today, no cell holds more marks than the board can show, the kicked-off boots lie on nothing else, and only one door is in reach wherever she has to bolt one.
 - If it's invented, a search that ignores the evidence finds no walk to the necklace with fewer crashes, or without the hidden walk's ladder or boots. A plain search agrees in cases 6 to 45.
