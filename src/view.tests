@@ -1058,3 +1058,10 @@ test "any key but y only dismisses the question about skipping" {
     expect not quits(edit app, "{skip}{key}") and app == before and press(edit app, "") == screen
   }
 }
+
+test "the remark on the key doesn't say that nobody will be watching it" {
+  (number, typed) = each((4, "d2 s4 d9 w4"), (2, "s5 d2 s3 a4"))
+  var app = App(number)
+  expect press(edit app, repeated(typed))
+    .contains("The strongbox's key. You can't take it until tomorrow.")
+}
