@@ -1,4 +1,5 @@
 import extra/tui { Run }
+import ./casebook
 import ./hotel
 
 fn every_print() -> List<MarkKind> {
@@ -49,4 +50,55 @@ test "she's told of x where it's owed, even before she has the boots" {
   expect walking(attempt).contains("When you're ready, press x")
   _ = attempt.advance(:kick_off)
   expect not walking(attempt).contains("press x")
+}
+
+// Whether the thief, at his post, closes every way to this cell. A window needs its ladder.
+fn is_watched(mystery: Mystery, cell: Cell) -> Bool {
+  hotel = mystery.hotel
+  var reached = Set.of([hotel.start]), pending: List<Cell> = [hotel.start]
+  while pending.pop() is some(at) {
+    for next in Direction.all.map(direction => at.toward(direction)) {
+      tile = hotel.tile(next) else continue
+      if tile is :wall | :fir | :furniture | :strongbox { continue }
+      if tile is :window(_) and not mystery.traces.has(Mark { at: next, kind: :ladder }) {
+        continue
+      }
+
+      if next == hotel.thief or reached.has(next) { continue }
+      reached.add(next)
+      pending.push(next)
+    }
+  }
+
+  not reached.has(cell)
+}
+
+// Whether what this sentence foretells of this cell comes true. A new forecast has to be added
+// here.
+fn comes_true(sentence: Str, mystery: Mystery, cell: Cell) -> Bool {
+  hotel = mystery.hotel
+  visits = mystery.hidden_walk.filter(step => step.pose.at == cell)
+  match sentence {
+    "It's watched today, but tomorrow it won't be" => not is_watched(mystery, cell)
+    "Tomorrow you can take it unseen" => not visits.is_empty() and not is_watched(mystery, cell)
+    "This vase is whole, so tomorrow you mustn't touch it" => visits.is_empty()
+    "The ladder, where it will be in the morning" => cell == hotel.ladder
+    "The thief's boots, where they will be in the morning" => cell == hotel.boots
+    "Tomorrow it will be awake, and will let by only its master's boots" =>
+      cell == hotel.dog and visits.all(step => step.pose.boots == :worn)
+    else => not sentence.lower_ascii().contains("tomorrow") and not sentence.contains("will")
+  }
+}
+
+test "whatever a remark today foretells comes true tomorrow" {
+  set_time_limit(120s)
+  mystery = casebook.open(each(1..=45)).mystery
+  for y in 0..mystery.hotel.height() {
+    for x in 0..mystery.hotel.width() {
+      cell = Cell { x, y }
+      remark = clue_at(mystery, cell) else continue
+      sentences = remark.split('.').map(sentence => sentence.trim())
+      expect sentences.filter(sentence => not comes_true(sentence, mystery, cell)) == []
+    }
+  }
 }
