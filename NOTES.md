@@ -26,6 +26,7 @@ These hold for every plot, and for bootprints and kicked-off boots as for any ot
 - A trace that she didn't find today still binds her, and she's warned of that in the morning. She keeps finding traces as she walks tomorrow.
 - Going back to today keeps tomorrow's walk, and the story goes on from there when she returns. She can't take or change anything today, but may climb a ladder that's already at a window.
 - Today she remarks on the nearest clue within two steps, and on kicked-off boots within two steps as well. A bootprint that she's standing on comes before those.
+- A remark today never promises that something will be unwatched if the thief guards it. Of a key that isn't in a vase she always says "You can't take it until tomorrow." She says the same of the diary if his post is in her only way to it, and otherwise that she can take it unseen.
 - She sees five steps away, through anything but walls.
 - The ladder can be put down only at a window, where it stays. Undo is the way to be rid of it.
 - A hint marks a cell, and says which way to enter it, or from which side to bolt it, or to kick off the boots there. Doing just that never loses the case. The mark is `**`, or `@*` if she's standing there.

@@ -68,6 +68,11 @@ fn is_kept_from_something(hotel: Hotel, past: [Step], pose: Pose) -> Bool {
   )
 }
 
+// Whether the thief, at his post, stands in her only way to this place.
+pub fn is_guarded(hotel: Hotel, place: Cell) -> Bool {
+  is_thief_in_only_way(hotel, [], walk.pose_after(hotel, []), cell => cell == place)
+}
+
 // Whether she could get outdoors without a window or passing the dog, but only through the place
 // where he stands.
 fn is_cut_off_by_thief(hotel: Hotel, past: [Step], pose: Pose) -> Bool {

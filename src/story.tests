@@ -79,7 +79,7 @@ fn comes_true(sentence: Str, mystery: Mystery, cell: Cell) -> Bool {
   hotel = mystery.hotel
   visits = mystery.hidden_walk.filter(step => step.pose.at == cell)
   match sentence {
-    "It's watched today, but tomorrow it won't be" => not is_watched(mystery, cell)
+    "You can't take it until tomorrow" => not visits.is_empty()
     "Tomorrow you can take it unseen" => not visits.is_empty() and not is_watched(mystery, cell)
     "This vase is whole, so tomorrow you mustn't touch it" => visits.is_empty()
     "The ladder, where it will be in the morning" => cell == hotel.ladder
@@ -101,4 +101,12 @@ test "whatever a remark today foretells comes true tomorrow" {
       expect sentences.filter(sentence => not comes_true(sentence, mystery, cell)) == []
     }
   }
+}
+
+test "she expects to take the diary unseen unless the thief guards it" {
+  (number, forecast) =
+    each((4, "Tomorrow you can take it unseen."), (31, "You can't take it until tomorrow."))
+  mystery = casebook.open(number).mystery
+  remark = clue_at(mystery, mystery.hotel.diary else panic("there's a diary")) else ""
+  expect remark == "The thief's diary, which must have the strongbox's combination. {forecast}"
 }
