@@ -1065,3 +1065,15 @@ test "the remark on the key doesn't say that nobody will be watching it" {
   expect press(edit app, repeated(typed))
     .contains("The strongbox's key. You can't take it until tomorrow.")
 }
+
+test "where the boots begin the day, a contradiction doesn't deny that she found them there" {
+  var app = strangers_boots("{into_the_boots} x")
+  for (size, first_column) in [((80, 24), 23), ((40, 16), 0)] {
+    expect words_in(press(edit app, "", size).lines(), first_column)
+      .contains("Contradiction! You found the boots here waiting to be put on, not kicked off.")
+  }
+
+  expect app.attempt.pose().boots == :worn
+  expect words_in(press(edit app, "dx").lines(), 23)
+    .contains("You found no boots here, and kicking them off would leave them lying.")
+}
