@@ -265,17 +265,23 @@ fn marked_cell(app: App, screen: Str, marker: Char) -> Cell {
   Cell { x: at.x + mark.x - her.x, y: at.y + mark.y - her.y }
 }
 
-// Each way to do something in this cell, without leaving a mark or taking anything on the way.
+// A way to do something in a cell, without leaving a mark or taking anything before the last move.
+data Route { moves: List<Move>, goal: Cell, mark: Mark? }
+
 fn routes_to(attempt: Attempt, goal: Cell) -> List<List<Move>> {
+  all_routes(attempt).filter(route => route.goal == goal).map(route => route.moves)
+}
+
+fn all_routes(attempt: Attempt) -> List<Route> {
   start = attempt.pose()
-  var routes = List<List<Move>>(), reached = Set.of([start.at])
+  var routes = List<Route>(), reached = Set.of([start.at])
   var pending: List<(Cell, List<Move>)> = [(start.at, [])]
   while pending.pop() is some((at, route)) {
     for move in walk.all_moves {
       pose = Pose { ..start, at }
       :done(step) = walk.step_from(attempt.mystery.hotel, attempt.steps, pose, move) else continue
       if step.mark is not none or Pose { ..step.pose, at } != pose {
-        if move.target(at) == goal { routes.push(route + [move]) }
+        routes.push(Route { moves: route + [move], goal: move.target(at), mark: step.mark })
       } else if not reached.has(step.pose.at) {
         reached.add(step.pose.at)
         pending.push((step.pose.at, route + [move]))
@@ -1076,4 +1082,74 @@ test "where the boots begin the day, a contradiction doesn't deny that she found
   expect app.attempt.pose().boots == :worn
   expect words_in(press(edit app, "dx").lines(), 23)
     .contains("You found no boots here, and kicking them off would leave them lying.")
+}
+
+// Whether a contradiction's sentence is true of these two columns of a picture.
+fn agrees_with(sentence: Str, pictured: Str) -> Bool {
+  found = sentence.cut(',').0.trim_prefix("You found ")
+  match found {
+    "the snow here untouched" => pictured == ". "
+    "the dust here untouched" => pictured == ": "
+    "this vase whole" => pictured == "()"
+    "this door unbolted" => pictured == "[]"
+    "this door bolted from the other side." => pictured == "╪╪"
+    "this window shut" => pictured != "//"
+    "no ladder at this window" => pictured != "╞╡"
+    "no boots here" => pictured != "▙▙"
+    "the boots here waiting to be put on" => pictured == "▙▙"
+    else => {
+      // It lists the prints, or if she'd leave one too many, it counts those of that kind.
+      prints = Direction.all.flat_map(toes => [MarkKind.print(toes), MarkKind.bootprint(toes)])
+      is_count = sentence.ends_with("one too many.")
+      prints.any(print => times_told(found, print) > 0) and prints.all(print => {
+        told = times_told(found, print)
+        told == pictured.count(as_found(print)) or (is_count and told == 0)
+      })
+    }
+  }
+}
+
+// How many of this print there are in words such as "2 prints pointing east here".
+fn times_told(found: Str, print: MarkKind) -> Int {
+  var total = 0, is_his = false, times = 1
+  for word in found.words() {
+    if word.contains("print") { is_his = word.starts_with("boot") }
+    if word == "2" and not found.contains(" and ") { times = 2 }
+    toes = Direction.from_name(word) else continue
+    if print == if is_his { MarkKind.bootprint(toes) } else { :print(toes) } { total += times }
+  }
+
+  total
+}
+
+test "no contradiction that she can stray into from the hidden walk denies its own picture" {
+  set_time_limit(120s)
+  var app = App(each(1..=25)), tried = Set<Mark>(), denials = List<Text>()
+  app.switch_day()
+  for step in copy app.attempt.mystery.hidden_walk {
+    if app.attempt.is_won() { break }
+
+    for route in all_routes(app.attempt) {
+      mark = route.mark else continue
+      if tried.has(mark) or app.attempt.times_owed(mark) > 0 { continue }
+
+      var strayed = copy app
+      for move in route.moves { make(edit strayed, move) }
+
+      // Beside two doors, b may have picked the other.
+      if mark.kind is :bolt(_) and strayed.contradiction() != mark { continue }
+      tried.add(mark)
+
+      lines = press(edit strayed, "").lines()[24 - story_rows - 1..23].map(line => "{line}")
+      expect lines[0].starts_with(" You found ") and strayed.contradiction() == mark
+      middle = lines[2].char_list()
+      (sentence, pictured) = (story.narrate(strayed), "{middle[4]}{middle[5]}")
+      if not agrees_with(sentence, pictured) { denials.push("{pictured} {sentence}") }
+    }
+
+    make(edit app, step.move)
+  }
+
+  expect not tried.is_empty()
+  expect denials == []
 }
