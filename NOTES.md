@@ -16,6 +16,7 @@
 10. **She never gets past the dog tomorrow without the boots, or through a window with them.**
 11. **A case that I reach by `n` or `p` is the very case that its number gives,** with nothing left over from another.
 12. **Skipping a case never counts as solving it,** and never shows me its hidden walk.
+13. **A contradiction never denies something that its "You found" picture shows in that cell.**
 
 These hold for every plot, and for bootprints and kicked-off boots as for any other trace.
 
@@ -31,7 +32,7 @@ These hold for every plot, and for bootprints and kicked-off boots as for any ot
 - The ladder can be put down only at a window, where it stays. Undo is the way to be rid of it.
 - A hint marks a cell, and says which way to enter it, or from which side to bolt it, or to kick off the boots there. Doing just that never loses the case. The mark is `**`, or `@*` if she's standing there.
 - A cell never holds more than two prints, counting bootprints, or one mark of another kind, and only one door is in reach wherever she has to bolt one.
-- The boots are never found kicked off on the dog, on the thief's post, or where anything lies in the morning. So `x` on the dog is always a contradiction.
+- The boots are never found kicked off on the dog, on the thief's post, or where anything lies in the morning. So `x` on the dog is always a contradiction. So is `x` where the boots begin the day, which says "You found the boots here waiting to be put on, not kicked off."
 - `x` does nothing unless she's wearing the boots, and is only listed among the keys then, in place of the arrows. A doorway and a broken vase aren't carpet, so it's refused there. Kicking them off is a step, which undo takes back.
 - She's told of `x` wherever it's owed, even before she has put the boots on.
 - In a vase's reason, the things that she may have yet to pick up are the key, the diary, the ladder and the boots. The strongbox counts until she has emptied it. A way past the dog is a way there, and one through a bolted door isn't.

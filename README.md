@@ -76,6 +76,7 @@ It's proved that no case reaches the player without passing these checks. The fi
 ## What's only tested
 - That the keys give the right commands, and all that's drawn or said. Tests read every trace off the board in cases 1 to 11, and every refused step beside the hidden walk in cases 1 to 6. In cases 1, 3 and 5, they check that the screen doesn't give away the hidden walk's order. Each sentence that a refusal gets beside the hidden walk in cases 1 to 11 is read at every width from 40 to 80. The notebook and the summing up are read at 80 by 24 in cases 1 to 45.
 - That no single key loses her walk, and that any key but `y` and Ctrl-C only dismisses a question about quitting or skipping. Every other ASCII key and ten more are tried: for quitting at several points in case 1, for skipping in case 5, and for losing the walk in both.
+- That a contradiction's sentence is true of the cell in its "You found" picture, for every refusal that she can stray into from the hidden walk in cases 1 to 25.
 - That what a remark today says of tomorrow comes true, at every cell of cases 1 to 45.
 - The reasons in the summing up. Those for a window are checked at every window of cases 1 to 11, with the thief in each place indoors and each door bolted in turn. Those for a vase are checked in small hotels.
 - That inventing a case finishes, and that a number keeps its case. Checksums pin the cases of 30 numbers.

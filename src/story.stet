@@ -36,6 +36,8 @@ fn contradiction(mystery: Mystery, mark: Mark) -> Text {
     :bolt(_) => "You found this door unbolted, and a bolt once shot stays shot."
     :open_window => "You found this window shut, and you'd leave it hanging open."
     :ladder => "You found no ladder at this window, and climbing in would leave one."
+    :boots if mark.at == mystery.hotel.boots =>
+      "You found the boots here waiting to be put on, not kicked off."
     :boots => "You found no boots here, and kicking them off would leave them lying."
   }
 }
