@@ -1153,3 +1153,57 @@ test "no contradiction that she can stray into from the hidden walk denies its o
   expect not tried.is_empty()
   expect denials == []
 }
+
+// Types these keys, lets this much time go by, and returns the text on the screen.
+fn press_and_wait(
+  edit session: ui.Session,
+  edit app: App,
+  typed: Str,
+  time: Duration = 0s,
+) -> Text {
+  session.send_keys(typed)
+  var left = time
+  loop {
+    frame = session.render((edit provider) => with ui.View = edit provider { show(edit app) })
+    if left < replay_pace { return frame.text() }
+    session.advance(replay_pace)
+    left -= replay_pace
+  }
+}
+
+// The notebook's heading and reasons, on a screen of 80 by 24.
+fn notebook_page(screen: Str) -> Text {
+  words_in(screen.lines()[1..24 - story_rows - 1], 80 - notebook.columns)
+}
+
+// Case 2, solved with the suite's window opened before its door is bolted.
+fn solved_her_own_way() -> App {
+  var app = App(2)
+  typed = repeated("s5 d2 s3 a6 d4 w3 d w2 a w4 d4 a10 w a2 s a d w d2 s b s a w a w a2 s3 d4 s3")
+  expect press(edit app, "\r" + typed + repeated("d14 w6 a2")).contains("Solved!")
+  app
+}
+
+test "the hidden walk's reasons are fate's, and v brings back her own" {
+  var app = solved_her_own_way(), session = ui.Session.new((80, 24))
+  own = press_and_wait(edit session, edit app, "")
+  expect notebook_page(own).starts_with("Why I went that way")
+    and notebook_page(own).contains("I took a window because I'd found it open.")
+
+  hidden = press_and_wait(edit session, edit app, "v", 12s)
+  expect not app.is_replaying()
+  expect notebook_page(hidden).starts_with("Why fate went that way")
+    and notebook_page(hidden).contains("I left by the window, as the door was bolted.")
+  expect key_help(hidden) == "arrows walk v back to your own walk enter next case q quit"
+  expect press_and_wait(edit session, edit app, "v") == own
+}
+
+test "v stops the hidden walk partway, and another plays it from dawn" {
+  var app = solved_her_own_way(), session = ui.Session.new((80, 24))
+  own = press_and_wait(edit session, edit app, "")
+  partway = press_and_wait(edit session, edit app, "v", 1s)
+  expect press_and_wait(edit session, edit app, "v") == own
+  expect press_and_wait(edit session, edit app, "", 2s) == own
+  expect press_and_wait(edit session, edit app, "v", 1s) == partway and app.is_replaying()
+  expect press_and_wait(edit session, edit app, "\r", 1s) == opening_screen(3)
+}
