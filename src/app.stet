@@ -360,12 +360,24 @@ pub fn App.carry_on(edit self) {
 }
 
 pub fn App.start_replay(edit self) {
+  // It goes back to her own walk, or else shows a solved case's hidden walk from dawn.
+  claim if old @replay is none and is_solved(@attempt) {
+    @replay is some(replay) and replay.mystery == @attempt.mystery and replay.steps.is_empty()
+  } else {
+    @replay is none
+  }
+
+  claim identical(self, App { ..old self, replay: @replay })
+
   if @attempt.is_won() { @replay = Attempt(@attempt.mystery) }
 }
 
 pub fn App.is_replaying(self) -> Bool { @replay is some(replay) and not replay.is_won() }
 
 pub fn App.advance_replay(edit self) {
+  claim identical(self, App { ..old self, replay: @replay })
+  claim (@replay is none) == (old @replay is none)
+
   if edit @replay is some(replay)
       and replay.mystery.hidden_walk.get(replay.steps.size) is some(step) {
     if replay.advance(step.move) is not none { panic("the hidden walk is never refused") }
@@ -374,7 +386,7 @@ pub fn App.advance_replay(edit self) {
 
 // The walk that's on the screen tomorrow.
 pub fn App.shown(self) -> read Attempt {
-  claim if not is_solved(@attempt) { result == @attempt }
+  claim if not is_solved(@attempt) or @replay is none { result == @attempt }
 
   if @replay is some(replay) { replay } else { @attempt }
 }

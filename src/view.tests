@@ -1207,3 +1207,33 @@ test "v stops the hidden walk partway, and another plays it from dawn" {
   expect press_and_wait(edit session, edit app, "v", 1s) == partway and app.is_replaying()
   expect press_and_wait(edit session, edit app, "\r", 1s) == opening_screen(3)
 }
+
+type Pastime = press_v | wait_a_moment | wait_to_the_end | press_another(u8)
+
+type Pastimes = List<Pastime> where it.size <= 10
+
+test "whatever she does in a solved case, her own screen is at most a v away" (pastimes: Pastimes) {
+  set_time_limit(120s)
+  var app = solved_her_own_way(), session = ui.Session.new((80, 24)), is_watching = false
+  own = press_and_wait(edit session, edit app, "")
+
+  // Enter, n, p and q would leave the case.
+  others = every_key().filter(key => key is not "v" | "\r" | "\n" | "n" | "p" | "q")
+  for pastime in [Pastime.press_v] + pastimes + [Pastime.press_v, :press_v] {
+    screen = match pastime {
+      :press_v => press_and_wait(edit session, edit app, "v")
+      :wait_a_moment => press_and_wait(edit session, edit app, "", replay_pace)
+      :wait_to_the_end => press_and_wait(edit session, edit app, "", 12s)
+      :press_another(at) => press_and_wait(edit session, edit app, others[at % others.size])
+    }
+
+    if pastime == :press_v { is_watching = not is_watching }
+    if is_watching {
+      expect notebook_page(screen).starts_with("Why fate went that way")
+      expect screen.contains("This is the hidden walk") and not screen.contains("Why I went")
+      expect key_help(screen).contains("v back to your own walk")
+    } else {
+      expect screen == own
+    }
+  }
+}
