@@ -17,6 +17,7 @@
 11. **A case that I reach by `n` or `p` is the very case that its number gives,** with nothing left over from another.
 12. **Skipping a case never counts as solving it,** and never shows me its hidden walk.
 13. **A contradiction never denies something that its "You found" picture shows in that cell.**
+14. **Watching the hidden walk never costs me my own walk, reasons or verdict,** and its reasons are never shown as mine.
 
 These hold for every plot, and for bootprints and kicked-off boots as for any other trace.
 
@@ -45,5 +46,6 @@ These hold for every plot, and for bootprints and kicked-off boots as for any ot
 - `n` and `p` ask first if the case is unsolved and she has a walk tomorrow, even one that a restart set aside, and whichever day she's looking at. Unlike `q`, they don't ask if she has only explored today, or has undone every step. In case 1, `p` doesn't even ask.
 - At either question, only a plain `y` goes ahead, and quitting has exit code 0. Ctrl-C interrupts as it always does. Any other key, even `n`, `p` or `q`, only dismisses it, and leaves the screen as it was before she was asked. Resizing isn't a key, and nor is a paste. The question also stays up at a key that the terminal library doesn't report, such as the keypad's 5 without Num Lock.
 - Once a case is solved, her walk can't be changed.
+- While the hidden walk is on the screen, playing or finished, the notebook has its reasons under "Why fate went that way", and the key help offers `v` as "back to your own walk". Each showing begins at dawn.
 - A case's number always gives the same case. After the largest number comes case 1.
 - On a small terminal the board scrolls to follow her, and under 50 columns the notebook is left out. A hint scrolls it to the marked cell until her next move, even if that takes her out of sight.

@@ -18,7 +18,7 @@ It's best on a terminal of at least 80 by 24 with 256 colors. The smallest that 
 | u or Backspace | Take back a step, or a restart |
 | Shift-R | Start tomorrow again. Until you take a new step tomorrow, undo brings back the whole walk |
 | i | Ask for a hint, which marks a place and says how to come at it. If you can no longer win it says so, and a second press goes back to where you could |
-| v | Watch the hidden walk, once you've solved the case |
+| v | Watch the hidden walk, once you've solved the case. Press it again to go back to your own walk, reasons and verdict |
 | n, p | Open the next case, or the one before, from its beginning. After the largest number comes case 1, and in case 1 `p` does nothing. If that would lose an unsolved walk through tomorrow, it asks first: `y` goes ahead, and any other key carries on |
 | q | Quit. If you've moved in this case and it's unsolved, it asks first: `y` quits, and any other key carries on |
 | Ctrl-C | Quit at once |
@@ -60,6 +60,7 @@ The proofs cover the laws of a step and the player's commands, such as undo, but
 **The commands**
 - While she's looking at today, and once the case is solved, nothing changes tomorrow's walk but opening another case.
 - She has to solve a case before she can watch its hidden walk, or go on by Enter's command.
+- The command to watch shows the hidden walk from dawn, or if that's showing, goes back to her own walk. Neither it nor a step of the replay changes anything else. Whose heading, reasons and verdict the screen then has is only tested.
 - Tomorrow, in an unsolved case, a restart takes back all of her steps and sets that walk aside. Until the game ends, nothing loses it but a new step tomorrow, or a skip that she has confirmed. Undo brings it back whole. If no walk is set aside, undo takes back just the last step.
 - If she stands where she still has to bolt a door, the command to bolt picks that door.
 - Asking for a hint leaves the walk alone, unless a hint has just offered to go back. Then it goes back to just that step, which is an earlier one. Whether a hint is right is only tested.
@@ -78,6 +79,7 @@ It's proved that no case reaches the player without passing these checks. The fi
 - That no single key loses her walk, and that any key but `y` and Ctrl-C only dismisses a question about quitting or skipping. Every other ASCII key and ten more are tried: for quitting at several points in case 1, for skipping in case 5, and for losing the walk in both.
 - That a contradiction's sentence is true of the cell in its "You found" picture, for every refusal that she can stray into from the hidden walk in cases 1 to 25.
 - That what a remark today says of tomorrow comes true, at every cell of cases 1 to 45.
+- That the hidden walk's reasons are headed as fate's, and that `v` gives back the very screen that she had on solving the case. That's tried in case 2, with random keys and waits.
 - The reasons in the summing up. Those for a window are checked at every window of cases 1 to 11, with the thief in each place indoors and each door bolted in turn. Those for a vase are checked in small hotels.
 - That inventing a case finishes, and that a number keeps its case. Checksums pin the cases of 30 numbers.
 - That the plots vary, which is tested on every run of 40. That a case has its number's plot, and that its thief has to be drawn off, are tested in cases 6 to 45.

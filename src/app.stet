@@ -359,7 +359,7 @@ pub fn App.carry_on(edit self) {
   @question = none
 }
 
-pub fn App.start_replay(edit self) {
+pub fn App.toggle_replay(edit self) {
   // It goes back to her own walk, or else shows a solved case's hidden walk from dawn.
   claim if old @replay is none and is_solved(@attempt) {
     @replay is some(replay) and replay.mystery == @attempt.mystery and replay.steps.is_empty()
@@ -369,7 +369,7 @@ pub fn App.start_replay(edit self) {
 
   claim identical(self, App { ..old self, replay: @replay })
 
-  if @attempt.is_won() { @replay = Attempt(@attempt.mystery) }
+  @replay = if @replay is none and @attempt.is_won() { Attempt(@attempt.mystery) } else { none }
 }
 
 pub fn App.is_replaying(self) -> Bool { @replay is some(replay) and not replay.is_won() }

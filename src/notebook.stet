@@ -1,5 +1,5 @@
 // The page beside the board: the traces so far, what she still needs, and a legend.
-// Once the case is solved, it has her summing up.
+// Once the case is solved, it has her summing up, or fate's while the hidden walk is shown.
 import extra/term_ui as ui
 import extra/tui { Run, Style }
 import ./app { App }
@@ -37,7 +37,7 @@ fn tally(marks: [Mark], heading: Heading) -> Int {
 pub fn show(app: App) {
   ui.column(width: :fixed(columns), () => {
     if app.attempt.is_won() {
-      title("Why I went that way")
+      title(if app.replay is none { "Why I went that way" } else { "Why fate went that way" })
       for at, reason in reasons.of(app.shown()) {
         ui.text(reason, style: Style { color: if at % 2 == 0 { :yellow } else { :usual } })
       }

@@ -106,7 +106,8 @@ fn tomorrow_keys(edit app: App) {
 }
 
 fn solved_keys(edit app: App) {
-  if ui.is_pressed(:char('v'), help: "view the hidden walk") { app.start_replay() }
+  help = if app.replay is none { "view the hidden walk" } else { "back to your own walk" }
+  if ui.is_pressed(:char('v'), help: help) { app.toggle_replay() }
   if app.is_replaying() and ui.every("replay", replay_pace) { app.advance_replay() }
   if ui.is_pressed(:enter, help: "next case") { app.next_case() }
 }
