@@ -49,3 +49,31 @@ test "a case's number has to be 1 or more" {
   Env.arguments = [each("0", "-1", "x")]
   expect main() == 2
 }
+
+// Plays on the terminal, as main does. Each group of keys arrives at once, and then there's a
+// pause.
+fn after_typing(take app: App, groups: [Str], pause: Duration = 500ms) -> App {
+  for at, keys in groups + ["\x03"] { Stdin.after(pause * (at + 1), keys) }
+  expect run_on_screen(edit app) == :interrupted
+  app
+}
+
+fn two_prints_in() -> App { after_typing(App(1), ["\rsssdddddddddd"]) }
+
+test "Alt with a letter only dismisses a question, and otherwise does nothing" {
+  run_as_written()
+  (ask, letter) = each(("q", "d"), ("q", "R"), ("q", "q"), ("q", "y"), ("n", "n"), ("", "d"))
+  before = two_prints_in()
+  expect after_typing(before, [ask, "\x1b{letter}"]) == before
+}
+
+test "Alt-d at a question doesn't lose a restarted walk, and a key after Esc plays as usual" {
+  run_as_written()
+  before = two_prints_in()
+  resumed = after_typing(before, ["R", "n", "\x1bd", "u"])
+  expect resumed.news == :resumed and resumed.attempt == before.attempt
+
+  var stepped = copy resumed
+  stepped.go(:east)
+  expect stepped.news == :stepped and after_typing(resumed, ["q", "\x1b", "d"]) == stepped
+}
