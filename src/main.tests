@@ -77,3 +77,52 @@ test "Alt-d at a question doesn't lose a restarted walk, and a key after Esc pla
   stepped.go(:east)
   expect stepped.news == :stepped and after_typing(resumed, ["q", "\x1b", "d"]) == stepped
 }
+
+fn alt_keys() -> List<Text> {
+  List.filled_by(128, code => "\x1b{Char(u8(code))}") + ["\x1bé"]
+}
+
+// y, Right, Delete, F1 and the keypad's 5, with each mix of Shift, Alt, Ctrl and Super.
+fn held_keys() -> List<Text> {
+  List.filled_by(15, bits => bits + 2).flat_map(mix => [
+    "\x1b[121;{mix}u",
+    "\x1b[1;{mix}C",
+    "\x1b[3;{mix}~",
+    "\x1b[1;{mix}P",
+    "\x1b[1;{mix}E",
+  ])
+}
+
+// The key changes nothing, and doesn't swallow the step that follows it.
+fn check_each_changes_nothing(before: App, ask: Str, keys: [Text]) {
+  stepped = after_typing(before, ["d"])
+  faulty = keys.filter(
+    key => after_typing(before, [ask, key]) != before
+      or after_typing(before, [ask, key, "d"]) != stepped
+  )
+  expect faulty == []
+}
+
+test "any key but y and Ctrl-C only dismisses a question, whatever is held down with it" {
+  set_time_limit(120s)
+  run_as_written()
+  plain = List.filled_by(128, code => "{Char(u8(code))}").filter(key => key is not "y" | "\x03")
+
+  // Alt-Right as rxvt sends it, and the keypad's 5 in both of its forms.
+  others: List<Text> = ["\x1b\x1b[C", "\x1b[E", "\x1bOE"]
+  keys = each(plain, alt_keys(), held_keys() + others)
+  check_each_changes_nothing(two_prints_in(), each("q", "n"), keys)
+}
+
+const first_solution = "sssdddddddddddddwwsssssaaaaaaaaaaaawwwwwwdddbddwddsddsss"
+
+test "with no question up, no key does anything with Alt" {
+  set_time_limit(120s)
+  run_as_written()
+
+  // Today, a walk tomorrow, and a solved case.
+  (typed, is_won) = each(("s", false), ("\rsss", false), ("\r{first_solution}", true))
+  before = after_typing(App(1), [typed])
+  expect before.attempt.is_won() == is_won
+  check_each_changes_nothing(before, "", alt_keys())
+}
