@@ -18,6 +18,7 @@
 12. **Skipping a case never counts as solving it,** and never shows me its hidden walk.
 13. **A contradiction never denies something that its "You found" picture shows in that cell.**
 14. **Watching the hidden walk never costs me my own walk, reasons or verdict,** and its reasons are never shown as mine.
+15. **At a question, one key other than a plain `y` or Ctrl-C only dismisses it,** whatever is held down with it.
 
 These hold for every plot, and for bootprints and kicked-off boots as for any other trace.
 
@@ -44,7 +45,7 @@ These hold for every plot, and for bootprints and kicked-off boots as for any ot
 - A restart doesn't ask. Until she takes a new step tomorrow or begins a new case, undo brings back the whole walk that it threw away. A second restart, a refused step, a hint or a look at today doesn't lose that walk.
 - `q` asks first if the case is unsolved and she has moved in it, on either day, even if that was taken back. Walking into a wall, or a step that's refused, isn't a move.
 - `n` and `p` ask first if the case is unsolved and she has a walk tomorrow, even one that a restart set aside, and whichever day she's looking at. Unlike `q`, they don't ask if she has only explored today, or has undone every step. In case 1, `p` doesn't even ask.
-- At either question, only a plain `y` goes ahead, and quitting has exit code 0. Ctrl-C interrupts as it always does. Any other key, even `n`, `p` or `q`, only dismisses it, and leaves the screen as it was before she was asked. Resizing isn't a key, and nor is a paste. The question also stays up at a key that the terminal library doesn't report, such as the keypad's 5 without Num Lock.
+- At either question, only a plain `y` goes ahead, and quitting has exit code 0. Ctrl-C interrupts as it always does. Any other key, even `n`, `p` or `q`, only dismisses it, and leaves the screen as it was before she was asked. Resizing isn't a key, and nor is a paste. A key that the terminal library has no name for, such as the keypad's 5 without Num Lock, dismisses it too.
 - Once a case is solved, her walk can't be changed.
 - While the hidden walk is on the screen, playing or finished, the notebook has its reasons under "Why fate went that way", and the key help offers `v` as "back to your own walk". Each showing begins at dawn.
 - A case's number always gives the same case. After the largest number comes case 1.

@@ -23,6 +23,8 @@ It's best on a terminal of at least 80 by 24 with 256 colors. The smallest that 
 | q | Quit. If you've moved in this case and it's unsolved, it asks first: `y` quits, and any other key carries on |
 | Ctrl-C | Quit at once |
 
+Alt with a letter is one key, which dismisses a question and otherwise does nothing. A terminal sends it as Esc and that letter, so an Esc and a letter that arrive together, within 50 ms, count as it too.
+
 - Each step onto snow or dust leaves a print, which points the way that you stepped. `→` is a print that you have yet to leave, and `▸` is one that you've left. A cell may hold two.
 - Carpets and swept paths hold no prints, so go as you like on those.
 - A step that would leave an unforeseen mark is refused, and you're shown what you found there beside what the step would leave.
@@ -76,7 +78,7 @@ It's proved that no case reaches the player without passing these checks. The fi
 
 ## What's only tested
 - That the keys give the right commands, and all that's drawn or said. Tests read every trace off the board in cases 1 to 11, and every refused step beside the hidden walk in cases 1 to 6. In cases 1, 3 and 5, they check that the screen doesn't give away the hidden walk's order. Each sentence that a refusal gets beside the hidden walk in cases 1 to 11 is read at every width from 40 to 80. The notebook and the summing up are read at 80 by 24 in cases 1 to 45.
-- That no single key loses her walk, and that any key but `y` and Ctrl-C only dismisses a question about quitting or skipping. Every other ASCII key and ten more are tried: for quitting at several points in case 1, for skipping in case 5, and for losing the walk in both.
+- That no single key loses her walk, and that any key but `y` and Ctrl-C only dismisses a question about quitting or skipping. Every other ASCII key and ten more are tried: for quitting at several points in case 1, for skipping in case 5, and for losing the walk in both. Both questions are also tried on a simulated terminal in case 1, with each ASCII key with and without Alt, and five keys with each mix of Shift, Alt, Ctrl and Super. So is Alt with no question up, on either day and once the case is solved.
 - That a contradiction's sentence is true of the cell in its "You found" picture, for every refusal that she can stray into from the hidden walk in cases 1 to 25.
 - That what a remark today says of tomorrow comes true, at every cell of cases 1 to 45.
 - That the hidden walk's reasons are headed as fate's, and that `v` gives back the very screen that she had on solving the case. That's tried in case 2, with random keys and waits.

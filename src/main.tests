@@ -126,3 +126,8 @@ test "with no question up, no key does anything with Alt" {
   expect before.attempt.is_won() == is_won
   check_each_changes_nothing(before, "", alt_keys())
 }
+
+test "a paste isn't a key, so it leaves the question up" {
+  run_as_written()
+  expect after_typing(two_prints_in(), ["q", "\x1b[200~yd\x1b[201~"]).question == :quit
+}

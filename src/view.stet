@@ -62,8 +62,9 @@ fn question_keys(edit app: App, question: Question) {
   }
 
   ui.on_event(event => {
-    // Ctrl-C is passed on, so that it interrupts the game as it always does.
-    is_dismissal = event is :key(_, _) and event != :key(:char('c'), :ctrl)
+    // Ctrl-C is passed on, so that it interrupts the game as it always does. A key that the library
+    // has no name for, such as the keypad's 5, is `:unknown`.
+    is_dismissal = event is :key(_, _) | :unknown(_) and event != :key(:char('c'), :ctrl)
     if is_dismissal { app.carry_on() }
     is_dismissal
   })

@@ -81,6 +81,20 @@ fn main() {
     ("py", "Case 4: The Second Crash · TODAY"),
   ])
 
+  // Alt-d and Esc only dismiss a question, and the key after them plays.
+  play(
+    1,
+    [
+      ("\rsssddddddddddRn", "Press y to open case 2"),
+      ("\x1bd", "No, that isn't how it went."),
+      ("u", "You pick up where you left off."),
+      ("q", "Press y to quit"),
+      ("\x1b", "You pick up where you left off."),
+      ("d", "[]↓▸▸ @"),
+    ],
+    last_keys: "qy",
+  )
+
   play(Int.max_value(), [("p", "The Hollow Heel"), ("nn", "Case 1: The Blue Vase")])
 
   // An optimized build invents the same case from a number as the tests' build does.
