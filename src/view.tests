@@ -1237,3 +1237,28 @@ test "whatever she does in a solved case, her own screen is at most a v away" (p
     }
   }
 }
+
+const task = "Recover the necklace, and leave every trace that you found, and no other."
+const warning = "The traces that you missed bind you too."
+
+// The words below the board.
+fn story_on(screen: Str) -> Text {
+  words_in(screen.lines().last_items(story_rows + 1)[..story_rows])
+}
+
+test "a narrow screen has the morning's task and its warning, and a full one has all of it" {
+  var app = App(1)
+  told = story_on(press(edit app, "\r", (40, 16)))
+  expect told.contains(task) and told.contains(warning)
+
+  full = story_on(press(edit app, ""))
+  expect full.contains(task) and full.contains(warning)
+  expect full.contains("Fresh snow, and everything is whole again.")
+  expect full.contains("Carpets and swept paths hold no prints.")
+}
+
+test "once she has found every trace, a narrow morning has the task and no warning" {
+  var app = App(1)
+  told = story_on(press(edit app, repeated("s3 d13 w s5 a12") + "\r", (40, 16)))
+  expect told.contains(task) and not told.contains("The traces")
+}
