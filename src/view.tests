@@ -1262,3 +1262,22 @@ test "once she has found every trace, a narrow morning has the task and no warni
   told = story_on(press(edit app, repeated("s3 d13 w s5 a12") + "\r", (40, 16)))
   expect told.contains(task) and not told.contains("The traces")
 }
+
+test "from 40 by 16 up, the morning has its whole task, and its whole warning just when it's due" {
+  set_time_limit(120s)
+  var app = App(each(1, 5, 6))
+
+  // She goes to bed at once, after half of the hotel or after all of it.
+  tour = helpers.tour(app.attempt.mystery)
+  for direction in tour[..tour.size * each(0..=2) / 2] { app.go(direction) }
+  is_due = app.attempt.mystery.traces.any(mark => not app.survey.seen.has(mark.at))
+  _ = press(edit app, "\r")
+
+  for rows in [16, 24] {
+    for columns in 40..=80 {
+      told = story_on(press(edit app, "", (columns, rows)))
+      expect told.contains(task)
+      expect if is_due { told.contains(warning) } else { not told.contains("The traces") }
+    }
+  }
+}
