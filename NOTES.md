@@ -26,7 +26,7 @@ These hold for every plot, and for bootprints and kicked-off boots as for any ot
 - Treading in an old print leaves another, so a print that was foreseen once can be made only once.
 - She may end the day anywhere, even bolted into the suite. The case is won on the step that completes the traces and the necklace, in either order.
 - Traces are compared by place, kind and direction, and not by their order. Until a case is solved, only a hint can give that order away.
-- A trace that she didn't find today still binds her, and she's warned of that in the morning. She keeps finding traces as she walks tomorrow.
+- A trace that she didn't find today still binds her, and she's warned of that in the morning. The morning's task and that warning come first, and are whole on any terminal from 40 by 16 up. All of the morning's words show at 80 by 24. She keeps finding traces as she walks tomorrow.
 - Going back to today keeps tomorrow's walk, and the story goes on from there when she returns. She can't take or change anything today, but may climb a ladder that's already at a window.
 - Today she remarks on the nearest clue within two steps, and on kicked-off boots within two steps as well. A bootprint that she's standing on comes before those.
 - A remark today never promises that something will be unwatched if the thief guards it. Of a key that isn't in a vase she always says "You can't take it until tomorrow." She says the same of the diary if his post is in her only way to it, and otherwise that she can take it unseen.

@@ -6,7 +6,7 @@ A puzzle for the terminal. At a snowed-in hotel, evidence appears a day before i
     tmp/main              # begins with the first case
     tmp/main 12           # cases 1 to 5 teach the game, and the rest are invented from their numbers
 
-It's best on a terminal of at least 80 by 24 with 256 colors. The smallest that has to work is 40 by 16. From there up, a contradiction's whole sentence is on the screen, and its two pictures are left out only where they leave it no room. Other text may be cut short under 80 by 24. Nothing is saved, so note your case's number.
+It's best on a terminal of at least 80 by 24 with 256 colors. The smallest that has to work is 40 by 16. From there up, a contradiction's whole sentence is on the screen, and its two pictures are left out only where they leave it no room. The morning's task and its warning about missed traces are whole too. Other text may be cut short under 80 by 24. Nothing is saved, so note your case's number.
 
 ## How to play
 | Key | |
@@ -77,7 +77,7 @@ It's proved that no case reaches the player without passing these checks. The fi
 - If it's invented, a search that ignores the evidence finds no walk to the necklace with fewer crashes, or without the hidden walk's ladder or boots. A plain search agrees in cases 6 to 45.
 
 ## What's only tested
-- That the keys give the right commands, and all that's drawn or said. Tests read every trace off the board in cases 1 to 11, and every refused step beside the hidden walk in cases 1 to 6. In cases 1, 3 and 5, they check that the screen doesn't give away the hidden walk's order. Each sentence that a refusal gets beside the hidden walk in cases 1 to 11 is read at every width from 40 to 80. The notebook and the summing up are read at 80 by 24 in cases 1 to 45.
+- That the keys give the right commands, and all that's drawn or said. Tests read every trace off the board in cases 1 to 11, and every refused step beside the hidden walk in cases 1 to 6. In cases 1, 3 and 5, they check that the screen doesn't give away the hidden walk's order. Each sentence that a refusal gets beside the hidden walk in cases 1 to 11 is read at every width from 40 to 80, and so are the morning's task and warning in cases 1, 5 and 6. The notebook and the summing up are read at 80 by 24 in cases 1 to 45.
 - That no single key loses her walk, and that any key but `y` and Ctrl-C only dismisses a question about quitting or skipping. Every other ASCII key and ten more are tried: for quitting at several points in case 1, for skipping in case 5, and for losing the walk in both. Both questions are also tried on a simulated terminal in case 1, with each ASCII key with and without Alt, and five keys with each mix of Shift, Alt, Ctrl and Super. So is Alt with no question up, on either day and once the case is solved.
 - That a contradiction's sentence is true of the cell in its "You found" picture, for every refusal that she can stray into from the hidden walk in cases 1 to 25.
 - That what a remark today says of tomorrow comes true, at every cell of cases 1 to 45.

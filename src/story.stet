@@ -234,9 +234,11 @@ fn exploring(app: App) -> Text {
   }
 }
 
+// The task and the warning come first, since a small screen cuts off the end.
 fn morning(app: App) -> Text {
-  task = "Fresh snow, and everything is whole again. Recover the necklace, and leave every trace that you found, and no other. Carpets and swept paths hold no prints."
-  if unfound_count(app) == 0 { task } else { "{task} The traces that you missed bind you too." }
+  task = "Recover the necklace, and leave every trace that you found, and no other."
+  warning = if unfound_count(app) == 0 { "" } else { " The traces that you missed bind you too." }
+  "{task}{warning} Carpets and swept paths hold no prints. Fresh snow, and everything is whole again."
 }
 
 fn solved(app: App) -> Text {
