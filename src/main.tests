@@ -131,3 +131,10 @@ test "a paste isn't a key, so it leaves the question up" {
   run_as_written()
   expect after_typing(two_prints_in(), ["q", "\x1b[200~yd\x1b[201~"]).question == :quit
 }
+
+test "v goes back to her own walk after Ctrl-Z has suspended the hidden one" {
+  run_as_written()
+  solved = after_typing(App(1), ["\r{first_solution}"])
+  expect after_typing(solved, ["v", "\x1a"]).replay is not none
+  expect after_typing(solved, ["v", "\x1a", "v"]) == solved
+}

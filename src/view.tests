@@ -1227,6 +1227,11 @@ test "whatever she does in a solved case, her own screen is at most a v away" (p
       :press_another(at) => press_and_wait(edit session, edit app, others[at % others.size])
     }
 
+    // Ctrl-Z suspends a Session for good, so a new one stands in for the shell's `fg`.
+    if pastime is :press_another(at) and others[at % others.size] == "\x1a" {
+      session = ui.Session.new((80, 24))
+    }
+
     if pastime == :press_v { is_watching = not is_watching }
     if is_watching {
       expect notebook_page(screen).starts_with("Why fate went that way")
