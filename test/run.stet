@@ -52,6 +52,8 @@ fn main() {
     ("ddddww", "You pick up"),
     ("sssssaaaaaaaaaaaawwwwwwdddbdd", "necklace is yours"),
     ("wddsddsss", "Solved!"),
+    ("v", "Why fate went that way"),
+    ("v", "Solved!"),
     ("\r", "The Nervous Man"),
   ])
 
