@@ -29,7 +29,7 @@ These hold for every plot, and for bootprints and kicked-off boots as for any ot
 - A remark today never promises that something will be unwatched if the thief guards it. Of a key that isn't in a vase she always says "You can't take it until tomorrow." She says the same of the diary if his post is in her only way to it, and otherwise that she can take it unseen.
 - She sees five steps away, through anything but walls.
 - The ladder can be put down only at a window, where it stays. Undo is the way to be rid of it.
-- A hint marks a cell, and says which way to enter it, or from which side to bolt it, or to kick off the boots there. Doing just that never loses the case. Going back on a hint can't be undone. The mark is `**`, or `@*` if she's standing there.
+- A hint marks a cell, and says which way to enter it, or from which side to bolt it, or to kick off the boots there. Doing just that never loses the case. The mark is `**`, or `@*` if she's standing there. Going back on a hint can't be undone.
 - A cell never holds more than two prints, counting bootprints, or one mark of another kind, and only one door is in reach wherever she has to bolt one.
 - The boots are never found kicked off on the dog, on the thief's post, or where anything lies in the morning. So `x` on the dog is always a contradiction. So is `x` where the boots begin the day, which says "You found the boots here waiting to be put on, not kicked off."
 - `x` does nothing unless she's wearing the boots, and is only listed among the keys then, in place of the arrows. A doorway and a broken vase aren't carpet, so it's refused there. Kicking them off is a step, which undo takes back.

@@ -62,7 +62,7 @@ The proofs cover the laws of a step and the player's commands, such as undo, but
 **The commands**
 - While she's looking at today, and once the case is solved, nothing changes tomorrow's walk but opening another case.
 - She has to solve a case before she can watch its hidden walk, or go on by Enter's command.
-- The command to watch shows the hidden walk from dawn, or if that's showing, goes back to her own walk. Neither it nor a step of the replay changes anything else. Whose heading, reasons and verdict the screen then has is only tested.
+- In a solved case, the command to watch begins a replay at dawn, or if one is showing, goes back to her own walk. Neither it nor a step of the replay changes anything else. That the replay follows the hidden walk, and whose heading, reasons and verdict are on the screen, are only tested.
 - Tomorrow, in an unsolved case, a restart takes back all of her steps and sets that walk aside. Until the game ends, nothing loses it but a new step tomorrow, or a skip that she has confirmed. Undo brings it back whole. If no walk is set aside, undo takes back just the last step.
 - If she stands where she still has to bolt a door, the command to bolt picks that door.
 - Asking for a hint leaves the walk alone, unless a hint has just offered to go back. Then it goes back to just that step, which is an earlier one. Whether a hint is right is only tested.
