@@ -2,6 +2,7 @@
 import sockets { FakeSignals }
 import system { FakeEnv, FakeLog, FakeStdin, FakeStdout }
 import unix { FakeTerminal }
+import ./keyboard { ascii_keys, bytes_of }
 
 with Env = FakeEnv.new(),
   Log = FakeLog.new(),
@@ -22,7 +23,7 @@ test "q and y quit, and the terminal is put back" {
 
 test "Ctrl-C quits at once, even at the question, and isn't a success" {
   run_as_written()
-  Stdin.after(1s, each("", "d", "dq") + "\x03")
+  Stdin.after(1s, bytes_of(each("", "d", "d q") + " Ctrl-C"))
   expect main() == 130
 }
 
@@ -53,34 +54,32 @@ test "a case's number has to be 1 or more" {
 // Plays on the terminal, as main does. Each group of keys arrives at once, and then there's a
 // pause.
 fn after_typing(take app: App, groups: [Str], pause: Duration = 500ms) -> App {
-  for at, keys in groups + ["\x03"] { Stdin.after(pause * (at + 1), keys) }
+  for at, keys in groups + ["Ctrl-C"] { Stdin.after(pause * (at + 1), bytes_of(keys)) }
   expect run_on_screen(edit app) == :interrupted
   app
 }
 
-fn two_prints_in() -> App { after_typing(App(1), ["\rsssdddddddddd"]) }
+fn two_prints_in() -> App { after_typing(App(1), ["Enter s3 d10"]) }
 
 test "Alt with a letter only dismisses a question, and otherwise does nothing" {
   run_as_written()
   (ask, letter) = each(("q", "d"), ("q", "R"), ("q", "q"), ("q", "y"), ("n", "n"), ("", "d"))
   before = two_prints_in()
-  expect after_typing(before, [ask, "\x1b{letter}"]) == before
+  expect after_typing(before, [ask, "Alt-{letter}"]) == before
 }
 
 test "Alt-d at a question doesn't lose a restarted walk, and a key after Esc plays as usual" {
   run_as_written()
   before = two_prints_in()
-  resumed = after_typing(before, ["R", "n", "\x1bd", "u"])
+  resumed = after_typing(before, ["R", "n", "Alt-d", "u"])
   expect resumed.news == :resumed and resumed.attempt == before.attempt
 
   var stepped = copy resumed
   stepped.go(:east)
-  expect stepped.news == :stepped and after_typing(resumed, ["q", "\x1b", "d"]) == stepped
+  expect stepped.news == :stepped and after_typing(resumed, ["q", "Esc", "d"]) == stepped
 }
 
-fn alt_keys() -> List<Text> {
-  List.filled_by(128, code => "\x1b{Char(u8(code))}") + ["\x1bé"]
-}
+fn alt_keys() -> List<Text> { (ascii_keys() + ["é"]).map(key => "Alt-{key}") }
 
 // y, Right, Delete, F1 and the keypad's 5, with each mix of Shift, Alt, Ctrl and Super.
 fn held_keys() -> List<Text> {
@@ -106,7 +105,7 @@ fn check_each_changes_nothing(before: App, ask: Str, keys: [Text]) {
 test "any key but y and Ctrl-C only dismisses a question, whatever is held down with it" {
   set_time_limit(120s)
   run_as_written()
-  plain = List.filled_by(128, code => "{Char(u8(code))}").filter(key => key is not "y" | "\x03")
+  plain = ascii_keys().filter(key => key is not "y" | "Ctrl-C")
 
   // Alt-Right as rxvt sends it, and the keypad's 5 in both of its forms.
   others: List<Text> = ["\x1b\x1b[C", "\x1b[E", "\x1bOE"]
@@ -114,14 +113,14 @@ test "any key but y and Ctrl-C only dismisses a question, whatever is held down 
   check_each_changes_nothing(two_prints_in(), each("q", "n"), keys)
 }
 
-const first_solution = "sssdddddddddddddwwsssssaaaaaaaaaaaawwwwwwdddbddwddsddsss"
+const first_solution = "s3 d13 w2 s5 a12 w6 d3 b d2 w d2 s d2 s3"
 
 test "with no question up, no key does anything with Alt" {
   set_time_limit(120s)
   run_as_written()
 
   // Today, a walk tomorrow, and a solved case.
-  (typed, is_won) = each(("s", false), ("\rsss", false), ("\r{first_solution}", true))
+  (typed, is_won) = each(("s", false), ("Enter s3", false), ("Enter {first_solution}", true))
   before = after_typing(App(1), [typed])
   expect before.attempt.is_won() == is_won
   check_each_changes_nothing(before, "", alt_keys())
@@ -134,7 +133,7 @@ test "a paste isn't a key, so it leaves the question up" {
 
 test "v goes back to her own walk after Ctrl-Z has suspended the hidden one" {
   run_as_written()
-  solved = after_typing(App(1), ["\r{first_solution}"])
-  expect after_typing(solved, ["v", "\x1a"]).replay is not none
-  expect after_typing(solved, ["v", "\x1a", "v"]) == solved
+  solved = after_typing(App(1), ["Enter {first_solution}"])
+  expect after_typing(solved, ["v", "Ctrl-Z"]).replay is not none
+  expect after_typing(solved, ["v", "Ctrl-Z", "v"]) == solved
 }

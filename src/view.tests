@@ -3,35 +3,16 @@ import unicode/wrapping
 import ./attempt { Attempt }
 import ./grid { Cell }
 import ./helpers
+import ./keyboard { bytes_of, every_key, keys_of }
 import ./reasons
 import ./solver
 import ./story
 import ./walk { Mark, MarkKind, Move, Pose }
 
-fn keys_of(moves: [Move]) -> Text {
-  moves
-    .map(move => match move {
-      :go(:north) => "w"
-      :go(:east) => "d"
-      :go(:south) => "s"
-      :go(:west) => "a"
-      :bolt(_) => "b"
-      :kick_off => "x"
-    })
-    .join("")
-}
-
-fn keys(notation: Str) -> Text { keys_of(walk.parse_moves(notation)) }
-
-// Reads keys such as "d3 w", which is d three times and then w.
-fn repeated(notation: Str) -> Text {
-  notation.words().map(word => word[..1].repeat(word[1..].to_int() else 1)).join("")
-}
-
 // Types these keys, and returns the text on the screen.
 fn press(edit app: App, typed: Str, size: (Int, Int) = (80, 24)) -> Text {
   var session = ui.Session.new(size)
-  session.send_keys(typed)
+  session.send_keys(bytes_of(typed))
   session.render((edit provider) => with ui.View = edit provider { show(edit app) }).text()
 }
 
@@ -39,50 +20,50 @@ fn first_evening() -> App { App(1) }
 
 fn first_morning() -> App {
   var app = first_evening()
-  _ = press(edit app, keys("s3 e13 n2 s5 w12") + "\r")
+  _ = press(edit app, "s3 d13 w2 s5 a12 Enter")
   app
 }
 
 test "traces show only once she has come near them" {
   var app = first_evening()
   expect not press(edit app, "").contains("→")
-  expect press(edit app, keys("e2")).contains("locked from within")
-  expect press(edit app, keys("s3 e5")).contains("[]→↓→ []")
-  expect press(edit app, keys("e6 n")).contains("A vase in pieces")
+  expect press(edit app, "d2").contains("locked from within")
+  expect press(edit app, "s3 d5").contains("[]→↓→ []")
+  expect press(edit app, "d6 w").contains("A vase in pieces")
 }
 
 test "standing on two prints doesn't tell her which was left first" {
   // The hidden walk leaves the one that points south first.
   var app = App(2)
-  expect press(edit app, keys("s2")).contains(". ←↓↑ .")
-  expect press(edit app, keys("s")).contains(". @←↑ .")
+  expect press(edit app, "s2").contains(". ←↓↑ .")
+  expect press(edit app, "s").contains(". @←↑ .")
 }
 
 test "tomorrow starts from her bed, and warns of traces that she missed" {
   var app = first_evening()
-  expect press(edit app, keys("s3 e s3 w3") + "\r").contains("missed")
+  expect press(edit app, "s3 d s3 a3 Enter").contains("missed")
   expect app.day == :tomorrow and app.attempt.pose().at == app.attempt.mystery.hotel.start
 }
 
 test "no key pressed today touches tomorrow's walk" {
   var app = first_morning()
-  _ = press(edit app, keys("e2") + "\r" + "buRwasd")
+  _ = press(edit app, "d2 Enter b u R w a s d")
   expect app.day == :today and app.attempt.steps.size == 2
 }
 
 test "coming back from today, she isn't told that her broken vase is whole" {
   var app = first_morning()
-  expect not press(edit app, keys("s3 e13 n2 s2") + "\r\r").contains("whole again")
+  expect not press(edit app, "s3 d13 w2 s2 Enter Enter").contains("whole again")
 }
 
 test "a look back at today leaves tomorrow's screen as it was, at any point of a walk" {
   set_time_limit(120s)
   var app = App(each(1..=6))
-  var screen = press(edit app, "\r")
+  var screen = press(edit app, "Enter")
   for step in copy app.attempt.mystery.hidden_walk {
     if app.attempt.is_won() { break }
 
-    expect press(edit app, "\r\r") == screen
+    expect press(edit app, "Enter Enter") == screen
     screen = press(edit app, keys_of([step.move]))
   }
 }
@@ -90,22 +71,22 @@ test "a look back at today leaves tomorrow's screen as it was, at any point of a
 test "the hidden walk's keys solve the case, and then she stays put" {
   var app = first_morning()
   solution = app.attempt.mystery.hidden_walk
-  expect press(edit app, keys_of(solution.map(step => step.move)) + "a").contains("Solved!")
+  expect press(edit app, keys_of(solution.map(step => step.move)) + " a").contains("Solved!")
   expect app.attempt.steps == solution
-  expect press(edit app, "\r").contains("Case 2: The Nervous Man · TODAY")
+  expect press(edit app, "Enter").contains("Case 2: The Nervous Man · TODAY")
 }
 
 test "arrows, wasd and hjkl all walk" {
   var app = first_morning()
-  _ = press(edit app, each("\x1b[C\x1b[B\x1b[D\x1b[A", "dsaw", "ljhk"))
+  _ = press(edit app, each("Right Down Left Up", "d s a w", "l j h k"))
   expect app.attempt.steps.map(step => step.move) == walk.parse_moves("e s w n")
 }
 
 test "a print changes once she has left it, and changes back when that's undone" {
   var app = first_morning()
   expect press(edit app, "").contains("[]→↓→ []")
-  expect press(edit app, keys("s3 e11")).contains("[]↓▸▸ @")
-  expect press(edit app, "uuu").contains("@ →↓→ []")
+  expect press(edit app, "s3 d11").contains("[]↓▸▸ @")
+  expect press(edit app, "u3").contains("@ →↓→ []")
   _ = press(edit app, "R")
   expect app.attempt.steps.is_empty()
 }
@@ -113,7 +94,7 @@ test "a print changes once she has left it, and changes back when that's undone"
 // Case 1, with two of its nine prints left.
 fn two_prints_in() -> App {
   var app = App(1)
-  expect press(edit app, "\r" + repeated("s3 d10")).contains("Footprints      2/9")
+  expect press(edit app, "Enter s3 d10").contains("Footprints      2/9")
   app
 }
 
@@ -121,39 +102,39 @@ test "undo brings back a restarted walk, and then takes back its steps" {
   var app = two_prints_in()
 
   // A second restart, a look at today, a walk there, a refused move, or a hint.
-  meanwhile = each("", "R\r\r", "\rssu\r", "b", "ii")
-  screen = press(edit app, "R{meanwhile}u")
+  meanwhile = each("", "R Enter Enter", "Enter s2 u Enter", "b", "i2")
+  screen = press(edit app, "R {meanwhile} u")
   expect app.attempt == two_prints_in().attempt and screen.contains("Footprints      2/9")
   expect screen.contains("You pick up where you left off.")
   expect press(edit app, "u").contains("Footprints      1/9")
 
   // Once it's back, it isn't brought back again.
-  _ = press(edit app, repeated("u13"))
+  _ = press(edit app, "u13")
   expect app.attempt.steps.is_empty()
 }
 
 test "a new step lets a restarted walk go" {
   var app = two_prints_in()
-  expect press(edit app, "Rsuu").contains("Footprints      0/9") and app.attempt.steps.is_empty()
+  expect press(edit app, "R s u2").contains("Footprints      0/9") and app.attempt.steps.is_empty()
 }
 
 test "undo brings back the walk of the latest restart" {
   var app = two_prints_in()
-  _ = press(edit app, "RddRu")
+  _ = press(edit app, "R d2 R u")
   expect app.attempt.steps.map(step => step.move) == walk.parse_moves("e2")
 }
 
 test "a print that she has left points the way that she stepped" {
   var app = App(2)
-  expect press(edit app, "\r" + keys("s4")).contains("←▾↑")
-  expect press(edit app, keys("s e2 s3 w6 e4 n2")).contains("◂▸◂")
-  expect press(edit app, keys("n")).contains("███▴ .")
+  expect press(edit app, "Enter s4").contains("←▾↑")
+  expect press(edit app, "s d2 s3 a6 d4 w2").contains("◂▸◂")
+  expect press(edit app, "w").contains("███▴ .")
 }
 
 test "she goes on finding traces as she walks tomorrow" {
   var app = first_evening()
-  expect not press(edit app, "\r").contains("→")
-  expect press(edit app, keys("s3 e5")).contains("[]→↓→ ▒▒")
+  expect not press(edit app, "Enter").contains("→")
+  expect press(edit app, "s3 d5").contains("[]→↓→ ▒▒")
 }
 
 test "a screen of any size can be drawn" (columns: u8, rows: u8) {
@@ -163,12 +144,12 @@ test "a screen of any size can be drawn" (columns: u8, rows: u8) {
 
 test "on a small screen the board follows her" {
   var app = first_morning()
-  expect press(edit app, keys("s3 e13 n2 s5"), (20, 10)).contains("@")
+  expect press(edit app, "s3 d13 w2 s5", (20, 10)).contains("@")
 }
 
 test "a refused step is shown on the board and in two pictures, until the next step" {
   var app = first_morning()
-  screen = press(edit app, keys("s3 e9 s"))
+  screen = press(edit app, "s3 d9 s")
   expect screen.lines()
       .last_items(5)[..4]
       .map(line => line.char_list().first_items(21).map(c => "{c}").join(""))
@@ -179,26 +160,26 @@ test "a refused step is shown on the board and in two pictures, until the next s
       "  . . .      . . .",
     ]
   expect screen.count("↓✗") == 2 and screen.contains("Contradiction!")
-  expect not press(edit app, keys("e")).contains("✗")
+  expect not press(edit app, "d").contains("✗")
 }
 
 test "each contradiction says what she found" {
-  (notation, words) = each(
-    ("s3 e9 s", "You found the snow here untouched"),
-    ("s3 e9 n", "You found 1 print pointing south here"),
-    ("s3 e10 w", "You found 2 prints pointing east and south here"),
-    ("s3 e9 w e", "You found 1 print pointing east here"),
-    ("s3 e15 n2", "You found this vase whole"),
-    ("e2 bolt-e", "You found this door bolted from the other side"),
-    ("s3 e bolt-s", "You found this door unbolted"),
+  (keys, words) = each(
+    ("s3 d9 s", "You found the snow here untouched"),
+    ("s3 d9 w", "You found 1 print pointing south here"),
+    ("s3 d10 a", "You found 2 prints pointing east and south here"),
+    ("s3 d9 a d", "You found 1 print pointing east here"),
+    ("s3 d15 w2", "You found this vase whole"),
+    ("d2 b", "You found this door bolted from the other side"),
+    ("s3 d b", "You found this door unbolted"),
   )
   var app = first_morning()
-  expect press(edit app, keys(notation)).contains(words)
+  expect press(edit app, keys).contains(words)
 }
 
 test "a narrow screen has all of a contradiction's sentence" {
   var app = App(1)
-  screen = press(edit app, "\r" + repeated("s3 d10 w"), each((40, 16), (50, 16)))
+  screen = press(edit app, "Enter s3 d10 w", each((40, 16), (50, 16)))
   expect words_in(screen.lines()).contains(
     "You found the snow here untouched, and that step would leave a print pointing north."
   )
@@ -206,19 +187,19 @@ test "a narrow screen has all of a contradiction's sentence" {
 
 test "the thief is seen at his post, and then at the shards" {
   var app = App(2)
-  expect press(edit app, keys("n w9")).contains("╪╪  Th@")
-  expect press(edit app, "\r" + keys("n e5")).contains("Th@")
-  expect press(edit app, keys("w")).contains("The thief is in the way")
+  expect press(edit app, "w a9").contains("╪╪  Th@")
+  expect press(edit app, "Enter w d5").contains("Th@")
+  expect press(edit app, "a").contains("The thief is in the way")
 }
 
 test "the notebook counts what she has found, and then what she has made true" {
   var app = first_evening()
   screen = press(edit app, "")
   expect screen.contains("Locked door     1/1 ✓") and screen.count("Not found yet") == 3
-  expect press(edit app, keys("s3 e13")).contains("Footprints")
+  expect press(edit app, "s3 d13").contains("Footprints")
 
   app = first_morning()
-  later = press(edit app, keys("s3 e13 n2"))
+  later = press(edit app, "s3 d13 w2")
   expect later.contains("Footprints      2/9") and later.contains("Broken vase     1/1 ✓")
   expect later.contains("Key                 ✓") and not later.contains("Necklace            ✓")
 }
@@ -226,7 +207,7 @@ test "the notebook counts what she has found, and then what she has made true" {
 test "a hint marks a place, or offers to go back to before the mistake" {
   var app = first_morning()
   expect press(edit app, "i").contains("[]**→ []")
-  expect press(edit app, keys("s3 e13 s3 w12") + "i").contains("You went wrong 8 steps ago")
+  expect press(edit app, "s3 d13 s3 a12 i").contains("You went wrong 8 steps ago")
   _ = press(edit app, "i")
   expect app.attempt.pose().at == Cell { x: 13, y: 9 }
   expect press(edit app, "i").contains("It can all still come true")
@@ -235,7 +216,7 @@ test "a hint marks a place, or offers to go back to before the mistake" {
 test "a hint's mark shows when she's standing on it" {
   // The first ends in the doorway of the suite, and the second on a print that's still owed.
   var app = first_morning()
-  screen = press(edit app, keys(each("s3 e13 n2 s5 w12 n6 e2", "e4 n e3 s e2 s3")) + "i")
+  screen = press(edit app, each("s3 d13 w2 s5 a12 w6 d2", "d4 w d3 s d2 s3") + " i")
   expect find_on_board(screen, '*') == find_on_board(screen, '@')
   expect marker_spoken_of(screen) == "@*"
 }
@@ -312,7 +293,7 @@ test "a player who does just what the hints show wins, and it all fits at 80 by 
     and mystery.hotel.height() <= 24 - story_rows - 2
   expect screen.contains("swept path") and not screen.contains("…")
 
-  _ = press(edit app, "\r")
+  _ = press(edit app, "Enter")
   follow_hints(edit app)
   given = summing_up(press(edit app, ""))
   expect given == reasons.of(app.attempt)
@@ -322,7 +303,7 @@ test "a player who does just what the hints show wins, and it all fits at 80 by 
 test "a hint says which way to enter a cell that can be entered two ways, of which one loses" {
   set_time_limit(120s)
   var app = App(each(25, 52, 99)), has_a_trap = false
-  _ = press(edit app, "\r")
+  _ = press(edit app, "Enter")
   while not app.attempt.is_won() {
     screen = press(edit app, "i")
     for route in routes_to(app.attempt, marked_cell(app, screen, '*')) {
@@ -361,7 +342,7 @@ fn follow_hint(edit app: App) {
 
 test "a walk in another order wins too, and then the hidden one can be watched" {
   var app = first_morning()
-  screen = press(edit app, keys("e5 n e2 s e2 s3 w e5 n2 s5 w12 n6 e3 bolt-w e2"))
+  screen = press(edit app, "d5 w d2 s d2 s3 a d5 w2 s5 a12 w6 d3 b d2")
   expect screen.contains("Solved!") and screen.contains("can't tell the difference")
   expect screen.contains("Why I went that way") and screen.contains("I took a window")
 
@@ -395,7 +376,7 @@ test "a thief who's in nobody's way isn't why she took a window" {
   mystery = copy app.attempt.mystery
   moves = mystery.hidden_walk.map(step => step.move)
   bolt = moves.find_where(move => move is :bolt(_)) else panic("she bolts the door")
-  _ = press(edit app, "\r" + keys_of(moves[..bolt]))
+  _ = press(edit app, "Enter {keys_of(moves[..bolt])}")
 
   // She opens the suite's window before she bolts its door, and steps back in.
   window =
@@ -411,9 +392,9 @@ test "a thief who's in nobody's way isn't why she took a window" {
 
 test "the suite's bolt isn't why she took the study's window" {
   var app = App(4)
-  typed = repeated("a4 d13 s a2 w a5 s6 a4 s3 a7 d3 s d4 w4 d w6 a5 s3 a2 d2 w3 a2 b s a w a w a2")
-    + repeated("s6 d15 w2 a w4 a8 s4 a s3 d4")
-  expect summing_up(press(edit app, "\r" + typed)).last_items(2) == [
+  typed = "a4 d13 s a2 w a5 s6 a4 s3 a7 d3 s d4 w4 d w6 a5 s3 a2 d2 w3 a2 b s a w a w a2"
+    + " s6 d15 w2 a w4 a8 s4 a s3 d4"
+  expect summing_up(press(edit app, "Enter {typed}")).last_items(2) == [
     "I left by the window, as the door was bolted.",
     "I took a window because I'd found it open.",
   ]
@@ -421,13 +402,13 @@ test "the suite's bolt isn't why she took the study's window" {
 
 // In case 4, she leaves the study by its window while the thief stands in the corridor.
 fn keys_around_the_thief() -> Text {
-  repeated("d2 s6 a3 w6 a5 s3 a2 d s3 d5 s3 a7 d3 s d4 w4 d5 w2 a w4 d7 s a2 w a15 b w a s a s a2")
-    + repeated("s6 d5 s d4")
+  "d2 s6 a3 w6 a5 s3 a2 d s3 d5 s3 a7 d3 s d4 w4 d5 w2 a w4 d7 s a2 w a15 b w a s a s a2"
+    + " s6 d5 s d4"
 }
 
 test "a thief in the corridor is why she took the study's window" {
   var app = App(4)
-  reasons = summing_up(press(edit app, "\r" + keys_around_the_thief()))
+  reasons = summing_up(press(edit app, "Enter {keys_around_the_thief()}"))
   expect reasons[2] == "I took a window to keep clear of the thief."
 }
 
@@ -439,15 +420,15 @@ test "the hidden walk can't be watched before the case is solved" {
 
 test "an event lingers for a few steps, and she's told when she can bolt the door" {
   var app = first_morning()
-  expect press(edit app, keys("s3 e13 n2 s2")).contains("The vase goes over")
-  expect press(edit app, keys("s3 w4")).contains("Step onto each print")
-  expect press(edit app, keys("w8 n6 e3")).contains("This is the door")
+  expect press(edit app, "s3 d13 w2 s2").contains("The vase goes over")
+  expect press(edit app, "s3 a4").contains("Step onto each print")
+  expect press(edit app, "a8 w6 d3").contains("This is the door")
 }
 
 test "every case can be solved from the keyboard, and nothing is cut off on the way" {
   set_time_limit(120s)
   var app = App(each(1..=6))
-  expect not press(edit app, "").contains("…") and not press(edit app, "\r").contains("…")
+  expect not press(edit app, "").contains("…") and not press(edit app, "Enter").contains("…")
   solution = app.attempt.mystery.hidden_walk
   for step in solution {
     expect not press(edit app, keys_of([step.move])).contains("…")
@@ -489,7 +470,7 @@ fn marker_spoken_of(screen: Str) -> Text {
 test "the mark that a hint speaks of is on the board, wherever she is and on any screen" {
   set_time_limit(120s)
   var app = App(each(1, 2, 3, 5, 6))
-  _ = press(edit app, "\r")
+  _ = press(edit app, "Enter")
   for step in copy app.attempt.mystery.hidden_walk {
     if app.attempt.is_won() { break }
 
@@ -547,7 +528,7 @@ test "once she has walked everywhere, the board shows every trace in its place" 
 test "every refusal beside the hidden walk crosses out the mark that was refused" {
   set_time_limit(120s)
   var app = App(each(1..=6)), refusal_count = 0
-  _ = press(edit app, "\r")
+  _ = press(edit app, "Enter")
   mystery = app.attempt.mystery
   for step in mystery.hidden_walk {
     // The hidden walk may go on over clean ground after the case is solved.
@@ -634,7 +615,7 @@ test "the keys do what README.md says, from anywhere on the way" (head_start: u8
   solution = model.mystery.hidden_walk.map(step => step.move)
   opening = solution[..head_start % solution.size]
   for move in opening { _ = model.advance(move) }
-  _ = press(edit app, "\r" + keys_of(opening))
+  _ = press(edit app, "Enter {keys_of(opening)}")
 
   for key in typed {
     if model.is_won() and key == :enter { return }  // That would open the next case.
@@ -645,9 +626,9 @@ test "the keys do what README.md says, from anywhere on the way" (head_start: u8
       :walk(direction) => keys_of([:go(direction)])
       :bolt => "b"
       :undo => "u"
-      :backspace => "\x7f"
+      :backspace => "Backspace"
       :restart => "R"
-      :enter => "\r"
+      :enter => "Enter"
       :view => "v"
     }
 
@@ -676,7 +657,7 @@ test "the keys do what README.md says, from anywhere on the way" (head_start: u8
 
 test "Backspace takes back a step" {
   var app = first_morning()
-  _ = press(edit app, keys("e2") + "\x7f")
+  _ = press(edit app, "d2 Backspace")
   expect app.attempt.steps.size == 1
 }
 
@@ -684,13 +665,14 @@ test "the keys that change a walk leave a solved case alone" {
   var app = first_morning()
   solution = app.attempt.mystery.hidden_walk
   _ = press(edit app, keys_of(solution.map(step => step.move)))
-  expect press(edit app, "ubRii\x7fwasd").contains("Solved!") and app.attempt.steps == solution
+  expect press(edit app, "u b R i2 Backspace w a s d").contains("Solved!")
+    and app.attempt.steps == solution
 }
 
 test "after the largest number comes case 1" {
   var app = App(Int.max_value())
-  _ = press(edit app, "\r" + keys_of(app.attempt.mystery.hidden_walk.map(step => step.move)))
-  expect press(edit app, "\r").contains("Case 1: The Blue Vase · TODAY")
+  _ = press(edit app, "Enter {keys_of(app.attempt.mystery.hidden_walk.map(step => step.move))}")
+  expect press(edit app, "Enter").contains("Case 1: The Blue Vase · TODAY")
 }
 
 const question = "Give up this case? Press y to quit, or any other key to carry on."
@@ -698,7 +680,7 @@ const question = "Give up this case? Press y to quit, or any other key to carry 
 // Types these keys, and returns whether that ended the game.
 fn quits(edit app: App, typed: Str) -> Bool {
   var session = ui.Session.new((80, 24))
-  session.send_keys(typed)
+  session.send_keys(bytes_of(typed))
   _ = session.render((edit provider) => with ui.View = edit provider { show(edit app) })
   session.has_quit()
 }
@@ -706,17 +688,20 @@ fn quits(edit app: App, typed: Str) -> Bool {
 test "q quits at once until she has moved" {
   // Nothing, a night's sleep, and then a refused bolt, hints, an undo and a restart.
   var app = App(1)
-  expect quits(edit app, each("", "\r", "\rbiiuR\r") + "q")
+  expect quits(edit app, each("", "Enter", "Enter b i2 u R Enter") + " q")
 }
 
 test "q quits at once in a solved case, and in the next one" {
   var app = App(4)
-  expect quits(edit app, "\r" + keys_around_the_thief() + each("", "v", "\r") + "q")
+  expect quits(edit app, "Enter {keys_around_the_thief()} " + each("", "v", "Enter") + " q")
 }
 
 test "q asks once she has moved on either day, even if that was taken back" {
   var app = App(1)
-  expect not quits(edit app, each("d", "da", "d\r", "\rd", "\rd\r", "\rdu", "\rdR") + "q")
+  expect not quits(
+    edit app,
+    each("d", "d a", "d Enter", "Enter d", "Enter d Enter", "Enter d u", "Enter d R") + " q",
+  )
   expect words_in(press(edit app, "", each((80, 24), (40, 16))).lines()).contains(question)
   expect quits(edit app, "y")
 }
@@ -727,8 +712,8 @@ test "a step or another q only dismisses the question, and y quits" {
   screen = press(edit app, "a")
   expect not screen.contains(question) and screen.contains("Footprints      2/9")
   expect app.attempt == two_prints_in().attempt
-  expect not quits(edit app, "qq") and not press(edit app, "").contains(question)
-  expect not quits(edit app, "y") and quits(edit app, "qy")
+  expect not quits(edit app, "q2") and not press(edit app, "").contains(question)
+  expect not quits(edit app, "y") and quits(edit app, "q y")
 }
 
 test "resizing leaves the question on the screen" {
@@ -741,24 +726,15 @@ test "resizing leaves the question on the screen" {
   }
 }
 
-// Each ASCII key but Ctrl-C, then arrows, Shift-Tab, Delete, F1, Ctrl-Up, Alt-y and an accent.
-fn every_key() -> List<Text> {
-  ascii = List.filled_by(128, code => "{Char(u8(code))}").filter(key => key != "\x03")
-  ascii + [
-    "\x1b[A", "\x1b[B", "\x1b[C", "\x1b[D", "\x1b[Z", "\x1b[3~", "\x1bOP", "\x1b[1;5A", "\x1by",
-    "é",
-  ]
-}
-
 test "any key but y leaves the game and the screen just as they were before q" {
   set_time_limit(120s)
 
   // A walk, a contradiction, a hint, a hint's offer to go back, a restart, and today.
   var before = two_prints_in()
-  screen = press(edit before, each("", "w", "i", keys("e3 s3 w12") + "i", "R", "\rs"))
+  screen = press(edit before, each("", "w", "i", "d3 s3 a12 i", "R", "Enter s"))
   for key in every_key().filter(key => key != "y") {
     var app = copy before
-    expect not quits(edit app, "q{key}") and app == before and press(edit app, "") == screen
+    expect not quits(edit app, "q {key}") and app == before and press(edit app, "") == screen
   }
 }
 
@@ -767,7 +743,7 @@ test "no single key loses her walk" {
 
   // A walk, a contradiction, a hint, a walk that can't win, and today.
   var before = two_prints_in()
-  _ = press(edit before, each("", "w", "i", keys("e3 s3 w12"), "\r"))
+  _ = press(edit before, each("", "w", "i", "d3 s3 a12", "Enter"))
   check_no_key_loses_the_walk(before)
 }
 
@@ -794,7 +770,7 @@ fn check_no_key_loses_the_walk(before: App) {
 // Case 5 after these keys, which begin tomorrow.
 fn strangers_boots(typed: Str) -> App {
   var app = App(5)
-  _ = press(edit app, "\r" + repeated(typed))
+  _ = press(edit app, "Enter {typed}")
   app
 }
 
@@ -803,7 +779,7 @@ const past_the_dog = "d8 w s5 a10 s3 a8 d6 w4 d2 w3 a6"
 
 test "the case after the fourth is A Stranger's Boots" {
   var app = App(4)
-  screen = press(edit app, "\r" + keys_around_the_thief() + "\r")
+  screen = press(edit app, "Enter {keys_around_the_thief()} Enter")
   expect screen.contains("Case 5: A Stranger's Boots · TODAY")
   expect ["SUITE", "LOBBY", "CHAPEL", "PORCH"].all(room => screen.contains(room))
 }
@@ -827,9 +803,9 @@ test "the stranger's trail is hers" {
 
 test "she steps over the dog today, and it blocks her tomorrow" {
   var app = App(5)
-  expect press(edit app, repeated("a6")).contains("╪╪@ Dg")
+  expect press(edit app, "a6").contains("╪╪@ Dg")
 
-  screen = press(edit app, "\r" + repeated("a5"))
+  screen = press(edit app, "Enter a5")
   expect screen.contains("Dg@") and screen.contains("The dog growls")
   expect not screen.contains("Contradiction!") and app.attempt.steps.size == 4
   expect press(edit app, "x") == screen
@@ -844,7 +820,7 @@ test "today shows the boots in both places, and she remarks on them, the dog and
     ("a2 s7 a7", "The thief's boots, where they will be in the morning"),
   )
   var app = App(5)
-  expect press(edit app, repeated(typed)).contains(remark)
+  expect press(edit app, typed).contains(remark)
 
   app = App(5)
   for direction in helpers.tour(app.attempt.mystery) { app.go(direction) }
@@ -868,8 +844,8 @@ test "a bootprint can't stand in for her own print" {
 test "a cell shows a print and a bootprint, each owed or left" {
   var app = strangers_boots("d8 w s5 a10 s3")
   expect press(edit app, "").contains("[]←⇒←⇒← @")
-  expect press(edit app, repeated("a8")).contains("[]⇒◂⇒◂◂ ░░")
-  expect press(edit app, repeated("d6 w")).contains("[]◂▷◂▷◂ ░░")
+  expect press(edit app, "a8").contains("[]⇒◂⇒◂◂ ░░")
+  expect press(edit app, "d6 w").contains("[]◂▷◂▷◂ ░░")
 }
 
 test "the boots can't be kicked off on snow, nor where they weren't found" {
@@ -877,7 +853,7 @@ test "the boots can't be kicked off on snow, nor where they weren't found" {
   before = copy app.attempt
   expect not press(edit app, "x").contains("Contradiction!") and app.attempt == before
 
-  screen = press(edit app, repeated("w3 x"))
+  screen = press(edit app, "w3 x")
   expect screen.contains("Contradiction!") and screen.contains("You found no boots here")
   expect screen.contains("░░@✗░░") and screen.contains("░░▙▙░░")
   expect app.attempt.pose().boots == :worn
@@ -910,7 +886,7 @@ test "once the boots are off, they stay off, and the dog blocks her" {
   var app = strangers_boots("{past_the_dog} w a2 s x w d2 s d3")
   expect press(edit app, "").contains("The dog growls")
 
-  screen = press(edit app, repeated("a2 w a2 s a d w d2 s b a w a2 s a2 s3 d"))
+  screen = press(edit app, "a2 w a2 s a d w d2 s b a w a2 s a2 s3 d")
   expect summing_up(screen)[2] == "I took a window because I'd found it open."
 }
 
@@ -948,7 +924,7 @@ test "today's key help lists n and p, and tomorrow's doesn't" {
   var app = App(1)
   expect key_help(press(edit app, ""))
     == "arrows walk enter sleep until tomorrow n next case p previous case q quit"
-  expect key_help(press(edit app, "\r"))
+  expect key_help(press(edit app, "Enter"))
     == "arrows walk b bolt u undo i hint shift+r restart enter today q quit"
 
   app = strangers_boots(strangers_solution)
@@ -959,26 +935,26 @@ test "today's key help lists n and p, and tomorrow's doesn't" {
 test "p does nothing in case 1, and nor do capital N and P anywhere" {
   (number, key) = each((1, "p"), (1, "N"), (1, "P"), (2, "N"), (2, "P"))
   var app = App(number)
-  screen = press(edit app, each("", "\ri", "\rs"))
+  screen = press(edit app, each("", "Enter i", "Enter s"))
   before = copy app
   expect press(edit app, key) == screen and app == before
 }
 
 test "n skips the teaching cases, and q then quits without asking" {
   var app = App(1)
-  screen = press(edit app, repeated("n5"))
+  screen = press(edit app, "n5")
   expect screen.contains("Case 6: The Hollow Confession") and screen == opening_screen(6)
   expect quits(edit app, "q")
 }
 
 test "p goes back from tomorrow, to a case whose hidden walk stays hidden" {
   var app = App(7)
-  screen = press(edit app, "\rp")
+  screen = press(edit app, "Enter p")
   expect screen.contains("Case 6: The Hollow Confession · TODAY") and screen == opening_screen(6)
   expect words_in(screen.lines()).contains(app.briefing)
   expect press(edit app, "p").contains("Case 5: A Stranger's Boots · TODAY")
 
-  morning = press(edit app, "\r")
+  morning = press(edit app, "Enter")
   expect press(edit app, "v") == morning and app.replay is none
 }
 
@@ -989,7 +965,7 @@ test "a solved case opens afresh, and can be solved again" {
 
   screen = press(edit app, "p")
   expect screen == opening_screen(5) and screen.contains("Footprints     2/14") and app == App(5)
-  expect press(edit app, "\r" + repeated(strangers_solution)).contains("Solved!")
+  expect press(edit app, "Enter {strangers_solution}").contains("Solved!")
 }
 
 test "a skip ends the showing of the hidden walk" {
@@ -1016,16 +992,16 @@ test "a skip ends the showing of the hidden walk" {
 test "p goes back from the largest number, and n goes on from it to case 1" {
   var app = App(Int.max_value())
   expect press(edit app, "p").contains("Case 9223372036854775806: The Hollow Heel")
-  expect press(edit app, repeated("n2")).contains("Case 1: The Blue Vase")
+  expect press(edit app, "n2").contains("Case 1: The Blue Vase")
 }
 
 test "a hint isn't carried into the next case" {
   var app = App(3)
-  expect find_on_board(press(edit app, "\ri", (40, 16)), '*') is not none
+  expect find_on_board(press(edit app, "Enter i", (40, 16)), '*') is not none
 
   screen = press(edit app, "n", (40, 16))
   expect screen == opening_screen(4, (40, 16))
-  expect not screen.contains("*") and not press(edit app, "\r", (40, 16)).contains("*")
+  expect not screen.contains("*") and not press(edit app, "Enter", (40, 16)).contains("*")
 }
 
 test "n and p don't ask while she has no walk to lose" {
@@ -1033,7 +1009,7 @@ test "n and p don't ask while she has no walk to lose" {
 
   // She has explored today, undone her only step, or had a bolt refused.
   var app = App(2)
-  _ = press(edit app, each("ss", "ss\r", "\rsu", "\rb") + key)
+  _ = press(edit app, each("s2", "s2 Enter", "Enter s u", "Enter b") + " {key}")
   expect app == App(number)
 }
 
@@ -1042,7 +1018,7 @@ test "n and p ask before they give up an unsolved walk, and y goes ahead" {
 
   // A walk and one that's set aside, each seen from tomorrow and from today.
   var app = App(2)
-  _ = press(edit app, each("\rs", "\rsR") + each("", "\r"))
+  _ = press(edit app, each("Enter s", "Enter s R") + each("", " Enter"))
   before = copy app
   screen = press(edit app, key, each((80, 24), (40, 16)))
   expect words_in(screen.lines())
@@ -1061,15 +1037,14 @@ test "any key but y only dismisses the question about skipping" {
   skip = each("n", "p")
   for key in every_key().filter(key => key != "y") {
     var app = copy before
-    expect not quits(edit app, "{skip}{key}") and app == before and press(edit app, "") == screen
+    expect not quits(edit app, "{skip} {key}") and app == before and press(edit app, "") == screen
   }
 }
 
 test "the remark on the key doesn't say that nobody will be watching it" {
   (number, typed) = each((4, "d2 s4 d9 w4"), (2, "s5 d2 s3 a4"))
   var app = App(number)
-  expect press(edit app, repeated(typed))
-    .contains("The strongbox's key. You can't take it until tomorrow.")
+  expect press(edit app, typed).contains("The strongbox's key. You can't take it until tomorrow.")
 }
 
 test "where the boots begin the day, a contradiction doesn't deny that she found them there" {
@@ -1080,7 +1055,7 @@ test "where the boots begin the day, a contradiction doesn't deny that she found
   }
 
   expect app.attempt.pose().boots == :worn
-  expect words_in(press(edit app, "dx").lines(), 23)
+  expect words_in(press(edit app, "d x").lines(), 23)
     .contains("You found no boots here, and kicking them off would leave them lying.")
 }
 
@@ -1161,7 +1136,7 @@ fn press_and_wait(
   typed: Str,
   time: Duration = 0s,
 ) -> Text {
-  session.send_keys(typed)
+  session.send_keys(bytes_of(typed))
   var left = time
   loop {
     frame = session.render((edit provider) => with ui.View = edit provider { show(edit app) })
@@ -1179,8 +1154,8 @@ fn notebook_page(screen: Str) -> Text {
 // Case 2, solved with the suite's window opened before its door is bolted.
 fn solved_her_own_way() -> App {
   var app = App(2)
-  typed = repeated("s5 d2 s3 a6 d4 w3 d w2 a w4 d4 a10 w a2 s a d w d2 s b s a w a w a2 s3 d4 s3")
-  expect press(edit app, "\r" + typed + repeated("d14 w6 a2")).contains("Solved!")
+  typed = "s5 d2 s3 a6 d4 w3 d w2 a w4 d4 a10 w a2 s a d w d2 s b s a w a w a2 s3 d4 s3"
+  expect press(edit app, "Enter {typed} d14 w6 a2").contains("Solved!")
   app
 }
 
@@ -1205,7 +1180,7 @@ test "v stops the hidden walk partway, and another plays it from dawn" {
   expect press_and_wait(edit session, edit app, "v") == own
   expect press_and_wait(edit session, edit app, "", 2s) == own
   expect press_and_wait(edit session, edit app, "v", 1s) == partway and app.is_replaying()
-  expect press_and_wait(edit session, edit app, "\r", 1s) == opening_screen(3)
+  expect press_and_wait(edit session, edit app, "Enter", 1s) == opening_screen(3)
 }
 
 type Pastime = press_v | wait_a_moment | wait_to_the_end | press_another(u8)
@@ -1218,7 +1193,7 @@ test "whatever she does in a solved case, her own screen is at most a v away" (p
   own = press_and_wait(edit session, edit app, "")
 
   // Enter, n, p and q would leave the case.
-  others = every_key().filter(key => key is not "v" | "\r" | "\n" | "n" | "p" | "q")
+  others = every_key().filter(key => key is not "v" | "Enter" | "\n" | "n" | "p" | "q")
   for pastime in [Pastime.press_v] + pastimes + [Pastime.press_v, :press_v] {
     screen = match pastime {
       :press_v => press_and_wait(edit session, edit app, "v")
@@ -1228,7 +1203,7 @@ test "whatever she does in a solved case, her own screen is at most a v away" (p
     }
 
     // Ctrl-Z suspends a Session for good, so a new one stands in for the shell's `fg`.
-    if pastime is :press_another(at) and others[at % others.size] == "\x1a" {
+    if pastime is :press_another(at) and others[at % others.size] == "Ctrl-Z" {
       session = ui.Session.new((80, 24))
     }
 
@@ -1253,7 +1228,7 @@ fn story_on(screen: Str) -> Text {
 
 test "a narrow screen has the morning's task and its warning, and a full one has all of it" {
   var app = App(1)
-  told = story_on(press(edit app, "\r", (40, 16)))
+  told = story_on(press(edit app, "Enter", (40, 16)))
   expect told.contains(task) and told.contains(warning)
 
   full = story_on(press(edit app, ""))
@@ -1264,7 +1239,7 @@ test "a narrow screen has the morning's task and its warning, and a full one has
 
 test "once she has found every trace, a narrow morning has the task and no warning" {
   var app = App(1)
-  told = story_on(press(edit app, repeated("s3 d13 w s5 a12") + "\r", (40, 16)))
+  told = story_on(press(edit app, "s3 d13 w s5 a12 Enter", (40, 16)))
   expect told.contains(task) and not told.contains("The traces")
 }
 
@@ -1276,7 +1251,7 @@ test "from 40 by 16 up, the morning has its whole task, and its whole warning ju
   tour = helpers.tour(app.attempt.mystery)
   for direction in tour[..tour.size * each(0..=2) / 2] { app.go(direction) }
   is_due = app.attempt.mystery.traces.any(mark => not app.survey.seen.has(mark.at))
-  _ = press(edit app, "\r")
+  _ = press(edit app, "Enter")
 
   for rows in [16, 24] {
     for columns in 40..=80 {
