@@ -1,8 +1,7 @@
 // These call the commands directly, as a key that's bound later might.
-import extra/term_ui as ui
 import ./helpers
 import ./mystery { Mystery }
-import ./view
+import ./screen { screen_of }
 import ./walk
 
 type Command = go(Direction) | bolt | kick_off | undo | restart | hint
@@ -67,11 +66,6 @@ test "the hidden walk wins after a false start, and half of it doesn't" {
   app.switch_day()
   solution = app.attempt.mystery.hidden_walk
   expect is_won_by(app, solution) and not is_won_by(app, solution[..solution.size / 2])
-}
-
-fn screen_of(take app: App) -> Text {
-  var session = ui.Session.new((80, 24))
-  session.render((edit provider) => with ui.View = edit provider { view.show(edit app) }).text()
 }
 
 // Each leaves the traces of its case in another order. The first swaps the two prints of a cell.

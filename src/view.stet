@@ -8,8 +8,8 @@ import ./grid { Direction }
 import ./notebook
 import ./story
 
-const story_rows = 4
-const replay_pace = 120ms
+pub const story_rows = 4
+pub const replay_pace = 120ms
 
 // This runs again after every key or timer, so change the state only inside a handler.
 pub fn show(edit app: App) {

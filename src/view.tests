@@ -1,20 +1,13 @@
-// A Session runs the view with no terminal.
 import unicode/wrapping
 import ./attempt { Attempt }
 import ./grid { Cell }
 import ./helpers
-import ./keyboard { bytes_of, every_key, keys_of }
+import ./keyboard { every_key, keys_of }
 import ./reasons
+import ./screen { Screen, columns_of, full_size, press, press_in, screen_of, smallest_size }
 import ./solver
 import ./story
 import ./walk { Mark, MarkKind, Move, Pose }
-
-// Types these keys, and returns the text on the screen.
-fn press(edit app: App, typed: Str, size: (Int, Int) = (80, 24)) -> Text {
-  var session = ui.Session.new(size)
-  session.send_keys(bytes_of(typed))
-  session.render((edit provider) => with ui.View = edit provider { show(edit app) }).text()
-}
 
 fn first_evening() -> App { App(1) }
 
@@ -26,7 +19,7 @@ fn first_morning() -> App {
 
 test "traces show only once she has come near them" {
   var app = first_evening()
-  expect not press(edit app, "").contains("→")
+  expect not screen_of(app).contains("→")
   expect press(edit app, "d2").contains("locked from within")
   expect press(edit app, "s3 d5").contains("[]→↓→ []")
   expect press(edit app, "d6 w").contains("A vase in pieces")
@@ -84,7 +77,7 @@ test "arrows, wasd and hjkl all walk" {
 
 test "a print changes once she has left it, and changes back when that's undone" {
   var app = first_morning()
-  expect press(edit app, "").contains("[]→↓→ []")
+  expect screen_of(app).contains("[]→↓→ []")
   expect press(edit app, "s3 d11").contains("[]↓▸▸ @")
   expect press(edit app, "u3").contains("@ →↓→ []")
   _ = press(edit app, "R")
@@ -138,8 +131,7 @@ test "she goes on finding traces as she walks tomorrow" {
 }
 
 test "a screen of any size can be drawn" (columns: u8, rows: u8) {
-  var app = first_morning()
-  _ = press(edit app, "", (Int(columns), Int(rows)))
+  _ = screen_of(first_morning(), (Int(columns), Int(rows)))
 }
 
 test "on a small screen the board follows her" {
@@ -150,16 +142,13 @@ test "on a small screen the board follows her" {
 test "a refused step is shown on the board and in two pictures, until the next step" {
   var app = first_morning()
   screen = press(edit app, "s3 d9 s")
-  expect screen.lines()
-      .last_items(5)[..4]
-      .map(line => line.char_list().first_items(21).map(c => "{c}").join(""))
-    == [
-      " You found  This step",
-      "  []→↓→      []@↓→   ",
-      "  ██. .      ██↓✗.   ",
-      "  . . .      . . .",
-    ]
-  expect screen.count("↓✗") == 2 and screen.contains("Contradiction!")
+  expect screen.lines(:story).map(line => columns_of(line, 0, 21)) == [
+    " You found  This step",
+    "  []→↓→      []@↓→   ",
+    "  ██. .      ██↓✗.   ",
+    "  . . .      . . .",
+  ]
+  expect screen.text.count("↓✗") == 2 and screen.contains("Contradiction!")
   expect not press(edit app, "d").contains("✗")
 }
 
@@ -179,8 +168,8 @@ test "each contradiction says what she found" {
 
 test "a narrow screen has all of a contradiction's sentence" {
   var app = App(1)
-  screen = press(edit app, "Enter s3 d10 w", each((40, 16), (50, 16)))
-  expect words_in(screen.lines()).contains(
+  screen = press(edit app, "Enter s3 d10 w", each(smallest_size, (50, 16)))
+  expect screen.story().contains(
     "You found the snow here untouched, and that step would leave a print pointing north."
   )
 }
@@ -194,8 +183,8 @@ test "the thief is seen at his post, and then at the shards" {
 
 test "the notebook counts what she has found, and then what she has made true" {
   var app = first_evening()
-  screen = press(edit app, "")
-  expect screen.contains("Locked door     1/1 ✓") and screen.count("Not found yet") == 3
+  screen = screen_of(app)
+  expect screen.contains("Locked door     1/1 ✓") and screen.text.count("Not found yet") == 3
   expect press(edit app, "s3 d13").contains("Footprints")
 
   app = first_morning()
@@ -217,33 +206,13 @@ test "a hint's mark shows when she's standing on it" {
   // The first ends in the doorway of the suite, and the second on a print that's still owed.
   var app = first_morning()
   screen = press(edit app, each("s3 d13 w2 s5 a12 w6 d2", "d4 w d3 s d2 s3") + " i")
-  expect find_on_board(screen, '*') == find_on_board(screen, '@')
+  expect screen.hinted_cell(app.attempt.pose().at) == app.attempt.pose().at
   expect marker_spoken_of(screen) == "@*"
 }
 
 test "a hint's mark shows on a small screen" {
   var app = first_morning()
-  expect find_on_board(press(edit app, "i", (50, 16)), '*') is not none
-}
-
-// Where this character first is on the board, with x in cells and not columns.
-fn find_on_board(screen: Str, wanted: Char) -> Cell? {
-  lines = screen.lines()
-  for y, line in lines[..lines.size - story_rows - 1] {
-    if line.char_list().find(wanted) is some(column) {
-      return Cell { x: column / board.cell_width, y }
-    }
-  }
-
-  none
-}
-
-// The cell that has this character.
-fn marked_cell(app: App, screen: Str, marker: Char) -> Cell {
-  at = app.attempt.pose().at
-  her = find_on_board(screen, '@') else panic("she's always on the screen")
-  mark = find_on_board(screen, marker) else panic("the mark is on the board")
-  Cell { x: at.x + mark.x - her.x, y: at.y + mark.y - her.y }
+  expect press(edit app, "i", (50, 16)).find_on_board('*') is not none
 }
 
 // A way to do something in a cell, without leaving a mark or taking anything before the last move.
@@ -288,14 +257,14 @@ test "a player who does just what the hints show wins, and it all fits at 80 by 
   for direction in helpers.tour(mystery) { app.go(direction) }
 
   // The board has room, and the notebook shows down to its last line.
-  screen = press(edit app, "")
+  screen = screen_of(app)
   expect mystery.hotel.width() * board.cell_width < 80 - notebook.columns
     and mystery.hotel.height() <= 24 - story_rows - 2
-  expect screen.contains("swept path") and not screen.contains("…")
+  expect screen.contains("swept path") and not screen.is_cut_off()
 
   _ = press(edit app, "Enter")
   follow_hints(edit app)
-  given = summing_up(press(edit app, ""))
+  given = screen_of(app).summing_up()
   expect given == reasons.of(app.attempt)
   expect not given.has("I broke a vase because I'd found it broken.")
 }
@@ -306,7 +275,7 @@ test "a hint says which way to enter a cell that can be entered two ways, of whi
   _ = press(edit app, "Enter")
   while not app.attempt.is_won() {
     screen = press(edit app, "i")
-    for route in routes_to(app.attempt, marked_cell(app, screen, '*')) {
+    for route in routes_to(app.attempt, screen.hinted_cell(app.attempt.pose().at)) {
       var strayed = copy app
       for move in route { make(edit strayed, move) }
       if strayed.news == :stepped
@@ -328,10 +297,10 @@ fn follow_hints(edit app: App) {
 
 fn follow_hint(edit app: App) {
   screen = press(edit app, "i")
-  words = screen.words().list().join(" ")
-  expect words.contains("It can all still come true") and not screen.contains("…")
+  words = screen.story()
+  expect words.contains("It can all still come true") and not screen.is_cut_off()
 
-  routes = routes_to(app.attempt, marked_cell(app, screen, '*'))
+  routes = routes_to(app.attempt, screen.hinted_cell(app.attempt.pose().at))
     .filter(route => words.contains(words_for(route[route.size - 1])))
   expect routes.size == 1
 
@@ -346,29 +315,9 @@ test "a walk in another order wins too, and then the hidden one can be watched" 
   expect screen.contains("Solved!") and screen.contains("can't tell the difference")
   expect screen.contains("Why I went that way") and screen.contains("I took a window")
 
-  var session = ui.Session.new((80, 24))
-  session.send_keys("v")
-  for _ in 0..=app.attempt.mystery.hidden_walk.size {
-    _ = session.render((edit provider) => with ui.View = edit provider { show(edit app) })
-    session.advance(replay_pace)
-  }
-
+  var session = ui.Session.new(full_size)
+  _ = press_in(edit session, edit app, "v", replay_pace * app.attempt.mystery.hidden_walk.size)
   expect app.shown().steps == app.attempt.mystery.hidden_walk and app.attempt.is_won()
-}
-
-// The words in these columns of these lines, with one space between them.
-fn words_in(lines: [Str], first_column: Size = 0) -> Text {
-  rows = lines.map(
-    line => line.pad_end(first_column).char_list()[first_column..].map(c => "{c}").join("")
-  )
-  rows.join(" ").words().list().join(" ")
-}
-
-// The reasons that the notebook gives, on a screen of 80 by 24.
-fn summing_up(screen: Str) -> List<Text> {
-  expect screen.contains("Solved!") and not screen.contains("…")
-  page = words_in(screen.lines()[2..24 - story_rows - 1], 80 - notebook.columns)
-  page.split('.').filter(reason => not reason.is_empty()).map(reason => "{reason.trim()}.")
 }
 
 test "a thief who's in nobody's way isn't why she took a window" {
@@ -386,7 +335,7 @@ test "a thief who's in nobody's way isn't why she took a window" {
   follow_hints(edit app)
 
   expect mystery.hotel.thief is not none
-  expect summing_up(press(edit app, "")).last_items(2)
+  expect screen_of(app).summing_up().last_items(2)
     == ["I took a window because I'd found it open.", "I locked myself in to rob the box in peace."]
 }
 
@@ -394,7 +343,7 @@ test "the suite's bolt isn't why she took the study's window" {
   var app = App(4)
   typed = "a4 d13 s a2 w a5 s6 a4 s3 a7 d3 s d4 w4 d w6 a5 s3 a2 d2 w3 a2 b s a w a w a2"
     + " s6 d15 w2 a w4 a8 s4 a s3 d4"
-  expect summing_up(press(edit app, "Enter {typed}")).last_items(2) == [
+  expect press(edit app, "Enter {typed}").summing_up().last_items(2) == [
     "I left by the window, as the door was bolted.",
     "I took a window because I'd found it open.",
   ]
@@ -408,7 +357,7 @@ fn keys_around_the_thief() -> Text {
 
 test "a thief in the corridor is why she took the study's window" {
   var app = App(4)
-  reasons = summing_up(press(edit app, "Enter {keys_around_the_thief()}"))
+  reasons = press(edit app, "Enter {keys_around_the_thief()}").summing_up()
   expect reasons[2] == "I took a window to keep clear of the thief."
 }
 
@@ -428,19 +377,19 @@ test "an event lingers for a few steps, and she's told when she can bolt the doo
 test "every case can be solved from the keyboard, and nothing is cut off on the way" {
   set_time_limit(120s)
   var app = App(each(1..=6))
-  expect not press(edit app, "").contains("…") and not press(edit app, "Enter").contains("…")
+  expect not screen_of(app).is_cut_off() and not press(edit app, "Enter").is_cut_off()
   solution = app.attempt.mystery.hidden_walk
   for step in solution {
-    expect not press(edit app, keys_of([step.move])).contains("…")
+    expect not press(edit app, keys_of([step.move])).is_cut_off()
   }
 
   expect app.attempt.is_won()
 }
 
 test "no keys can break the game" (choices: List<u8>) {
-  var app = App(3), session = ui.Session.new((80, 24))
+  var app = App(3), session = ui.Session.new(full_size)
   for choice in choices {
-    _ = session.render((edit provider) => with ui.View = edit provider { show(edit app) })
+    _ = press_in(edit session, edit app, "")
     events = session.active_events()
     session.send_event(events[choice % events.size])
   }
@@ -450,21 +399,11 @@ test "no keys can break the game" (choices: List<u8>) {
   expect app.attempt == App(app.number).attempt
 }
 
-// The two columns that the board has for this cell, given the cell that she's in.
-fn glyphs_at(screen: Str, at: Cell, cell: Cell) -> Text {
-  her = find_on_board(screen, '@') else panic("she's always on the screen")
-  line = screen.lines()[her.y].char_list()
-  column = (line.find('@') else 0) + (cell.x - at.x) * board.cell_width
-  row = screen.lines()[her.y + cell.y - at.y].pad_end(80).char_list()
-  "{row[column]}{row[column + 1]}"
-}
-
 // The two characters that the story says a place is marked with.
-fn marker_spoken_of(screen: Str) -> Text {
-  lines = screen.lines()
-  words = lines[lines.size - story_rows - 1..].join(" ").words().map(word => "{word}")
-  at = words.find("marked") else panic("the story speaks of a mark")
-  words[at + 1].first_bytes(2)
+fn marker_spoken_of(screen: Screen) -> Text {
+  story = screen.story()
+  (_, some(rest)) = story.cut_text(" marked ") else panic("the story speaks of a mark")
+  rest.first_bytes(2)
 }
 
 test "the mark that a hint speaks of is on the board, wherever she is and on any screen" {
@@ -477,14 +416,14 @@ test "the mark that a hint speaks of is on the board, wherever she is and on any
     _ = press(edit app, "i")
     :hint(:head_for(cell, _)) = app.news else panic("the hidden walk can always be finished")
     at = app.attempt.pose().at
-    for size in [(80, 24), (61, 24), (50, 16), (80, 9), (45, 7)] {
-      screen = press(edit app, "", size)
+    for size in [full_size, (61, 24), (50, 16), (80, 9), (45, 7)] {
+      screen = screen_of(app, size)
       marker = marker_spoken_of(screen)
-      expect screen.lines()[..size.1 - story_rows - 1].join("\n").count(marker) == 1
+      expect screen.lines(:board).join("\n").count(marker) == 1
 
       // She may be out of sight only if the mark is far from her.
-      if find_on_board(screen, '@') is not none {
-        expect glyphs_at(screen, at, cell) == marker
+      if screen.find_on_board('@') is not none {
+        expect screen.glyphs_at(at, cell) == marker
       } else {
         expect (cell.x - at.x).abs() > 10 or (cell.y - at.y).abs() >= size.1 - story_rows - 2
       }
@@ -516,11 +455,11 @@ test "once she has walked everywhere, the board shows every trace in its place" 
   var app = App(each(1..=11))
   mystery = app.attempt.mystery
   for direction in helpers.tour(mystery) { app.go(direction) }
-  screen = press(edit app, "")
+  screen = screen_of(app)
   expect not screen.contains("Not found yet")
 
   for mark in mystery.traces {
-    glyphs = glyphs_at(screen, app.survey.at, mark.at)
+    glyphs = screen.glyphs_at(app.survey.at, mark.at)
     expect glyphs.count(as_found(mark.kind)) == mystery.traces.count(other => other == mark)
   }
 }
@@ -541,13 +480,11 @@ test "every refusal beside the hidden walk crosses out the mark that was refused
       if before.owed().has(mark) { continue }
 
       screen = press(edit app, keys_of([stray.move]))
-      expect app.attempt == before
-        and screen.contains("Contradiction!")
-        and not screen.contains("…")
+      expect app.attempt == before and screen.contains("Contradiction!") and not screen.is_cut_off()
       crossed_out = "{as_found(mark.kind)}✗".char_list()
-      expect glyphs_at(screen, before.pose().at, mark.at) == "{crossed_out[0]}{crossed_out[1]}"
+      expect screen.glyphs_at(before.pose().at, mark.at) == "{crossed_out[0]}{crossed_out[1]}"
       if mark.kind is :print(toes) | :bootprint(toes) {
-        expect screen.words().has("{toes}.") or screen.words().has("many.")
+        expect screen.story().words().any(word => word == "{toes}." or word == "many.")
       }
 
       refusal_count += 1
@@ -590,13 +527,11 @@ fn make(edit app: App, move: Move) {
 test "from 40 by 16 up, a contradiction has its whole sentence, and its pictures if they fit" {
   set_time_limit(120s)
   rows = each(16, 24)
-  for sentence, game in contradictions_up_to(last_case: 11) {
-    var app = copy game
+  for sentence, app in contradictions_up_to(last_case: 11) {
     for columns in 40..=80 {
-      screen = press(edit app, "", (columns, rows))
-      lines = screen.lines()[rows - story_rows - 1..rows - 1]
-      has_pictures = lines[0].starts_with(" You found  This step ")
-      expect words_in(lines, if has_pictures { 23 } else { 0 }) == "Contradiction! {sentence}"
+      screen = screen_of(app, (columns, rows))
+      has_pictures = screen.lines(:story)[0].starts_with(" You found  This step ")
+      expect screen.story(if has_pictures { 23 } else { 0 }) == "Contradiction! {sentence}"
 
       // The pictures and the margins take 24 columns, and the heading leaves three rows.
       beside = wrapping.at_spaces(sentence, F64(columns - 24), word => F64(word.size))
@@ -677,33 +612,28 @@ test "after the largest number comes case 1" {
 
 const question = "Give up this case? Press y to quit, or any other key to carry on."
 
-// Types these keys, and returns whether that ended the game.
-fn quits(edit app: App, typed: Str) -> Bool {
-  var session = ui.Session.new((80, 24))
-  session.send_keys(bytes_of(typed))
-  _ = session.render((edit provider) => with ui.View = edit provider { show(edit app) })
-  session.has_quit()
-}
-
 test "q quits at once until she has moved" {
   // Nothing, a night's sleep, and then a refused bolt, hints, an undo and a restart.
   var app = App(1)
-  expect quits(edit app, each("", "Enter", "Enter b i2 u R Enter") + " q")
+  expect press(edit app, each("", "Enter", "Enter b i2 u R Enter") + " q").has_quit
 }
 
 test "q quits at once in a solved case, and in the next one" {
   var app = App(4)
-  expect quits(edit app, "Enter {keys_around_the_thief()} " + each("", "v", "Enter") + " q")
+  expect press(
+    edit app,
+    "Enter {keys_around_the_thief()} " + each("", "v", "Enter") + " q",
+  ).has_quit
 }
 
 test "q asks once she has moved on either day, even if that was taken back" {
   var app = App(1)
-  expect not quits(
+  expect not press(
     edit app,
     each("d", "d a", "d Enter", "Enter d", "Enter d Enter", "Enter d u", "Enter d R") + " q",
-  )
-  expect words_in(press(edit app, "", each((80, 24), (40, 16))).lines()).contains(question)
-  expect quits(edit app, "y")
+  ).has_quit
+  expect screen_of(app, each(full_size, smallest_size)).story().contains(question)
+  expect press(edit app, "y").has_quit
 }
 
 test "a step or another q only dismisses the question, and y quits" {
@@ -712,17 +642,16 @@ test "a step or another q only dismisses the question, and y quits" {
   screen = press(edit app, "a")
   expect not screen.contains(question) and screen.contains("Footprints      2/9")
   expect app.attempt == two_prints_in().attempt
-  expect not quits(edit app, "q2") and not press(edit app, "").contains(question)
-  expect not quits(edit app, "y") and quits(edit app, "q y")
+  expect not press(edit app, "q2").has_quit and not screen_of(app).contains(question)
+  expect not press(edit app, "y").has_quit and press(edit app, "q y").has_quit
 }
 
 test "resizing leaves the question on the screen" {
-  var app = two_prints_in(), session = ui.Session.new((80, 24))
+  var app = two_prints_in(), session = ui.Session.new(full_size)
   session.send_keys("q")
-  for size in [(80, 24), (100, 30)] {
+  for size in [full_size, (100, 30)] {
     session.resize(size)
-    frame = session.render((edit provider) => with ui.View = edit provider { show(edit app) })
-    expect frame.text().contains(question)
+    expect press_in(edit session, edit app, "").contains(question)
   }
 }
 
@@ -734,7 +663,7 @@ test "any key but y leaves the game and the screen just as they were before q" {
   screen = press(edit before, each("", "w", "i", "d3 s3 a12 i", "R", "Enter s"))
   for key in every_key().filter(key => key != "y") {
     var app = copy before
-    expect not quits(edit app, "q {key}") and app == before and press(edit app, "") == screen
+    expect not press(edit app, "q {key}").has_quit and app == before and screen_of(app) == screen
   }
 }
 
@@ -759,7 +688,7 @@ fn check_no_key_loses_the_walk(before: App) {
   steps = before.attempt.steps
   for key in every_key() {
     var app = copy before
-    expect not quits(edit app, key)
+    expect not press(edit app, key).has_quit
     if key == "R" { _ = press(edit app, "u") }
 
     // At worst, undo took back the last step.
@@ -786,13 +715,13 @@ test "the case after the fourth is A Stranger's Boots" {
 
 test "the stranger's trail is hers" {
   var app = strangers_boots("{past_the_dog} b a w a2 s x a2 s3")
-  screen = press(edit app, "")
+  screen = screen_of(app)
   expect screen.contains("Footprints    13/14") and screen.contains("Bootprints      5/5 ✓")
   for trace in ["Broken vase", "Locked door", "Open window", "Boots off"] {
     expect screen.contains("{trace.pad_end(16)}1/1 ✓")
   }
 
-  expect summing_up(press(edit app, "d")) == [
+  expect press(edit app, "d").summing_up() == [
     "I broke the vase for the key inside it.",
     "I wore the thief's boots to get past his dog.",
     "I locked myself in to rob the box in peace.",
@@ -824,16 +753,16 @@ test "today shows the boots in both places, and she remarks on them, the dog and
 
   app = App(5)
   for direction in helpers.tour(app.attempt.mystery) { app.go(direction) }
-  screen = press(edit app, "")
-  expect glyphs_at(screen, app.survey.at, Cell { x: 3, y: 10 }) == "▙▙"
-  expect glyphs_at(screen, app.survey.at, Cell { x: 3, y: 3 }) == "▙▙"
+  screen = screen_of(app)
+  expect screen.glyphs_at(app.survey.at, Cell { x: 3, y: 10 }) == "▙▙"
+  expect screen.glyphs_at(app.survey.at, Cell { x: 3, y: 3 }) == "▙▙"
   expect screen.contains("⇑  Bootprints      5/5 ✓") and screen.contains("▙▙ Boots off       1/1 ✓")
 }
 
 test "a bootprint can't stand in for her own print" {
   var app = strangers_boots("a2 s7 a8 d6 w4 d2 w3 d6")
-  screen = press(edit app, "", (40, 16))
-  expect words_in(screen.lines()).contains(
+  screen = screen_of(app, smallest_size)
+  expect screen.story().contains(
     "Contradiction! You found your own print pointing east, but would leave a bootprint pointing east."
   )
   expect press(edit app, "i").contains("You went wrong 28 steps ago")
@@ -843,7 +772,7 @@ test "a bootprint can't stand in for her own print" {
 
 test "a cell shows a print and a bootprint, each owed or left" {
   var app = strangers_boots("d8 w s5 a10 s3")
-  expect press(edit app, "").contains("[]←⇒←⇒← @")
+  expect screen_of(app).contains("[]←⇒←⇒← @")
   expect press(edit app, "a8").contains("[]⇒◂⇒◂◂ ░░")
   expect press(edit app, "d6 w").contains("[]◂▷◂▷◂ ░░")
 }
@@ -866,17 +795,16 @@ test "kicking off the boots on the dog doesn't get her past it without them" {
 
 test "she's told of x where it's owed, and a hint and undo know of it" {
   var app = strangers_boots("{past_the_dog} b a w a2 s")
-  screen = press(edit app, "")
-  expect app.attempt.pose().has_necklace
-    and words_in(screen.lines()).contains("press x to kick them off")
+  screen = screen_of(app)
+  expect app.attempt.pose().has_necklace and screen.story().contains("press x to kick them off")
   expect screen.contains("@!") and screen.contains("x kick off") and screen.contains("q quit")
 
   before = copy app.attempt
   expect press(edit app, "a").contains("You can't climb") and app.attempt == before
 
   hinted = press(edit app, "i")
-  expect find_on_board(hinted, '*') == find_on_board(hinted, '@')
-  expect words_in(hinted.lines()).contains("press x to kick off the boots")
+  expect hinted.hinted_cell(before.pose().at) == before.pose().at
+  expect hinted.story().contains("press x to kick off the boots")
 
   expect press(edit app, "x").contains("Boots off       1/1 ✓")
   expect press(edit app, "u").contains("Boots off       0/1") and app.attempt == before
@@ -884,10 +812,10 @@ test "she's told of x where it's owed, and a hint and undo know of it" {
 
 test "once the boots are off, they stay off, and the dog blocks her" {
   var app = strangers_boots("{past_the_dog} w a2 s x w d2 s d3")
-  expect press(edit app, "").contains("The dog growls")
+  expect screen_of(app).contains("The dog growls")
 
   screen = press(edit app, "a2 w a2 s a d w d2 s b a w a2 s a2 s3 d")
-  expect summing_up(screen)[2] == "I took a window because I'd found it open."
+  expect screen.summing_up()[2] == "I took a window because I'd found it open."
 }
 
 test "in every plot with the boots, today shows them twice, and she remarks on all of it" {
@@ -904,32 +832,23 @@ test "in every plot with the boots, today shows them twice, and she remarks on a
     expect said.contains(remark)
   }
 
-  screen = press(edit app, "")
+  screen = screen_of(app)
   for cell in [kicked_off.at, mystery.hotel.boots else panic("there are boots")] {
-    expect glyphs_at(screen, app.survey.at, cell) == "▙▙"
+    expect screen.glyphs_at(app.survey.at, cell) == "▙▙"
   }
 }
-
-// The screen when the game is started with this number.
-fn opening_screen(number: Int, size: (Int, Int) = (80, 24)) -> Text {
-  var app = App(number)
-  press(edit app, "", size)
-}
-
-fn key_help(screen: Str) -> Text { words_in(screen.lines().last_items(1)) }
 
 const strangers_solution = "{past_the_dog} b a w a2 s x a2 s3 d"
 
 test "today's key help lists n and p, and tomorrow's doesn't" {
   var app = App(1)
-  expect key_help(press(edit app, ""))
+  expect screen_of(app).key_help()
     == "arrows walk enter sleep until tomorrow n next case p previous case q quit"
-  expect key_help(press(edit app, "Enter"))
+  expect press(edit app, "Enter").key_help()
     == "arrows walk b bolt u undo i hint shift+r restart enter today q quit"
 
   app = strangers_boots(strangers_solution)
-  expect key_help(press(edit app, ""))
-    == "arrows walk v view the hidden walk enter next case q quit"
+  expect screen_of(app).key_help() == "arrows walk v view the hidden walk enter next case q quit"
 }
 
 test "p does nothing in case 1, and nor do capital N and P anywhere" {
@@ -943,15 +862,15 @@ test "p does nothing in case 1, and nor do capital N and P anywhere" {
 test "n skips the teaching cases, and q then quits without asking" {
   var app = App(1)
   screen = press(edit app, "n5")
-  expect screen.contains("Case 6: The Hollow Confession") and screen == opening_screen(6)
-  expect quits(edit app, "q")
+  expect screen.contains("Case 6: The Hollow Confession") and screen == screen_of(App(6))
+  expect press(edit app, "q").has_quit
 }
 
 test "p goes back from tomorrow, to a case whose hidden walk stays hidden" {
   var app = App(7)
   screen = press(edit app, "Enter p")
-  expect screen.contains("Case 6: The Hollow Confession · TODAY") and screen == opening_screen(6)
-  expect words_in(screen.lines()).contains(app.briefing)
+  expect screen.contains("Case 6: The Hollow Confession · TODAY") and screen == screen_of(App(6))
+  expect screen.story().contains(app.briefing)
   expect press(edit app, "p").contains("Case 5: A Stranger's Boots · TODAY")
 
   morning = press(edit app, "Enter")
@@ -960,31 +879,26 @@ test "p goes back from tomorrow, to a case whose hidden walk stays hidden" {
 
 test "a solved case opens afresh, and can be solved again" {
   var app = strangers_boots(strangers_solution)
-  expect press(edit app, "").contains("Solved!")
-  expect press(edit app, "n") == opening_screen(6)
+  expect screen_of(app).contains("Solved!")
+  expect press(edit app, "n") == screen_of(App(6))
 
   screen = press(edit app, "p")
-  expect screen == opening_screen(5) and screen.contains("Footprints     2/14") and app == App(5)
+  expect screen == screen_of(App(5)) and screen.contains("Footprints     2/14") and app == App(5)
   expect press(edit app, "Enter {strangers_solution}").contains("Solved!")
 }
 
 test "a skip ends the showing of the hidden walk" {
   (key, number, title) = each(("p", 4, "The Second Crash"), ("n", 6, "The Hollow Confession"))
-  var app = strangers_boots(strangers_solution), session = ui.Session.new((80, 24))
-  session.send_keys("v")
-  for _ in 0..5 {
-    _ = session.render((edit provider) => with ui.View = edit provider { show(edit app) })
-    session.advance(replay_pace)
-  }
-
+  var app = strangers_boots(strangers_solution), session = ui.Session.new(full_size)
+  _ = press_in(edit session, edit app, "v", replay_pace * 4)
+  session.advance(replay_pace)
   expect app.is_replaying() and not app.shown().steps.is_empty()
 
   session.send_keys(key)
-  expected = opening_screen(number)
+  expected = screen_of(App(number))
   expect expected.contains("Case {number}: {title} · TODAY")
   for _ in 0..=20 {
-    frame = session.render((edit provider) => with ui.View = edit provider { show(edit app) })
-    expect frame.text() == expected
+    expect press_in(edit session, edit app, "") == expected
     session.advance(100ms)
   }
 }
@@ -997,11 +911,11 @@ test "p goes back from the largest number, and n goes on from it to case 1" {
 
 test "a hint isn't carried into the next case" {
   var app = App(3)
-  expect find_on_board(press(edit app, "Enter i", (40, 16)), '*') is not none
+  expect press(edit app, "Enter i", smallest_size).find_on_board('*') is not none
 
-  screen = press(edit app, "n", (40, 16))
-  expect screen == opening_screen(4, (40, 16))
-  expect not screen.contains("*") and not press(edit app, "Enter", (40, 16)).contains("*")
+  screen = press(edit app, "n", smallest_size)
+  expect screen == screen_of(App(4), smallest_size)
+  expect not screen.contains("*") and not press(edit app, "Enter", smallest_size).contains("*")
 }
 
 test "n and p don't ask while she has no walk to lose" {
@@ -1020,12 +934,12 @@ test "n and p ask before they give up an unsolved walk, and y goes ahead" {
   var app = App(2)
   _ = press(edit app, each("Enter s", "Enter s R") + each("", " Enter"))
   before = copy app
-  screen = press(edit app, key, each((80, 24), (40, 16)))
-  expect words_in(screen.lines())
+  screen = press(edit app, key, each(full_size, smallest_size))
+  expect screen.story()
     .contains("Give up this case? Press y to open case {number}, or any other key to carry on.")
-  expect key_help(screen) == "y open case {number}"
+  expect screen.key_help() == "y open case {number}"
   expect app.attempt == before.attempt and app.set_aside == before.set_aside
-  expect not quits(edit app, "y") and app == App(number)
+  expect not press(edit app, "y").has_quit and app == App(number)
 }
 
 test "any key but y only dismisses the question about skipping" {
@@ -1037,7 +951,9 @@ test "any key but y only dismisses the question about skipping" {
   skip = each("n", "p")
   for key in every_key().filter(key => key != "y") {
     var app = copy before
-    expect not quits(edit app, "{skip} {key}") and app == before and press(edit app, "") == screen
+    expect not press(edit app, "{skip} {key}").has_quit
+      and app == before
+      and screen_of(app) == screen
   }
 }
 
@@ -1049,13 +965,15 @@ test "the remark on the key doesn't say that nobody will be watching it" {
 
 test "where the boots begin the day, a contradiction doesn't deny that she found them there" {
   var app = strangers_boots("{into_the_boots} x")
-  for (size, first_column) in [((80, 24), 23), ((40, 16), 0)] {
-    expect words_in(press(edit app, "", size).lines(), first_column)
+  for (size, first_column) in [(full_size, 23), (smallest_size, 0)] {
+    expect screen_of(app, size)
+      .story(first_column)
       .contains("Contradiction! You found the boots here waiting to be put on, not kicked off.")
   }
 
   expect app.attempt.pose().boots == :worn
-  expect words_in(press(edit app, "d x").lines(), 23)
+  expect press(edit app, "d x")
+    .story(23)
     .contains("You found no boots here, and kicking them off would leave them lying.")
 }
 
@@ -1115,10 +1033,9 @@ test "no contradiction that she can stray into from the hidden walk denies its o
       if mark.kind is :bolt(_) and strayed.contradiction() != mark { continue }
       tried.add(mark)
 
-      lines = press(edit strayed, "").lines()[24 - story_rows - 1..23].map(line => "{line}")
+      lines = screen_of(strayed).lines(:story)
       expect lines[0].starts_with(" You found ") and strayed.contradiction() == mark
-      middle = lines[2].char_list()
-      (sentence, pictured) = (story.narrate(strayed), "{middle[4]}{middle[5]}")
+      (sentence, pictured) = (story.narrate(strayed), columns_of(lines[2], 4, 2))
       if not agrees_with(sentence, pictured) { denials.push("{pictured} {sentence}") }
     }
 
@@ -1127,28 +1044,6 @@ test "no contradiction that she can stray into from the hidden walk denies its o
 
   expect not tried.is_empty()
   expect denials == []
-}
-
-// Types these keys, lets this much time go by, and returns the text on the screen.
-fn press_and_wait(
-  edit session: ui.Session,
-  edit app: App,
-  typed: Str,
-  time: Duration = 0s,
-) -> Text {
-  session.send_keys(bytes_of(typed))
-  var left = time
-  loop {
-    frame = session.render((edit provider) => with ui.View = edit provider { show(edit app) })
-    if left < replay_pace { return frame.text() }
-    session.advance(replay_pace)
-    left -= replay_pace
-  }
-}
-
-// The notebook's heading and reasons, on a screen of 80 by 24.
-fn notebook_page(screen: Str) -> Text {
-  words_in(screen.lines()[1..24 - story_rows - 1], 80 - notebook.columns)
 }
 
 // Case 2, solved with the suite's window opened before its door is bolted.
@@ -1160,27 +1055,27 @@ fn solved_her_own_way() -> App {
 }
 
 test "the hidden walk's reasons are fate's, and v brings back her own" {
-  var app = solved_her_own_way(), session = ui.Session.new((80, 24))
-  own = press_and_wait(edit session, edit app, "")
-  expect notebook_page(own).starts_with("Why I went that way")
-    and notebook_page(own).contains("I took a window because I'd found it open.")
+  var app = solved_her_own_way(), session = ui.Session.new(full_size)
+  own = press_in(edit session, edit app, "")
+  expect own.notebook().starts_with("Why I went that way")
+    and own.notebook().contains("I took a window because I'd found it open.")
 
-  hidden = press_and_wait(edit session, edit app, "v", 12s)
+  hidden = press_in(edit session, edit app, "v", 12s)
   expect not app.is_replaying()
-  expect notebook_page(hidden).starts_with("Why fate went that way")
-    and notebook_page(hidden).contains("I left by the window, as the door was bolted.")
-  expect key_help(hidden) == "arrows walk v back to your own walk enter next case q quit"
-  expect press_and_wait(edit session, edit app, "v") == own
+  expect hidden.notebook().starts_with("Why fate went that way")
+    and hidden.notebook().contains("I left by the window, as the door was bolted.")
+  expect hidden.key_help() == "arrows walk v back to your own walk enter next case q quit"
+  expect press_in(edit session, edit app, "v") == own
 }
 
 test "v stops the hidden walk partway, and another plays it from dawn" {
-  var app = solved_her_own_way(), session = ui.Session.new((80, 24))
-  own = press_and_wait(edit session, edit app, "")
-  partway = press_and_wait(edit session, edit app, "v", 1s)
-  expect press_and_wait(edit session, edit app, "v") == own
-  expect press_and_wait(edit session, edit app, "", 2s) == own
-  expect press_and_wait(edit session, edit app, "v", 1s) == partway and app.is_replaying()
-  expect press_and_wait(edit session, edit app, "Enter", 1s) == opening_screen(3)
+  var app = solved_her_own_way(), session = ui.Session.new(full_size)
+  own = press_in(edit session, edit app, "")
+  partway = press_in(edit session, edit app, "v", 1s)
+  expect press_in(edit session, edit app, "v") == own
+  expect press_in(edit session, edit app, "", 2s) == own
+  expect press_in(edit session, edit app, "v", 1s) == partway and app.is_replaying()
+  expect press_in(edit session, edit app, "Enter", 1s) == screen_of(App(3))
 }
 
 type Pastime = press_v | wait_a_moment | wait_to_the_end | press_another(u8)
@@ -1189,29 +1084,29 @@ type Pastimes = List<Pastime> where it.size <= 10
 
 test "whatever she does in a solved case, her own screen is at most a v away" (pastimes: Pastimes) {
   set_time_limit(120s)
-  var app = solved_her_own_way(), session = ui.Session.new((80, 24)), is_watching = false
-  own = press_and_wait(edit session, edit app, "")
+  var app = solved_her_own_way(), session = ui.Session.new(full_size), is_watching = false
+  own = press_in(edit session, edit app, "")
 
   // Enter, n, p and q would leave the case.
   others = every_key().filter(key => key is not "v" | "Enter" | "\n" | "n" | "p" | "q")
   for pastime in [Pastime.press_v] + pastimes + [Pastime.press_v, :press_v] {
     screen = match pastime {
-      :press_v => press_and_wait(edit session, edit app, "v")
-      :wait_a_moment => press_and_wait(edit session, edit app, "", replay_pace)
-      :wait_to_the_end => press_and_wait(edit session, edit app, "", 12s)
-      :press_another(at) => press_and_wait(edit session, edit app, others[at % others.size])
+      :press_v => press_in(edit session, edit app, "v")
+      :wait_a_moment => press_in(edit session, edit app, "", replay_pace)
+      :wait_to_the_end => press_in(edit session, edit app, "", 12s)
+      :press_another(at) => press_in(edit session, edit app, others[at % others.size])
     }
 
     // Ctrl-Z suspends a Session for good, so a new one stands in for the shell's `fg`.
     if pastime is :press_another(at) and others[at % others.size] == "Ctrl-Z" {
-      session = ui.Session.new((80, 24))
+      session = ui.Session.new(full_size)
     }
 
     if pastime == :press_v { is_watching = not is_watching }
     if is_watching {
-      expect notebook_page(screen).starts_with("Why fate went that way")
+      expect screen.notebook().starts_with("Why fate went that way")
       expect screen.contains("This is the hidden walk") and not screen.contains("Why I went")
-      expect key_help(screen).contains("v back to your own walk")
+      expect screen.key_help().contains("v back to your own walk")
     } else {
       expect screen == own
     }
@@ -1221,17 +1116,12 @@ test "whatever she does in a solved case, her own screen is at most a v away" (p
 const task = "Recover the necklace, and leave every trace that you found, and no other."
 const warning = "The traces that you missed bind you too."
 
-// The words below the board.
-fn story_on(screen: Str) -> Text {
-  words_in(screen.lines().last_items(story_rows + 1)[..story_rows])
-}
-
 test "a narrow screen has the morning's task and its warning, and a full one has all of it" {
   var app = App(1)
-  told = story_on(press(edit app, "Enter", (40, 16)))
+  told = press(edit app, "Enter", smallest_size).story()
   expect told.contains(task) and told.contains(warning)
 
-  full = story_on(press(edit app, ""))
+  full = screen_of(app).story()
   expect full.contains(task) and full.contains(warning)
   expect full.contains("Fresh snow, and everything is whole again.")
   expect full.contains("Carpets and swept paths hold no prints.")
@@ -1239,7 +1129,7 @@ test "a narrow screen has the morning's task and its warning, and a full one has
 
 test "once she has found every trace, a narrow morning has the task and no warning" {
   var app = App(1)
-  told = story_on(press(edit app, "s3 d13 w s5 a12 Enter", (40, 16)))
+  told = press(edit app, "s3 d13 w s5 a12 Enter", smallest_size).story()
   expect told.contains(task) and not told.contains("The traces")
 }
 
@@ -1255,7 +1145,7 @@ test "from 40 by 16 up, the morning has its whole task, and its whole warning ju
 
   for rows in [16, 24] {
     for columns in 40..=80 {
-      told = story_on(press(edit app, "", (columns, rows)))
+      told = screen_of(app, (columns, rows)).story()
       expect told.contains(task)
       expect if is_due { told.contains(warning) } else { not told.contains("The traces") }
     }
