@@ -1,62 +1,57 @@
 // These call the commands directly, as a key that's bound later might.
-import ./helpers
+import ./helpers { play }
 import ./mystery { Mystery }
 import ./screen { screen_of }
 import ./walk
 
-type Command = go(Direction) | bolt | kick_off | undo | restart | hint
+fn first_case_after(notation: Str) -> App {
+  var app = App(1)
+  app.switch_day()
+  for move in walk.parse_moves(notation) { play(edit app, move) }
+
+  app
+}
+
+// The commands that can change a walk.
+type Command = move(Move) | undo | restart | hint
 
 fn App.obey(edit self, command: Command) {
   match command {
-    :go(direction) => @go(direction)
-    :bolt => @bolt()
-    :kick_off => @kick_off()
+    :move(move) => play(edit self, move)
     :undo => @undo()
     :restart => @restart()
     :hint => @ask_for_hint()
   }
 }
 
-fn command_for(move: Move) -> Command {
-  match move {
-    :go(direction) => :go(direction)
-    :bolt(_) => :bolt
-    :kick_off => :kick_off
-  }
-}
-
-fn after(notation: Str) -> App {
-  var app = App(1)
-  app.switch_day()
-  for move in walk.parse_moves(notation) { app.obey(command_for(move)) }
-
-  app
+fn every_command() -> List<Command> {
+  walk.all_moves.map(move => Command.move(move)) + [Command.undo, :restart, :hint]
 }
 
 const up_to_the_bolt = "s3 e13 n2 s5 w12 n6 e3"
 
 test "no command changes the walk today" {
-  var app = after(up_to_the_bolt)
+  var app = first_case_after(up_to_the_bolt)
   app.switch_day()
-  app.obey(each(Command.go(:east), :bolt, :kick_off, :undo, :restart, :hint))
-  expect app.attempt == after(up_to_the_bolt).attempt and app.news is :new_day | :stepped
+  app.obey(each(every_command()))
+  expect app.attempt == first_case_after(up_to_the_bolt).attempt and app.news is :new_day | :stepped
 }
 
 test "no command changes a solved case" {
-  solved = after("{up_to_the_bolt} bolt-w e2 n e2 s e2 s3")
+  solved = first_case_after("{up_to_the_bolt} bolt-w e2 n e2 s e2 s3")
   var app = copy solved
-  app.obey(each(Command.go(:west), :bolt, :kick_off, :undo, :restart, :hint))
+  app.obey(each(every_command()))
   expect solved.attempt.is_won() and app == solved
 }
 
 test "Enter's command to go on needs a solved case" {
-  var app = after("e")
+  var app = first_case_after("e")
   app.next_case()
-  expect app == after("e")
+  expect app == first_case_after("e")
 }
 
 test "with no door beside her, she's told so" {
-  expect after("bolt-n").news == :refused(:blocked(:no_door))
+  expect first_case_after("bolt-n").news == :refused(:blocked(:no_door))
 }
 
 test "the hidden walk wins after a false start, and half of it doesn't" {
@@ -100,7 +95,7 @@ test "until the case is solved, only a hint depends on which walk left the trace
       if not strayed.attempt.is_won() { expect screen_of(strayed) == screen_of(strayed_twin) }
     }
 
-    app.obey(command_for(step.move))
-    twin.obey(command_for(step.move))
+    play(edit app, step.move)
+    play(edit twin, step.move)
   }
 }

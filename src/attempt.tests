@@ -1,7 +1,8 @@
 import ./grid { Cell }
+import ./helpers { after }
 import ./hotel
 
-const lodge = """
+const lodge_plan = """
   #k###B#
   #..=D #
   # .=###
@@ -11,32 +12,23 @@ const lodge = """
 // Out over the snow for the key, and on along the path.
 const hidden = "n3 s e4 bolt-w n"
 
-fn fresh() -> Attempt {
-  Attempt(Mystery(hotel.parse(lodge), walk.parse_moves(hidden)))
-}
-
-fn after(notation: Str) -> Attempt {
-  var attempt = fresh()
-  for move in walk.parse_moves(notation) { expect attempt.advance(move) is none }
-  attempt
-}
+fn lodge() -> Mystery { Mystery(hotel.parse(lodge_plan), walk.parse_moves(hidden)) }
 
 fn print(x: Int, y: Int, toes: grid.Direction) -> Mark {
   Mark { at: Cell { x, y }, kind: :print(toes) }
 }
 
 test "the hidden walk wins, but only on its last step" {
-  expect after(hidden).is_won()
-  expect not after("n3 s e4 bolt-w").is_won()
+  expect after(lodge(), hidden).is_won()
+  expect not after(lodge(), "n3 s e4 bolt-w").is_won()
 }
 
 test "detours over carpet and path change nothing" {
-  expect after("e2 n s w2 n3 s e2 s2 n2 e2 bolt-w n").is_won()
+  expect after(lodge(), "e2 n s w2 n3 s e2 s2 n2 e2 bolt-w n").is_won()
 }
 
 test "the necklace isn't enough while a trace is still owed" {
-  var attempt = Attempt(Mystery(hotel.parse(":@kD B"), walk.parse_moves("w e4 bolt-w e")))
-  for move in walk.parse_moves("e3 bolt-w e") { expect attempt.advance(move) is none }
+  attempt = after(Mystery(hotel.parse(":@kD B"), walk.parse_moves("w e4 bolt-w e")), "e3 bolt-w e")
   expect attempt.pose().has_necklace and not attempt.is_won()
 }
 
@@ -46,21 +38,21 @@ test "a print on clean snow, the wrong way round or once too often is refused" {
     ("e2 n2", grid.Direction.west, print(2, 1, :west)),
     ("n2 s", grid.Direction.north, print(1, 1, :north)),
   )
-  var attempt = after(before)
+  var attempt = after(lodge(), before)
   expect attempt.advance(:go(direction)) == :unforeseen(mark)
-  expect attempt.steps == after(before).steps
+  expect attempt.steps == after(lodge(), before).steps
 }
 
 test "a vase that was whole can't be broken, nor a door bolted from the wrong side" {
-  var attempt = after("e2")
+  var attempt = after(lodge(), "e2")
   expect attempt.advance(:go(:east)) == :unforeseen(Mark { at: Cell { x: 4, y: 3 }, kind: :shards })
-  attempt = after("e2 n2")
+  attempt = after(lodge(), "e2 n2")
   expect attempt.advance(:bolt(:east))
     == :unforeseen(Mark { at: Cell { x: 4, y: 1 }, kind: :bolt(:east) })
 }
 
 test "rewinding takes back the marks and the key" {
-  var attempt = after("n3")
+  var attempt = after(lodge(), "n3")
   expect attempt.pose().has_key and attempt.times_owed(print(1, 1, :north)) == 0
   attempt.rewind_to(1)
   expect not attempt.pose().has_key and attempt.times_owed(print(1, 1, :north)) == 1
@@ -71,8 +63,7 @@ test "a print and a bootprint don't stand in for each other" {
   var attempt = Attempt(Mystery(porch, walk.parse_moves("w e5 bolt-w e")))
   expect attempt.advance(:go(:east)) == :unforeseen(print(2, 0, :east))
 
-  attempt = Attempt(Mystery(porch, walk.parse_moves("e4 bolt-w e")))
-  for move in walk.parse_moves("w e") { expect attempt.advance(move) is none }
+  attempt = after(Mystery(porch, walk.parse_moves("e4 bolt-w e")), "w e")
   expect attempt.advance(:go(:east))
     == :unforeseen(Mark { at: Cell { x: 2, y: 0 }, kind: :bootprint(:east) })
 }

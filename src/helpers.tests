@@ -1,8 +1,29 @@
+// Ways to play a case without a screen, and searches that are kept apart from the game's own.
+import ./app { App }
+import ./attempt { Attempt }
 import ./grid { Cell, Direction }
 import ./hotel { Hotel }
 import ./mystery { Mystery }
 import ./survey { Survey }
 import ./walk { Mark, Move, Pose, Step }
+
+// Gives the command that makes this move.
+pub fn play(edit app: App, move: Move) {
+  match move {
+    :go(direction) => app.go(direction)
+    :bolt(_) => app.bolt()
+    :kick_off => app.kick_off()
+  }
+}
+
+pub fn hidden_moves(mystery: Mystery) -> List<Move> { mystery.hidden_walk.map(step => step.move) }
+
+// The attempt after these moves, none of which may be refused.
+pub fn after(mystery: Mystery, notation: Str) -> Attempt {
+  var attempt = Attempt(mystery)
+  for move in walk.parse_moves(notation) { expect attempt.advance(move) is none }
+  attempt
+}
 
 // The steps that take her everywhere that she can go today, and back.
 pub fn tour(mystery: Mystery) -> List<Direction> {

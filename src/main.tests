@@ -2,6 +2,7 @@
 import sockets { FakeSignals }
 import system { FakeEnv, FakeLog, FakeStdin, FakeStdout }
 import unix { FakeTerminal }
+import ./games { first_solution, two_prints_in }
 import ./keyboard { ascii_keys, bytes_of }
 
 with Env = FakeEnv.new(),
@@ -59,8 +60,6 @@ fn after_typing(take app: App, groups: [Str], pause: Duration = 500ms) -> App {
   app
 }
 
-fn two_prints_in() -> App { after_typing(App(1), ["Enter s3 d10"]) }
-
 test "Alt with a letter only dismisses a question, and otherwise does nothing" {
   run_as_written()
   (ask, letter) = each(("q", "d"), ("q", "R"), ("q", "q"), ("q", "y"), ("n", "n"), ("", "d"))
@@ -112,8 +111,6 @@ test "any key but y and Ctrl-C only dismisses a question, whatever is held down 
   keys = each(plain, alt_keys(), held_keys() + others)
   check_each_changes_nothing(two_prints_in(), each("q", "n"), keys)
 }
-
-const first_solution = "s3 d13 w2 s5 a12 w6 d3 b d2 w d2 s d2 s3"
 
 test "with no question up, no key does anything with Alt" {
   set_time_limit(120s)

@@ -1,13 +1,8 @@
 import random { Rng }
 import ./casebook
 import ./grid { Direction }
+import ./helpers { after }
 import ./hotel
-
-fn after(mystery: Mystery, notation: Str) -> Attempt {
-  var attempt = Attempt(mystery)
-  for move in walk.parse_moves(notation) { expect attempt.advance(move) is none }
-  attempt
-}
 
 test "following its choices wins every written case" {
   var attempt = Attempt(casebook.open(each(1..=casebook.written_count)).mystery)

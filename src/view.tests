@@ -1,7 +1,11 @@
 import unicode/wrapping
 import ./attempt { Attempt }
+import ./games {
+  around_the_thief, first_morning, into_the_boots, past_the_dog, strangers_boots,
+  strangers_solution, two_prints_in,
+}
 import ./grid { Cell }
-import ./helpers
+import ./helpers { hidden_moves, play }
 import ./keyboard { every_key, keys_of }
 import ./reasons
 import ./screen { Screen, columns_of, full_size, press, press_in, screen_of, smallest_size }
@@ -9,16 +13,8 @@ import ./solver
 import ./story
 import ./walk { Mark, MarkKind, Move, Pose }
 
-fn first_evening() -> App { App(1) }
-
-fn first_morning() -> App {
-  var app = first_evening()
-  _ = press(edit app, "s3 d13 w2 s5 a12 Enter")
-  app
-}
-
 test "traces show only once she has come near them" {
-  var app = first_evening()
+  var app = App(1)
   expect not screen_of(app).contains("→")
   expect press(edit app, "d2").contains("locked from within")
   expect press(edit app, "s3 d5").contains("[]→↓→ []")
@@ -33,7 +29,7 @@ test "standing on two prints doesn't tell her which was left first" {
 }
 
 test "tomorrow starts from her bed, and warns of traces that she missed" {
-  var app = first_evening()
+  var app = App(1)
   expect press(edit app, "s3 d s3 a3 Enter").contains("missed")
   expect app.day == :tomorrow and app.attempt.pose().at == app.attempt.mystery.hotel.start
 }
@@ -64,7 +60,7 @@ test "a look back at today leaves tomorrow's screen as it was, at any point of a
 test "the hidden walk's keys solve the case, and then she stays put" {
   var app = first_morning()
   solution = app.attempt.mystery.hidden_walk
-  expect press(edit app, keys_of(solution.map(step => step.move)) + " a").contains("Solved!")
+  expect press(edit app, keys_of(hidden_moves(app.attempt.mystery)) + " a").contains("Solved!")
   expect app.attempt.steps == solution
   expect press(edit app, "Enter").contains("Case 2: The Nervous Man · TODAY")
 }
@@ -82,13 +78,6 @@ test "a print changes once she has left it, and changes back when that's undone"
   expect press(edit app, "u3").contains("@ →↓→ []")
   _ = press(edit app, "R")
   expect app.attempt.steps.is_empty()
-}
-
-// Case 1, with two of its nine prints left.
-fn two_prints_in() -> App {
-  var app = App(1)
-  expect press(edit app, "Enter s3 d10").contains("Footprints      2/9")
-  app
 }
 
 test "undo brings back a restarted walk, and then takes back its steps" {
@@ -125,7 +114,7 @@ test "a print that she has left points the way that she stepped" {
 }
 
 test "she goes on finding traces as she walks tomorrow" {
-  var app = first_evening()
+  var app = App(1)
   expect not press(edit app, "Enter").contains("→")
   expect press(edit app, "s3 d5").contains("[]→↓→ ▒▒")
 }
@@ -182,7 +171,7 @@ test "the thief is seen at his post, and then at the shards" {
 }
 
 test "the notebook counts what she has found, and then what she has made true" {
-  var app = first_evening()
+  var app = App(1)
   screen = screen_of(app)
   expect screen.contains("Locked door     1/1 ✓") and screen.text.count("Not found yet") == 3
   expect press(edit app, "s3 d13").contains("Footprints")
@@ -277,7 +266,7 @@ test "a hint says which way to enter a cell that can be entered two ways, of whi
     screen = press(edit app, "i")
     for route in routes_to(app.attempt, screen.hinted_cell(app.attempt.pose().at)) {
       var strayed = copy app
-      for move in route { make(edit strayed, move) }
+      for move in route { play(edit strayed, move) }
       if strayed.news == :stepped
           and not strayed.attempt.is_won()
           and solver.hint(strayed.attempt) is :go_back_to(_) {
@@ -323,7 +312,7 @@ test "a walk in another order wins too, and then the hidden one can be watched" 
 test "a thief who's in nobody's way isn't why she took a window" {
   var app = App(6)
   mystery = copy app.attempt.mystery
-  moves = mystery.hidden_walk.map(step => step.move)
+  moves = hidden_moves(mystery)
   bolt = moves.find_where(move => move is :bolt(_)) else panic("she bolts the door")
   _ = press(edit app, "Enter {keys_of(moves[..bolt])}")
 
@@ -349,15 +338,9 @@ test "the suite's bolt isn't why she took the study's window" {
   ]
 }
 
-// In case 4, she leaves the study by its window while the thief stands in the corridor.
-fn keys_around_the_thief() -> Text {
-  "d2 s6 a3 w6 a5 s3 a2 d s3 d5 s3 a7 d3 s d4 w4 d5 w2 a w4 d7 s a2 w a15 b w a s a s a2"
-    + " s6 d5 s d4"
-}
-
 test "a thief in the corridor is why she took the study's window" {
   var app = App(4)
-  reasons = press(edit app, "Enter {keys_around_the_thief()}").summing_up()
+  reasons = press(edit app, "Enter {around_the_thief}").summing_up()
   expect reasons[2] == "I took a window to keep clear of the thief."
 }
 
@@ -505,23 +488,15 @@ fn contradictions_up_to(last_case: Int) -> Map<Text, App> {
     for step in copy app.attempt.mystery.hidden_walk {
       for move in walk.all_moves {
         var strayed = copy app
-        make(edit strayed, move)
+        play(edit strayed, move)
         if strayed.contradiction() is not none { games[story.narrate(strayed)] = strayed }
       }
 
-      make(edit app, step.move)
+      play(edit app, step.move)
     }
   }
 
   games
-}
-
-fn make(edit app: App, move: Move) {
-  match move {
-    :go(direction) => app.go(direction)
-    :bolt(_) => app.bolt()
-    :kick_off => app.kick_off()
-  }
 }
 
 test "from 40 by 16 up, a contradiction has its whole sentence, and its pictures if they fit" {
@@ -547,7 +522,7 @@ type Keys = List<Key> where it.size <= 30
 test "the keys do what README.md says, from anywhere on the way" (head_start: u8, typed: Keys) {
   set_time_limit(120s)
   var app = App(1), model = copy app.attempt, is_tomorrow = true, restarted: Attempt? = none
-  solution = model.mystery.hidden_walk.map(step => step.move)
+  solution = hidden_moves(model.mystery)
   opening = solution[..head_start % solution.size]
   for move in opening { _ = model.advance(move) }
   _ = press(edit app, "Enter {keys_of(opening)}")
@@ -599,14 +574,14 @@ test "Backspace takes back a step" {
 test "the keys that change a walk leave a solved case alone" {
   var app = first_morning()
   solution = app.attempt.mystery.hidden_walk
-  _ = press(edit app, keys_of(solution.map(step => step.move)))
+  _ = press(edit app, keys_of(hidden_moves(app.attempt.mystery)))
   expect press(edit app, "u b R i2 Backspace w a s d").contains("Solved!")
     and app.attempt.steps == solution
 }
 
 test "after the largest number comes case 1" {
   var app = App(Int.max_value())
-  _ = press(edit app, "Enter {keys_of(app.attempt.mystery.hidden_walk.map(step => step.move))}")
+  _ = press(edit app, "Enter {keys_of(hidden_moves(app.attempt.mystery))}")
   expect press(edit app, "Enter").contains("Case 1: The Blue Vase · TODAY")
 }
 
@@ -620,10 +595,7 @@ test "q quits at once until she has moved" {
 
 test "q quits at once in a solved case, and in the next one" {
   var app = App(4)
-  expect press(
-    edit app,
-    "Enter {keys_around_the_thief()} " + each("", "v", "Enter") + " q",
-  ).has_quit
+  expect press(edit app, "Enter {around_the_thief} " + each("", "v", "Enter") + " q").has_quit
 }
 
 test "q asks once she has moved on either day, even if that was taken back" {
@@ -696,19 +668,9 @@ fn check_no_key_loses_the_walk(before: App) {
   }
 }
 
-// Case 5 after these keys, which begin tomorrow.
-fn strangers_boots(typed: Str) -> App {
-  var app = App(5)
-  _ = press(edit app, "Enter {typed}")
-  app
-}
-
-const into_the_boots = "d8 w s5 a10 s3 a8"
-const past_the_dog = "d8 w s5 a10 s3 a8 d6 w4 d2 w3 a6"
-
 test "the case after the fourth is A Stranger's Boots" {
   var app = App(4)
-  screen = press(edit app, "Enter {keys_around_the_thief()} Enter")
+  screen = press(edit app, "Enter {around_the_thief} Enter")
   expect screen.contains("Case 5: A Stranger's Boots · TODAY")
   expect ["SUITE", "LOBBY", "CHAPEL", "PORCH"].all(room => screen.contains(room))
 }
@@ -837,8 +799,6 @@ test "in every plot with the boots, today shows them twice, and she remarks on a
     expect screen.glyphs_at(app.survey.at, cell) == "▙▙"
   }
 }
-
-const strangers_solution = "{past_the_dog} b a w a2 s x a2 s3 d"
 
 test "today's key help lists n and p, and tomorrow's doesn't" {
   var app = App(1)
@@ -1027,7 +987,7 @@ test "no contradiction that she can stray into from the hidden walk denies its o
       if tried.has(mark) or app.attempt.times_owed(mark) > 0 { continue }
 
       var strayed = copy app
-      for move in route.moves { make(edit strayed, move) }
+      for move in route.moves { play(edit strayed, move) }
 
       // Beside two doors, b may have picked the other.
       if mark.kind is :bolt(_) and strayed.contradiction() != mark { continue }
@@ -1039,7 +999,7 @@ test "no contradiction that she can stray into from the hidden walk denies its o
       if not agrees_with(sentence, pictured) { denials.push("{pictured} {sentence}") }
     }
 
-    make(edit app, step.move)
+    play(edit app, step.move)
   }
 
   expect not tried.is_empty()
