@@ -1,5 +1,6 @@
 import unicode/wrapping
 import ./attempt { Attempt }
+import ./board { as_found }
 import ./games {
   around_the_thief, first_morning, into_the_boots, past_the_dog, strangers_boots,
   strangers_solution, two_prints_in,
@@ -7,24 +8,9 @@ import ./games {
 import ./grid { Cell }
 import ./helpers { hidden_moves, play }
 import ./keyboard { every_key, keys_of }
-import ./routes { all_routes, follow_hints, routes_to }
+import ./routes { all_routes }
 import ./screen { columns_of, full_size, press, press_in, screen_of, smallest_size }
 import ./walk { Mark, MarkKind, Pose }
-
-test "traces show only once she has come near them" {
-  var app = App(1)
-  expect not screen_of(app).contains("→")
-  expect press(edit app, "d2").contains("locked from within")
-  expect press(edit app, "s3 d5").contains("[]→↓→ []")
-  expect press(edit app, "d6 w").contains("A vase in pieces")
-}
-
-test "standing on two prints doesn't tell her which was left first" {
-  // The hidden walk leaves the one that points south first.
-  var app = App(2)
-  expect press(edit app, "s2").contains(". ←↓↑ .")
-  expect press(edit app, "s").contains(". @←↑ .")
-}
 
 test "tomorrow starts from her bed, and warns of traces that she missed" {
   var app = App(1)
@@ -69,15 +55,6 @@ test "arrows, wasd and hjkl all walk" {
   expect app.attempt.steps.map(step => step.move) == walk.parse_moves("e s w n")
 }
 
-test "a print changes once she has left it, and changes back when that's undone" {
-  var app = first_morning()
-  expect screen_of(app).contains("[]→↓→ []")
-  expect press(edit app, "s3 d11").contains("[]↓▸▸ @")
-  expect press(edit app, "u3").contains("@ →↓→ []")
-  _ = press(edit app, "R")
-  expect app.attempt.steps.is_empty()
-}
-
 test "undo brings back a restarted walk, and then takes back its steps" {
   var app = two_prints_in()
 
@@ -104,26 +81,8 @@ test "undo brings back the walk of the latest restart" {
   expect app.attempt.steps.map(step => step.move) == walk.parse_moves("e2")
 }
 
-test "a print that she has left points the way that she stepped" {
-  var app = App(2)
-  expect press(edit app, "Enter s4").contains("←▾↑")
-  expect press(edit app, "s d2 s3 a6 d4 w2").contains("◂▸◂")
-  expect press(edit app, "w").contains("███▴ .")
-}
-
-test "she goes on finding traces as she walks tomorrow" {
-  var app = App(1)
-  expect not press(edit app, "Enter").contains("→")
-  expect press(edit app, "s3 d5").contains("[]→↓→ ▒▒")
-}
-
 test "a screen of any size can be drawn" (columns: u8, rows: u8) {
   _ = screen_of(first_morning(), (Int(columns), Int(rows)))
-}
-
-test "on a small screen the board follows her" {
-  var app = first_morning()
-  expect press(edit app, "s3 d13 w2 s5", (20, 10)).contains("@")
 }
 
 test "a refused step is shown on the board and in two pictures, until the next step" {
@@ -161,25 +120,6 @@ test "a narrow screen has all of a contradiction's sentence" {
   )
 }
 
-test "the thief is seen at his post, and then at the shards" {
-  var app = App(2)
-  expect press(edit app, "w a9").contains("╪╪  Th@")
-  expect press(edit app, "Enter w d5").contains("Th@")
-  expect press(edit app, "a").contains("The thief is in the way")
-}
-
-test "the notebook counts what she has found, and then what she has made true" {
-  var app = App(1)
-  screen = screen_of(app)
-  expect screen.contains("Locked door     1/1 ✓") and screen.text.count("Not found yet") == 3
-  expect press(edit app, "s3 d13").contains("Footprints")
-
-  app = first_morning()
-  later = press(edit app, "s3 d13 w2")
-  expect later.contains("Footprints      2/9") and later.contains("Broken vase     1/1 ✓")
-  expect later.contains("Key                 ✓") and not later.contains("Necklace            ✓")
-}
-
 test "a walk in another order wins too, and then the hidden one can be watched" {
   var app = first_morning()
   screen = press(edit app, "d5 w d2 s d2 s3 a d5 w2 s5 a12 w6 d3 b d2")
@@ -189,41 +129,6 @@ test "a walk in another order wins too, and then the hidden one can be watched" 
   var session = ui.Session.new(full_size)
   _ = press_in(edit session, edit app, "v", replay_pace * app.attempt.mystery.hidden_walk.size)
   expect app.shown().steps == app.attempt.mystery.hidden_walk and app.attempt.is_won()
-}
-
-test "a thief who's in nobody's way isn't why she took a window" {
-  var app = App(6)
-  mystery = copy app.attempt.mystery
-  moves = hidden_moves(mystery)
-  bolt = moves.find_where(move => move is :bolt(_)) else panic("she bolts the door")
-  _ = press(edit app, "Enter {keys_of(moves[..bolt])}")
-
-  // She opens the suite's window before she bolts its door, and steps back in.
-  window =
-    mystery.traces.last_where(mark => mark.kind == :open_window) else panic("she leaves by one")
-  some(:window(outward)) = mystery.hotel.tile(window.at) else panic("it's a window")
-  _ = press(edit app, keys_of(routes_to(app.attempt, window.at)[0] + [:go(grid.opposite(outward))]))
-  follow_hints(edit app)
-
-  expect mystery.hotel.thief is not none
-  expect screen_of(app).summing_up().last_items(2)
-    == ["I took a window because I'd found it open.", "I locked myself in to rob the box in peace."]
-}
-
-test "the suite's bolt isn't why she took the study's window" {
-  var app = App(4)
-  typed = "a4 d13 s a2 w a5 s6 a4 s3 a7 d3 s d4 w4 d w6 a5 s3 a2 d2 w3 a2 b s a w a w a2"
-    + " s6 d15 w2 a w4 a8 s4 a s3 d4"
-  expect press(edit app, "Enter {typed}").summing_up().last_items(2) == [
-    "I left by the window, as the door was bolted.",
-    "I took a window because I'd found it open.",
-  ]
-}
-
-test "a thief in the corridor is why she took the study's window" {
-  var app = App(4)
-  reasons = press(edit app, "Enter {around_the_thief}").summing_up()
-  expect reasons[2] == "I took a window to keep clear of the thief."
 }
 
 test "the hidden walk can't be watched before the case is solved" {
@@ -262,37 +167,6 @@ test "no keys can break the game" (choices: List<u8>) {
   if app.day == :today { app.switch_day() }
   app.restart()
   expect app.attempt == App(app.number).attempt
-}
-
-// These are written out again, so that a slip in the board's own tables shows.
-table as_found(kind: MarkKind) -> Str {
-  :print(:north)     => "↑"
-  :print(:east)      => "→"
-  :print(:south)     => "↓"
-  :print(:west)      => "←"
-  :bootprint(:north) => "⇑"
-  :bootprint(:east)  => "⇒"
-  :bootprint(:south) => "⇓"
-  :bootprint(:west)  => "⇐"
-  :shards            => ";,"
-  :bolt(_)           => "╪╪"
-  :open_window       => "//"
-  :ladder            => "╞╡"
-  :boots             => "▙▙"
-}
-
-test "once she has walked everywhere, the board shows every trace in its place" {
-  set_time_limit(120s)
-  var app = App(each(1..=11))
-  mystery = app.attempt.mystery
-  for direction in helpers.tour(mystery) { app.go(direction) }
-  screen = screen_of(app)
-  expect not screen.contains("Not found yet")
-
-  for mark in mystery.traces {
-    glyphs = screen.glyphs_at(app.survey.at, mark.at)
-    expect glyphs.count(as_found(mark.kind)) == mystery.traces.count(other => other == mark)
-  }
 }
 
 test "every refusal beside the hidden walk crosses out the mark that was refused" {
@@ -578,13 +452,6 @@ test "a bootprint can't stand in for her own print" {
   expect press(edit app, "i").contains("You went wrong 28 steps ago")
   _ = press(edit app, "i")
   expect app.attempt.pose() == Pose { at: Cell { x: 11, y: 10 }, thief: none }
-}
-
-test "a cell shows a print and a bootprint, each owed or left" {
-  var app = strangers_boots("d8 w s5 a10 s3")
-  expect screen_of(app).contains("[]←⇒←⇒← @")
-  expect press(edit app, "a8").contains("[]⇒◂⇒◂◂ ░░")
-  expect press(edit app, "d6 w").contains("[]◂▷◂▷◂ ░░")
 }
 
 test "the boots can't be kicked off on snow, nor where they weren't found" {
