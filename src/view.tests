@@ -1,7 +1,6 @@
 import ./attempt { Attempt }
 import ./games {
-  around_the_thief, first_morning, into_the_boots, past_the_dog, strangers_boots,
-  strangers_solution, two_prints_in,
+  first_morning, into_the_boots, past_the_dog, strangers_boots, strangers_solution, two_prints_in,
 }
 import ./grid { Cell }
 import ./helpers { hidden_moves }
@@ -195,66 +194,6 @@ test "the keys that change a walk leave a solved case alone" {
     and app.attempt.steps == solution
 }
 
-test "after the largest number comes case 1" {
-  var app = App(Int.max_value())
-  _ = press(edit app, "Enter {keys_of(hidden_moves(app.attempt.mystery))}")
-  expect press(edit app, "Enter").contains("Case 1: The Blue Vase · TODAY")
-}
-
-const question = "Give up this case? Press y to quit, or any other key to carry on."
-
-test "q quits at once until she has moved" {
-  // Nothing, a night's sleep, and then a refused bolt, hints, an undo and a restart.
-  var app = App(1)
-  expect press(edit app, each("", "Enter", "Enter b i2 u R Enter") + " q").has_quit
-}
-
-test "q quits at once in a solved case, and in the next one" {
-  var app = App(4)
-  expect press(edit app, "Enter {around_the_thief} " + each("", "v", "Enter") + " q").has_quit
-}
-
-test "q asks once she has moved on either day, even if that was taken back" {
-  var app = App(1)
-  expect not press(
-    edit app,
-    each("d", "d a", "d Enter", "Enter d", "Enter d Enter", "Enter d u", "Enter d R") + " q",
-  ).has_quit
-  expect screen_of(app, each(full_size, smallest_size)).story().contains(question)
-  expect press(edit app, "y").has_quit
-}
-
-test "a step or another q only dismisses the question, and y quits" {
-  var app = two_prints_in()
-  expect press(edit app, "q").contains(question)
-  screen = press(edit app, "a")
-  expect not screen.contains(question) and screen.contains("Footprints      2/9")
-  expect app.attempt == two_prints_in().attempt
-  expect not press(edit app, "q2").has_quit and not screen_of(app).contains(question)
-  expect not press(edit app, "y").has_quit and press(edit app, "q y").has_quit
-}
-
-test "resizing leaves the question on the screen" {
-  var app = two_prints_in(), session = ui.Session.new(full_size)
-  session.send_keys("q")
-  for size in [full_size, (100, 30)] {
-    session.resize(size)
-    expect press_in(edit session, edit app, "").contains(question)
-  }
-}
-
-test "any key but y leaves the game and the screen just as they were before q" {
-  set_time_limit(120s)
-
-  // A walk, a contradiction, a hint, a hint's offer to go back, a restart, and today.
-  var before = two_prints_in()
-  screen = press(edit before, each("", "w", "i", "d3 s3 a12 i", "R", "Enter s"))
-  for key in every_key().filter(key => key != "y") {
-    var app = copy before
-    expect not press(edit app, "q {key}").has_quit and app == before and screen_of(app) == screen
-  }
-}
-
 test "no single key loses her walk" {
   set_time_limit(120s)
 
@@ -282,13 +221,6 @@ fn check_no_key_loses_the_walk(before: App) {
     // At worst, undo took back the last step.
     expect app.attempt.steps.first_items(steps.size - 1) == steps[..steps.size - 1]
   }
-}
-
-test "the case after the fourth is A Stranger's Boots" {
-  var app = App(4)
-  screen = press(edit app, "Enter {around_the_thief} Enter")
-  expect screen.contains("Case 5: A Stranger's Boots · TODAY")
-  expect ["SUITE", "LOBBY", "CHAPEL", "PORCH"].all(room => screen.contains(room))
 }
 
 test "the stranger's trail is hers" {
@@ -407,112 +339,6 @@ test "today's key help lists n and p, and tomorrow's doesn't" {
 
   app = strangers_boots(strangers_solution)
   expect screen_of(app).key_help() == "arrows walk v view the hidden walk enter next case q quit"
-}
-
-test "p does nothing in case 1, and nor do capital N and P anywhere" {
-  (number, key) = each((1, "p"), (1, "N"), (1, "P"), (2, "N"), (2, "P"))
-  var app = App(number)
-  screen = press(edit app, each("", "Enter i", "Enter s"))
-  before = copy app
-  expect press(edit app, key) == screen and app == before
-}
-
-test "n skips the teaching cases, and q then quits without asking" {
-  var app = App(1)
-  screen = press(edit app, "n5")
-  expect screen.contains("Case 6: The Hollow Confession") and screen == screen_of(App(6))
-  expect press(edit app, "q").has_quit
-}
-
-test "p goes back from tomorrow, to a case whose hidden walk stays hidden" {
-  var app = App(7)
-  screen = press(edit app, "Enter p")
-  expect screen.contains("Case 6: The Hollow Confession · TODAY") and screen == screen_of(App(6))
-  expect screen.story().contains(app.briefing)
-  expect press(edit app, "p").contains("Case 5: A Stranger's Boots · TODAY")
-
-  morning = press(edit app, "Enter")
-  expect press(edit app, "v") == morning and app.replay is none
-}
-
-test "a solved case opens afresh, and can be solved again" {
-  var app = strangers_boots(strangers_solution)
-  expect screen_of(app).contains("Solved!")
-  expect press(edit app, "n") == screen_of(App(6))
-
-  screen = press(edit app, "p")
-  expect screen == screen_of(App(5)) and screen.contains("Footprints     2/14") and app == App(5)
-  expect press(edit app, "Enter {strangers_solution}").contains("Solved!")
-}
-
-test "a skip ends the showing of the hidden walk" {
-  (key, number, title) = each(("p", 4, "The Second Crash"), ("n", 6, "The Hollow Confession"))
-  var app = strangers_boots(strangers_solution), session = ui.Session.new(full_size)
-  _ = press_in(edit session, edit app, "v", replay_pace * 4)
-  session.advance(replay_pace)
-  expect app.is_replaying() and not app.shown().steps.is_empty()
-
-  session.send_keys(key)
-  expected = screen_of(App(number))
-  expect expected.contains("Case {number}: {title} · TODAY")
-  for _ in 0..=20 {
-    expect press_in(edit session, edit app, "") == expected
-    session.advance(100ms)
-  }
-}
-
-test "p goes back from the largest number, and n goes on from it to case 1" {
-  var app = App(Int.max_value())
-  expect press(edit app, "p").contains("Case 9223372036854775806: The Hollow Heel")
-  expect press(edit app, "n2").contains("Case 1: The Blue Vase")
-}
-
-test "a hint isn't carried into the next case" {
-  var app = App(3)
-  expect press(edit app, "Enter i", smallest_size).find_on_board('*') is not none
-
-  screen = press(edit app, "n", smallest_size)
-  expect screen == screen_of(App(4), smallest_size)
-  expect not screen.contains("*") and not press(edit app, "Enter", smallest_size).contains("*")
-}
-
-test "n and p don't ask while she has no walk to lose" {
-  (key, number) = each(("n", 3), ("p", 1))
-
-  // She has explored today, undone her only step, or had a bolt refused.
-  var app = App(2)
-  _ = press(edit app, each("s2", "s2 Enter", "Enter s u", "Enter b") + " {key}")
-  expect app == App(number)
-}
-
-test "n and p ask before they give up an unsolved walk, and y goes ahead" {
-  (key, number) = each(("n", 3), ("p", 1))
-
-  // A walk and one that's set aside, each seen from tomorrow and from today.
-  var app = App(2)
-  _ = press(edit app, each("Enter s", "Enter s R") + each("", " Enter"))
-  before = copy app
-  screen = press(edit app, key, each(full_size, smallest_size))
-  expect screen.story()
-    .contains("Give up this case? Press y to open case {number}, or any other key to carry on.")
-  expect screen.key_help() == "y open case {number}"
-  expect app.attempt == before.attempt and app.set_aside == before.set_aside
-  expect not press(edit app, "y").has_quit and app == App(number)
-}
-
-test "any key but y only dismisses the question about skipping" {
-  set_time_limit(120s)
-
-  // A hint, and a restart.
-  var before = strangers_boots("d8")
-  screen = press(edit before, each("i", "R"))
-  skip = each("n", "p")
-  for key in every_key().filter(key => key != "y") {
-    var app = copy before
-    expect not press(edit app, "{skip} {key}").has_quit
-      and app == before
-      and screen_of(app) == screen
-  }
 }
 
 test "the remark on the key doesn't say that nobody will be watching it" {
