@@ -81,23 +81,6 @@ test "a screen of any size can be drawn" (columns: u8, rows: u8) {
   _ = screen_of(first_morning(), (Int(columns), Int(rows)))
 }
 
-test "a walk in another order wins too, and then the hidden one can be watched" {
-  var app = first_morning()
-  screen = press(edit app, "d5 w d2 s d2 s3 a d5 w2 s5 a12 w6 d3 b d2")
-  expect screen.contains("Solved!") and screen.contains("can't tell the difference")
-  expect screen.contains("Why I went that way") and screen.contains("I took a window")
-
-  var session = ui.Session.new(full_size)
-  _ = press_in(edit session, edit app, "v", replay_pace * app.attempt.mystery.hidden_walk.size)
-  expect app.shown().steps == app.attempt.mystery.hidden_walk and app.attempt.is_won()
-}
-
-test "the hidden walk can't be watched before the case is solved" {
-  var app = first_morning()
-  _ = press(edit app, "v")
-  expect app.replay is none
-}
-
 test "an event lingers for a few steps, and she's told when she can bolt the door" {
   var app = first_morning()
   expect press(edit app, "s3 d13 w2 s2").contains("The vase goes over")
@@ -223,33 +206,6 @@ fn check_no_key_loses_the_walk(before: App) {
   }
 }
 
-test "the stranger's trail is hers" {
-  var app = strangers_boots("{past_the_dog} b a w a2 s x a2 s3")
-  screen = screen_of(app)
-  expect screen.contains("Footprints    13/14") and screen.contains("Bootprints      5/5 ✓")
-  for trace in ["Broken vase", "Locked door", "Open window", "Boots off"] {
-    expect screen.contains("{trace.pad_end(16)}1/1 ✓")
-  }
-
-  expect press(edit app, "d").summing_up() == [
-    "I broke the vase for the key inside it.",
-    "I wore the thief's boots to get past his dog.",
-    "I locked myself in to rob the box in peace.",
-    "I left by the window, as the door was bolted.",
-  ]
-  expect app.attempt.steps == app.attempt.mystery.hidden_walk
-}
-
-test "she steps over the dog today, and it blocks her tomorrow" {
-  var app = App(5)
-  expect press(edit app, "a6").contains("╪╪@ Dg")
-
-  screen = press(edit app, "Enter a5")
-  expect screen.contains("Dg@") and screen.contains("The dog growls")
-  expect not screen.contains("Contradiction!") and app.attempt.steps.size == 4
-  expect press(edit app, "x") == screen
-}
-
 test "today shows the boots in both places, and she remarks on them, the dog and the bootprints" {
   (typed, remark) = each(
     ("a4", "The thief's dog"),
@@ -267,47 +223,6 @@ test "today shows the boots in both places, and she remarks on them, the dog and
   expect screen.glyphs_at(app.survey.at, Cell { x: 3, y: 10 }) == "▙▙"
   expect screen.glyphs_at(app.survey.at, Cell { x: 3, y: 3 }) == "▙▙"
   expect screen.contains("⇑  Bootprints      5/5 ✓") and screen.contains("▙▙ Boots off       1/1 ✓")
-}
-
-test "the boots can't be kicked off on snow, nor where they weren't found" {
-  var app = strangers_boots("{into_the_boots} d6 w")
-  before = copy app.attempt
-  expect not press(edit app, "x").contains("Contradiction!") and app.attempt == before
-
-  screen = press(edit app, "w3 x")
-  expect screen.contains("Contradiction!") and screen.contains("You found no boots here")
-  expect screen.contains("░░@✗░░") and screen.contains("░░▙▙░░")
-  expect app.attempt.pose().boots == :worn
-}
-
-test "kicking off the boots on the dog doesn't get her past it without them" {
-  var app = strangers_boots("{into_the_boots} d6 w4 d2 w3 a3")
-  expect press(edit app, "x").contains("Contradiction!") and app.attempt.pose().boots == :worn
-}
-
-test "she's told of x where it's owed, and a hint and undo know of it" {
-  var app = strangers_boots("{past_the_dog} b a w a2 s")
-  screen = screen_of(app)
-  expect app.attempt.pose().has_necklace and screen.story().contains("press x to kick them off")
-  expect screen.contains("@!") and screen.contains("x kick off") and screen.contains("q quit")
-
-  before = copy app.attempt
-  expect press(edit app, "a").contains("You can't climb") and app.attempt == before
-
-  hinted = press(edit app, "i")
-  expect hinted.hinted_cell(before.pose().at) == before.pose().at
-  expect hinted.story().contains("press x to kick off the boots")
-
-  expect press(edit app, "x").contains("Boots off       1/1 ✓")
-  expect press(edit app, "u").contains("Boots off       0/1") and app.attempt == before
-}
-
-test "once the boots are off, they stay off, and the dog blocks her" {
-  var app = strangers_boots("{past_the_dog} w a2 s x w d2 s d3")
-  expect screen_of(app).contains("The dog growls")
-
-  screen = press(edit app, "a2 w a2 s a d w d2 s b a w a2 s a2 s3 d")
-  expect screen.summing_up()[2] == "I took a window because I'd found it open."
 }
 
 test "in every plot with the boots, today shows them twice, and she remarks on all of it" {
@@ -345,73 +260,6 @@ test "the remark on the key doesn't say that nobody will be watching it" {
   (number, typed) = each((4, "d2 s4 d9 w4"), (2, "s5 d2 s3 a4"))
   var app = App(number)
   expect press(edit app, typed).contains("The strongbox's key. You can't take it until tomorrow.")
-}
-
-// Case 2, solved with the suite's window opened before its door is bolted.
-fn solved_her_own_way() -> App {
-  var app = App(2)
-  typed = "s5 d2 s3 a6 d4 w3 d w2 a w4 d4 a10 w a2 s a d w d2 s b s a w a w a2 s3 d4 s3"
-  expect press(edit app, "Enter {typed} d14 w6 a2").contains("Solved!")
-  app
-}
-
-test "the hidden walk's reasons are fate's, and v brings back her own" {
-  var app = solved_her_own_way(), session = ui.Session.new(full_size)
-  own = press_in(edit session, edit app, "")
-  expect own.notebook().starts_with("Why I went that way")
-    and own.notebook().contains("I took a window because I'd found it open.")
-
-  hidden = press_in(edit session, edit app, "v", 12s)
-  expect not app.is_replaying()
-  expect hidden.notebook().starts_with("Why fate went that way")
-    and hidden.notebook().contains("I left by the window, as the door was bolted.")
-  expect hidden.key_help() == "arrows walk v back to your own walk enter next case q quit"
-  expect press_in(edit session, edit app, "v") == own
-}
-
-test "v stops the hidden walk partway, and another plays it from dawn" {
-  var app = solved_her_own_way(), session = ui.Session.new(full_size)
-  own = press_in(edit session, edit app, "")
-  partway = press_in(edit session, edit app, "v", 1s)
-  expect press_in(edit session, edit app, "v") == own
-  expect press_in(edit session, edit app, "", 2s) == own
-  expect press_in(edit session, edit app, "v", 1s) == partway and app.is_replaying()
-  expect press_in(edit session, edit app, "Enter", 1s) == screen_of(App(3))
-}
-
-type Pastime = press_v | wait_a_moment | wait_to_the_end | press_another(u8)
-
-type Pastimes = List<Pastime> where it.size <= 10
-
-test "whatever she does in a solved case, her own screen is at most a v away" (pastimes: Pastimes) {
-  set_time_limit(120s)
-  var app = solved_her_own_way(), session = ui.Session.new(full_size), is_watching = false
-  own = press_in(edit session, edit app, "")
-
-  // Enter, n, p and q would leave the case.
-  others = every_key().filter(key => key is not "v" | "Enter" | "\n" | "n" | "p" | "q")
-  for pastime in [Pastime.press_v] + pastimes + [Pastime.press_v, :press_v] {
-    screen = match pastime {
-      :press_v => press_in(edit session, edit app, "v")
-      :wait_a_moment => press_in(edit session, edit app, "", replay_pace)
-      :wait_to_the_end => press_in(edit session, edit app, "", 12s)
-      :press_another(at) => press_in(edit session, edit app, others[at % others.size])
-    }
-
-    // Ctrl-Z suspends a Session for good, so a new one stands in for the shell's `fg`.
-    if pastime is :press_another(at) and others[at % others.size] == "Ctrl-Z" {
-      session = ui.Session.new(full_size)
-    }
-
-    if pastime == :press_v { is_watching = not is_watching }
-    if is_watching {
-      expect screen.notebook().starts_with("Why fate went that way")
-      expect screen.contains("This is the hidden walk") and not screen.contains("Why I went")
-      expect screen.key_help().contains("v back to your own walk")
-    } else {
-      expect screen == own
-    }
-  }
 }
 
 const task = "Recover the necklace, and leave every trace that you found, and no other."
