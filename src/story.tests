@@ -1,6 +1,9 @@
 import extra/tui { Run }
 import ./casebook
+import ./games { first_morning }
+import ./helpers
 import ./hotel
+import ./screen { press, screen_of, smallest_size }
 
 fn every_print() -> List<MarkKind> {
   Direction.all.flat_map(toes => [MarkKind.print(toes), MarkKind.bootprint(toes)])
@@ -109,4 +112,106 @@ test "she expects to take the diary unseen unless the thief guards it" {
   mystery = casebook.open(number).mystery
   remark = clue_at(mystery, mystery.hotel.diary else panic("there's a diary")) else ""
   expect remark == "The thief's diary, which must have the strongbox's combination. {forecast}"
+}
+
+test "today shows the boots in both places, and she remarks on them, the dog and the bootprints" {
+  (typed, remark) = each(
+    ("a4", "The thief's dog"),
+    ("a2 s3 a10 w3", "The thief's boots, kicked off"),
+    ("a2 s7 a", "Your own boot"),
+    ("a2 s7 a2", "A stranger's bootprint"),
+    ("a2 s7 a7", "The thief's boots, where they will be in the morning"),
+  )
+  var app = App(5)
+  expect press(edit app, typed).contains(remark)
+
+  app = App(5)
+  for direction in helpers.tour(app.attempt.mystery) { app.go(direction) }
+  screen = screen_of(app)
+  expect screen.glyphs_at(app.survey.at, Cell { x: 3, y: 10 }) == "▙▙"
+  expect screen.glyphs_at(app.survey.at, Cell { x: 3, y: 3 }) == "▙▙"
+  expect screen.contains("⇑  Bootprints      5/5 ✓") and screen.contains("▙▙ Boots off       1/1 ✓")
+}
+
+test "in every plot with the boots, today shows them twice, and she remarks on all of it" {
+  set_time_limit(120s)
+  var app = App(each(5..=25)), said = ""
+  mystery = copy app.attempt.mystery
+  kicked_off = mystery.traces.first_where(mark => mark.kind == :boots) else return
+  for direction in helpers.tour(mystery) {
+    app.go(direction)
+    said.add(narrate(app))
+  }
+
+  for remark in ["dog", "boots, where they will be", "boots, kicked off", "stranger's bootprint"] {
+    expect said.contains(remark)
+  }
+
+  screen = screen_of(app)
+  for cell in [kicked_off.at, mystery.hotel.boots else panic("there are boots")] {
+    expect screen.glyphs_at(app.survey.at, cell) == "▙▙"
+  }
+}
+
+test "the remark on the key doesn't say that nobody will be watching it" {
+  (number, typed) = each((4, "d2 s4 d9 w4"), (2, "s5 d2 s3 a4"))
+  var app = App(number)
+  expect press(edit app, typed).contains("The strongbox's key. You can't take it until tomorrow.")
+}
+
+test "an event lingers for a few steps, and she's told when she can bolt the door" {
+  var app = first_morning()
+  expect press(edit app, "s3 d13 w2 s2").contains("The vase goes over")
+  expect press(edit app, "s3 a4").contains("Step onto each print")
+  expect press(edit app, "a8 w6 d3").contains("This is the door")
+}
+
+const task = "Recover the necklace, and leave every trace that you found, and no other."
+const warning = "The traces that you missed bind you too."
+
+test "tomorrow starts from her bed, and warns of traces that she missed" {
+  var app = App(1)
+  expect press(edit app, "s3 d s3 a3 Enter").contains("missed")
+  expect app.day == :tomorrow and app.attempt.pose().at == app.attempt.mystery.hotel.start
+}
+
+test "coming back from today, she isn't told that her broken vase is whole" {
+  var app = first_morning()
+  expect not press(edit app, "s3 d13 w2 s2 Enter Enter").contains("whole again")
+}
+
+test "a narrow screen has the morning's task and its warning, and a full one has all of it" {
+  var app = App(1)
+  told = press(edit app, "Enter", smallest_size).story()
+  expect told.contains(task) and told.contains(warning)
+
+  full = screen_of(app).story()
+  expect full.contains(task) and full.contains(warning)
+  expect full.contains("Fresh snow, and everything is whole again.")
+  expect full.contains("Carpets and swept paths hold no prints.")
+}
+
+test "once she has found every trace, a narrow morning has the task and no warning" {
+  var app = App(1)
+  told = press(edit app, "s3 d13 w s5 a12 Enter", smallest_size).story()
+  expect told.contains(task) and not told.contains("The traces")
+}
+
+test "from 40 by 16 up, the morning has its whole task, and its whole warning just when it's due" {
+  set_time_limit(120s)
+  var app = App(each(1, 5, 6))
+
+  // She goes to bed at once, after half of the hotel or after all of it.
+  tour = helpers.tour(app.attempt.mystery)
+  for direction in tour[..tour.size * each(0..=2) / 2] { app.go(direction) }
+  is_due = app.attempt.mystery.traces.any(mark => not app.survey.seen.has(mark.at))
+  _ = press(edit app, "Enter")
+
+  for rows in [16, 24] {
+    for columns in 40..=80 {
+      told = screen_of(app, (columns, rows)).story()
+      expect told.contains(task)
+      expect if is_due { told.contains(warning) } else { not told.contains("The traces") }
+    }
+  }
 }

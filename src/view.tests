@@ -1,28 +1,39 @@
+// The keys and the layout. What fills the screen is tested beside the module that draws it.
 import ./attempt { Attempt }
 import ./games {
   first_morning, into_the_boots, past_the_dog, strangers_boots, strangers_solution, two_prints_in,
 }
-import ./grid { Cell }
 import ./helpers { hidden_moves }
 import ./keyboard { every_key, keys_of }
-import ./screen { full_size, press, press_in, screen_of, smallest_size }
+import ./screen { full_size, press, press_in, screen_of }
 import ./walk
 
-test "tomorrow starts from her bed, and warns of traces that she missed" {
-  var app = App(1)
-  expect press(edit app, "s3 d s3 a3 Enter").contains("missed")
-  expect app.day == :tomorrow and app.attempt.pose().at == app.attempt.mystery.hotel.start
+test "arrows, wasd and hjkl all walk" {
+  var app = first_morning()
+  _ = press(edit app, each("Right Down Left Up", "d s a w", "l j h k"))
+  expect app.attempt.steps.map(step => step.move) == walk.parse_moves("e s w n")
+}
+
+test "the hidden walk's keys solve the case, and then she stays put" {
+  var app = first_morning()
+  solution = app.attempt.mystery.hidden_walk
+  expect press(edit app, keys_of(hidden_moves(app.attempt.mystery)) + " a").contains("Solved!")
+  expect app.attempt.steps == solution
+  expect press(edit app, "Enter").contains("Case 2: The Nervous Man · TODAY")
+}
+
+test "the keys that change a walk leave a solved case alone" {
+  var app = first_morning()
+  solution = app.attempt.mystery.hidden_walk
+  _ = press(edit app, keys_of(hidden_moves(app.attempt.mystery)))
+  expect press(edit app, "u b R i2 Backspace w a s d").contains("Solved!")
+    and app.attempt.steps == solution
 }
 
 test "no key pressed today touches tomorrow's walk" {
   var app = first_morning()
   _ = press(edit app, "d2 Enter b u R w a s d")
   expect app.day == :today and app.attempt.steps.size == 2
-}
-
-test "coming back from today, she isn't told that her broken vase is whole" {
-  var app = first_morning()
-  expect not press(edit app, "s3 d13 w2 s2 Enter Enter").contains("whole again")
 }
 
 test "a look back at today leaves tomorrow's screen as it was, at any point of a walk" {
@@ -37,18 +48,10 @@ test "a look back at today leaves tomorrow's screen as it was, at any point of a
   }
 }
 
-test "the hidden walk's keys solve the case, and then she stays put" {
+test "Backspace takes back a step" {
   var app = first_morning()
-  solution = app.attempt.mystery.hidden_walk
-  expect press(edit app, keys_of(hidden_moves(app.attempt.mystery)) + " a").contains("Solved!")
-  expect app.attempt.steps == solution
-  expect press(edit app, "Enter").contains("Case 2: The Nervous Man · TODAY")
-}
-
-test "arrows, wasd and hjkl all walk" {
-  var app = first_morning()
-  _ = press(edit app, each("Right Down Left Up", "d s a w", "l j h k"))
-  expect app.attempt.steps.map(step => step.move) == walk.parse_moves("e s w n")
+  _ = press(edit app, "d2 Backspace")
+  expect app.attempt.steps.size == 1
 }
 
 test "undo brings back a restarted walk, and then takes back its steps" {
@@ -66,51 +69,44 @@ test "undo brings back a restarted walk, and then takes back its steps" {
   expect app.attempt.steps.is_empty()
 }
 
-test "a new step lets a restarted walk go" {
-  var app = two_prints_in()
-  expect press(edit app, "R s u2").contains("Footprints      0/9") and app.attempt.steps.is_empty()
-}
-
 test "undo brings back the walk of the latest restart" {
   var app = two_prints_in()
   _ = press(edit app, "R d2 R u")
   expect app.attempt.steps.map(step => step.move) == walk.parse_moves("e2")
 }
 
-test "a screen of any size can be drawn" (columns: u8, rows: u8) {
-  _ = screen_of(first_morning(), (Int(columns), Int(rows)))
+test "a new step lets a restarted walk go" {
+  var app = two_prints_in()
+  expect press(edit app, "R s u2").contains("Footprints      0/9") and app.attempt.steps.is_empty()
 }
 
-test "an event lingers for a few steps, and she's told when she can bolt the door" {
-  var app = first_morning()
-  expect press(edit app, "s3 d13 w2 s2").contains("The vase goes over")
-  expect press(edit app, "s3 a4").contains("Step onto each print")
-  expect press(edit app, "a8 w6 d3").contains("This is the door")
+fn check_no_key_loses_the_walk(before: App) {
+  steps = before.attempt.steps
+  for key in every_key() {
+    var app = copy before
+    expect not press(edit app, key).has_quit
+    if key == "R" { _ = press(edit app, "u") }
+
+    // At worst, undo took back the last step.
+    expect app.attempt.steps.first_items(steps.size - 1) == steps[..steps.size - 1]
+  }
 }
 
-test "every case can be solved from the keyboard, and nothing is cut off on the way" {
+test "no single key loses her walk" {
   set_time_limit(120s)
-  var app = App(each(1..=6))
-  expect not screen_of(app).is_cut_off() and not press(edit app, "Enter").is_cut_off()
-  solution = app.attempt.mystery.hidden_walk
-  for step in solution {
-    expect not press(edit app, keys_of([step.move])).is_cut_off()
-  }
 
-  expect app.attempt.is_won()
+  // A walk, a contradiction, a hint, a walk that can't win, and today.
+  var before = two_prints_in()
+  _ = press(edit before, each("", "w", "i", "d3 s3 a12", "Enter"))
+  check_no_key_loses_the_walk(before)
 }
 
-test "no keys can break the game" (choices: List<u8>) {
-  var app = App(3), session = ui.Session.new(full_size)
-  for choice in choices {
-    _ = press_in(edit session, edit app, "")
-    events = session.active_events()
-    session.send_event(events[choice % events.size])
-  }
+test "no single key loses her walk in the boots either" {
+  set_time_limit(120s)
 
-  if app.day == :today { app.switch_day() }
-  app.restart()
-  expect app.attempt == App(app.number).attempt
+  // Where they can't be kicked off, where that's a contradiction, and where it's owed.
+  typed = each("{into_the_boots} d6", into_the_boots, "{past_the_dog} w a2 s")
+  check_no_key_loses_the_walk(strangers_boots(typed))
 }
 
 type Key = onward | walk(Direction) | bolt | undo | backspace | restart | enter | view
@@ -163,86 +159,17 @@ test "the keys do what README.md says, from anywhere on the way" (head_start: u8
   }
 }
 
-test "Backspace takes back a step" {
-  var app = first_morning()
-  _ = press(edit app, "d2 Backspace")
-  expect app.attempt.steps.size == 1
-}
-
-test "the keys that change a walk leave a solved case alone" {
-  var app = first_morning()
-  solution = app.attempt.mystery.hidden_walk
-  _ = press(edit app, keys_of(hidden_moves(app.attempt.mystery)))
-  expect press(edit app, "u b R i2 Backspace w a s d").contains("Solved!")
-    and app.attempt.steps == solution
-}
-
-test "no single key loses her walk" {
-  set_time_limit(120s)
-
-  // A walk, a contradiction, a hint, a walk that can't win, and today.
-  var before = two_prints_in()
-  _ = press(edit before, each("", "w", "i", "d3 s3 a12", "Enter"))
-  check_no_key_loses_the_walk(before)
-}
-
-test "no single key loses her walk in the boots either" {
-  set_time_limit(120s)
-
-  // Where they can't be kicked off, where that's a contradiction, and where it's owed.
-  typed = each("{into_the_boots} d6", into_the_boots, "{past_the_dog} w a2 s")
-  check_no_key_loses_the_walk(strangers_boots(typed))
-}
-
-fn check_no_key_loses_the_walk(before: App) {
-  steps = before.attempt.steps
-  for key in every_key() {
-    var app = copy before
-    expect not press(edit app, key).has_quit
-    if key == "R" { _ = press(edit app, "u") }
-
-    // At worst, undo took back the last step.
-    expect app.attempt.steps.first_items(steps.size - 1) == steps[..steps.size - 1]
-  }
-}
-
-test "today shows the boots in both places, and she remarks on them, the dog and the bootprints" {
-  (typed, remark) = each(
-    ("a4", "The thief's dog"),
-    ("a2 s3 a10 w3", "The thief's boots, kicked off"),
-    ("a2 s7 a", "Your own boot"),
-    ("a2 s7 a2", "A stranger's bootprint"),
-    ("a2 s7 a7", "The thief's boots, where they will be in the morning"),
-  )
-  var app = App(5)
-  expect press(edit app, typed).contains(remark)
-
-  app = App(5)
-  for direction in helpers.tour(app.attempt.mystery) { app.go(direction) }
-  screen = screen_of(app)
-  expect screen.glyphs_at(app.survey.at, Cell { x: 3, y: 10 }) == "▙▙"
-  expect screen.glyphs_at(app.survey.at, Cell { x: 3, y: 3 }) == "▙▙"
-  expect screen.contains("⇑  Bootprints      5/5 ✓") and screen.contains("▙▙ Boots off       1/1 ✓")
-}
-
-test "in every plot with the boots, today shows them twice, and she remarks on all of it" {
-  set_time_limit(120s)
-  var app = App(each(5..=25)), said = ""
-  mystery = copy app.attempt.mystery
-  kicked_off = mystery.traces.first_where(mark => mark.kind == :boots) else return
-  for direction in helpers.tour(mystery) {
-    app.go(direction)
-    said.add(story.narrate(app))
+test "no keys can break the game" (choices: List<u8>) {
+  var app = App(3), session = ui.Session.new(full_size)
+  for choice in choices {
+    _ = press_in(edit session, edit app, "")
+    events = session.active_events()
+    session.send_event(events[choice % events.size])
   }
 
-  for remark in ["dog", "boots, where they will be", "boots, kicked off", "stranger's bootprint"] {
-    expect said.contains(remark)
-  }
-
-  screen = screen_of(app)
-  for cell in [kicked_off.at, mystery.hotel.boots else panic("there are boots")] {
-    expect screen.glyphs_at(app.survey.at, cell) == "▙▙"
-  }
+  if app.day == :today { app.switch_day() }
+  app.restart()
+  expect app.attempt == App(app.number).attempt
 }
 
 test "today's key help lists n and p, and tomorrow's doesn't" {
@@ -256,47 +183,18 @@ test "today's key help lists n and p, and tomorrow's doesn't" {
   expect screen_of(app).key_help() == "arrows walk v view the hidden walk enter next case q quit"
 }
 
-test "the remark on the key doesn't say that nobody will be watching it" {
-  (number, typed) = each((4, "d2 s4 d9 w4"), (2, "s5 d2 s3 a4"))
-  var app = App(number)
-  expect press(edit app, typed).contains("The strongbox's key. You can't take it until tomorrow.")
-}
-
-const task = "Recover the necklace, and leave every trace that you found, and no other."
-const warning = "The traces that you missed bind you too."
-
-test "a narrow screen has the morning's task and its warning, and a full one has all of it" {
-  var app = App(1)
-  told = press(edit app, "Enter", smallest_size).story()
-  expect told.contains(task) and told.contains(warning)
-
-  full = screen_of(app).story()
-  expect full.contains(task) and full.contains(warning)
-  expect full.contains("Fresh snow, and everything is whole again.")
-  expect full.contains("Carpets and swept paths hold no prints.")
-}
-
-test "once she has found every trace, a narrow morning has the task and no warning" {
-  var app = App(1)
-  told = press(edit app, "s3 d13 w s5 a12 Enter", smallest_size).story()
-  expect told.contains(task) and not told.contains("The traces")
-}
-
-test "from 40 by 16 up, the morning has its whole task, and its whole warning just when it's due" {
+test "every case can be solved from the keyboard, and nothing is cut off on the way" {
   set_time_limit(120s)
-  var app = App(each(1, 5, 6))
-
-  // She goes to bed at once, after half of the hotel or after all of it.
-  tour = helpers.tour(app.attempt.mystery)
-  for direction in tour[..tour.size * each(0..=2) / 2] { app.go(direction) }
-  is_due = app.attempt.mystery.traces.any(mark => not app.survey.seen.has(mark.at))
-  _ = press(edit app, "Enter")
-
-  for rows in [16, 24] {
-    for columns in 40..=80 {
-      told = screen_of(app, (columns, rows)).story()
-      expect told.contains(task)
-      expect if is_due { told.contains(warning) } else { not told.contains("The traces") }
-    }
+  var app = App(each(1..=6))
+  expect not screen_of(app).is_cut_off() and not press(edit app, "Enter").is_cut_off()
+  solution = app.attempt.mystery.hidden_walk
+  for step in solution {
+    expect not press(edit app, keys_of([step.move])).is_cut_off()
   }
+
+  expect app.attempt.is_won()
+}
+
+test "a screen of any size can be drawn" (columns: u8, rows: u8) {
+  _ = screen_of(first_morning(), (Int(columns), Int(rows)))
 }
