@@ -28,6 +28,14 @@ test "a hint marks a place, or offers to go back to before the mistake" {
   expect press(edit app, "i").contains("It can all still come true")
 }
 
+test "a hint says from which side to bolt a door, even if she's in the doorway" {
+  var app = App(1)
+  expect press(edit app, "Enter s3 d13 w2 s5 a12 i").story()
+    == "It can all still come true. Your instinct is to bolt the door that's marked **, from its east side."
+  expect press(edit app, "w6 d2 i").story()
+    == "It can all still come true. Your instinct is to leave the doorway that's marked @*, and bolt it from its east side."
+}
+
 test "a hint's mark shows when she's standing on it" {
   // The first ends in the doorway of the suite, and the second on a print that's still owed.
   var app = first_morning()
