@@ -88,3 +88,22 @@ test "on a small screen the board follows her" {
   var app = first_morning()
   expect press(edit app, "s3 d13 w2 s5", (20, 10)).contains("@")
 }
+
+test "she's black on gold, and a trail is checkered in the colors of its day" {
+  var app = App(1)
+  today = press(edit app, "s3 d5")
+  expect today.colors_of("@") == [(16, 220)]
+  expect today.colors_of("→↓→") == [(19, 117), (19, 117), (19, 153)]
+  expect press(edit app, "Enter s3 d5").colors_of("→↓→") == [(19, 189), (19, 189), (19, 255)]
+}
+
+test "a refusal, a hint, the thief and the dog each have colors of their own" {
+  (number, keys, glyphs, colors) = each(
+    (1, "s3 d9 s", "↓✗", (231, 160)),
+    (1, "i", "**", (16, 46)),
+    (2, "", "Th", (231, 91)),
+    (5, "", "Dg", (231, 130)),
+  )
+  var app = App(number)
+  expect press(edit app, "Enter {keys}").colors_of(glyphs) == [colors, colors]
+}

@@ -1,5 +1,6 @@
 // Plays the game with no terminal, and reads the parts of its screen back.
 import extra/term_ui as ui
+import extra/tui { Run }
 import ./app { App }
 import ./board { cell_width }
 import ./grid { Cell }
@@ -9,8 +10,9 @@ import ./view { replay_pace, story_rows }
 
 pub const full_size = (80, 24)
 pub const smallest_size = (40, 16)
+const title_rows = 1
 
-pub data Screen { text: Text, has_quit: Bool }
+pub data Screen { text: Text, runs: List<List<Run>>, has_quit: Bool }
 
 // Presses these keys in a session of their own.
 pub fn press(edit app: App, keys: Str, size: (Int, Int) = full_size) -> Screen {
@@ -25,7 +27,7 @@ pub fn press_in(edit session: ui.Session, edit app: App, keys: Str, wait: Durati
   loop {
     frame = session.render((edit provider) => with ui.View = edit provider { view.show(edit app) })
     if time_left < replay_pace {
-      return Screen { text: frame.text(), has_quit: session.has_quit() }
+      return Screen { text: frame.text(), runs: frame.runs(), has_quit: session.has_quit() }
     }
 
     session.advance(replay_pace)
@@ -49,7 +51,7 @@ pub fn Screen.lines(self, band: Band) -> List<Text> {
   lines = @text.lines()
   help_row = lines.size - 1
   (first, end) = match band {
-    :board => (1, help_row - story_rows)
+    :board => (title_rows, help_row - story_rows)
     :story => (help_row - story_rows, help_row)
     :key_help => (help_row, lines.size)
   }
@@ -106,4 +108,23 @@ pub fn Screen.glyphs_at(self, her: Cell, cell: Cell) -> Text {
   (her_column, her_row) = @her_place()
   line = @lines(:board)[her_row + cell.y - her.y]
   columns_of(line, her_column + (cell.x - her.x) * cell_width, cell_width).pad_end(cell_width)
+}
+
+// For each of these glyphs, where they first are on the board, the numbers of its color and of its
+// background.
+pub fn Screen.colors_of(self, glyphs: Str) -> List<(Int, Int)> {
+  for row, line in @lines(:board) {
+    (before, some(_)) = line.cut_text(glyphs) else continue
+    styles = @runs[title_rows + row].flat_map(run => List.filled(run.text.char_count(), run.style))
+    return styles[before.char_count()..][..glyphs.char_count()].map(
+      style => (number_of(style.color), number_of(style.background))
+    )
+  }
+
+  panic("the glyphs are on the board")
+}
+
+fn number_of(color: tui.Color) -> Int {
+  :numbered(number) = color else panic("the board's colors are numbered")
+  number
 }

@@ -195,6 +195,11 @@ test "every case can be solved from the keyboard, and nothing is cut off on the 
   expect app.attempt.is_won()
 }
 
+test "the notebook is left out under 50 columns" {
+  expect screen_of(App(1), (50, 16)).contains("Traces found")
+  expect not screen_of(App(1), (49, 16)).contains("Traces found")
+}
+
 test "a screen of any size can be drawn" (columns: u8, rows: u8) {
   _ = screen_of(first_morning(), (Int(columns), Int(rows)))
 }
