@@ -1,12 +1,11 @@
 import unicode/wrapping
 import ./board { as_found }
 import ./games { first_morning, into_the_boots, strangers_boots }
-import ./grid { Direction }
 import ./helpers { play }
 import ./keyboard { keys_of }
 import ./routes { all_routes }
 import ./screen { columns_of, full_size, press, screen_of, smallest_size }
-import ./walk { MarkKind, Pose }
+import ./walk { Pose }
 
 test "a refused step is shown on the board and in two pictures, until the next step" {
   var app = first_morning()
@@ -33,6 +32,46 @@ test "each contradiction says what she found" {
   )
   var app = first_morning()
   expect press(edit app, keys).contains(words)
+}
+
+fn every_print() -> List<MarkKind> {
+  Direction.all.flat_map(toes => [MarkKind.print(toes), MarkKind.bootprint(toes)])
+}
+
+fn on_snow(found: [MarkKind], print: MarkKind) -> Text {
+  refused = print_of(print) else panic("it's a print")
+  about_prints(found.filter_map(kind => print_of(kind)), "snow", refused)
+}
+
+test "a contradiction says which kind of print was found, and which would be left" {
+  expect on_snow([], :bootprint(:west))
+    == "You found the snow here untouched, and that step would leave a bootprint pointing west."
+  expect on_snow([:bootprint(:west)], :bootprint(:west))
+    == "You found 1 bootprint pointing west here, and that step would leave one too many."
+  expect on_snow([:print(:east)], :bootprint(:east))
+    == "You found your own print pointing east, but would leave a bootprint pointing east."
+  expect on_snow([:bootprint(:east)], :print(:east))
+    == "You found a bootprint pointing east, but would leave your own print pointing east."
+  expect on_snow([:print(:west), :print(:east)], :bootprint(:east))
+    == "You found your own prints pointing east and west, but would leave a bootprint pointing east."
+  expect on_snow([:bootprint(:west), :bootprint(:east)], :bootprint(:north))
+    == "You found bootprints pointing east and west, but would leave a bootprint pointing north."
+  expect on_snow([:bootprint(:east), :print(:west)], :print(:east))
+    == "You found your own print pointing west and a bootprint east, but would leave your own print pointing east."
+}
+
+test "whatever prints a cell holds, the sentence fits at 40 by 16 and keeps their order to itself" {
+  for print in every_print() {
+    for first in every_print() {
+      for second in every_print() {
+        expect on_snow([first, second], print) == on_snow([second, first], print)
+        for count in 0..=2 {
+          text = on_snow([first, second][..count], print)
+          expect tui.wrap([Run { text }], 38).size <= 3
+        }
+      }
+    }
+  }
 }
 
 test "a bootprint can't stand in for her own print" {
@@ -110,7 +149,9 @@ fn contradictions_up_to(last_case: Int) -> Map<Text, App> {
       for move in walk.all_moves {
         var strayed = copy app
         play(edit strayed, move)
-        if strayed.contradiction() is not none { games[story.narrate(strayed)] = strayed }
+        if strayed.contradiction() is some(mark) {
+          games[sentence(app.attempt.mystery, mark)] = strayed
+        }
       }
 
       play(edit app, step.move)
@@ -123,22 +164,22 @@ fn contradictions_up_to(last_case: Int) -> Map<Text, App> {
 test "from 40 by 16 up, a contradiction has its whole sentence, and its pictures if they fit" {
   set_time_limit(120s)
   rows = each(16, 24)
-  for sentence, app in contradictions_up_to(last_case: 11) {
+  for told, app in contradictions_up_to(last_case: 11) {
     for columns in 40..=80 {
       screen = screen_of(app, (columns, rows))
       has_pictures = screen.lines(:story)[0].starts_with(" You found  This step ")
-      expect screen.story(if has_pictures { 23 } else { 0 }) == "Contradiction! {sentence}"
+      expect screen.story(if has_pictures { 23 } else { 0 }) == "Contradiction! {told}"
 
       // The pictures and the margins take 24 columns, and the heading leaves three rows.
-      beside = wrapping.at_spaces(sentence, F64(columns - 24), word => F64(word.size))
+      beside = wrapping.at_spaces(told, F64(columns - 24), word => F64(word.size))
       expect has_pictures == (beside.size <= 3)
     }
   }
 }
 
 // Whether a contradiction's sentence is true of these two columns of a picture.
-fn agrees_with(sentence: Str, pictured: Str) -> Bool {
-  found = sentence.cut(',').0.trim_prefix("You found ")
+fn agrees_with(said: Str, pictured: Str) -> Bool {
+  found = said.cut(',').0.trim_prefix("You found ")
   match found {
     "the snow here untouched" => pictured == ". "
     "the dust here untouched" => pictured == ": "
@@ -151,8 +192,8 @@ fn agrees_with(sentence: Str, pictured: Str) -> Bool {
     "the boots here waiting to be put on" => pictured == "▙▙"
     else => {
       // It lists the prints, or if she'd leave one too many, it counts those of that kind.
-      prints = Direction.all.flat_map(toes => [MarkKind.print(toes), MarkKind.bootprint(toes)])
-      is_count = sentence.ends_with("one too many.")
+      prints = every_print()
+      is_count = said.ends_with("one too many.")
       prints.any(print => times_told(found, print) > 0) and prints.all(print => {
         told = times_told(found, print)
         told == pictured.count(as_found(print)) or (is_count and told == 0)
@@ -194,8 +235,8 @@ test "no contradiction that she can stray into from the hidden walk denies its o
 
       lines = screen_of(strayed).lines(:story)
       expect lines[0].starts_with(" You found ") and strayed.contradiction() == mark
-      (sentence, pictured) = (story.narrate(strayed), columns_of(lines[2], 4, 2))
-      if not agrees_with(sentence, pictured) { denials.push("{pictured} {sentence}") }
+      (told, pictured) = (sentence(app.attempt.mystery, mark), columns_of(lines[2], 4, 2))
+      if not agrees_with(told, pictured) { denials.push("{pictured} {told}") }
     }
 
     play(edit app, step.move)

@@ -2,10 +2,11 @@
 import ./app { App, Question }
 import ./attempt { Attempt }
 import ./board { hint_glyph, hint_underfoot_glyph }
+import ./contradiction
 import ./grid { Cell, Direction, opposite }
 import ./mystery { Mystery }
 import ./reasons
-import ./walk { Mark, MarkKind, Move, Obstacle }
+import ./walk { Mark, Move, Obstacle }
 
 table blocked_by(obstacle: Obstacle) -> Str {
   :solid           => "There's no way through."
@@ -21,58 +22,6 @@ table blocked_by(obstacle: Obstacle) -> Str {
   :no_combination  => "The key turns, but there's a dial too. He must have written the number down."
   :no_privacy      => "Its hinges will shriek, and the thief will come running. Not while the door is unbolted."
   :empty_box       => "The strongbox is empty now."
-}
-
-fn contradiction(mystery: Mystery, mark: Mark) -> Text {
-  match mark.kind {
-    :print(toes) | :bootprint(toes) => {
-      found = mystery.traces.filter(trace => trace.at == mark.at).map(trace => trace.kind)
-      ground = if mystery.hotel.tile(mark.at) == :dust { "dust" } else { "snow" }
-      print_contradiction(found, ground, mark.kind, toes)
-    }
-    :shards => "You found this vase whole, and that step would smash it."
-    :bolt(_) if mystery.traces.any(trace => trace.at == mark.at) =>
-      "You found this door bolted from the other side."
-    :bolt(_) => "You found this door unbolted, and a bolt once shot stays shot."
-    :open_window => "You found this window shut, and you'd leave it hanging open."
-    :ladder => "You found no ladder at this window, and climbing in would leave one."
-    :boots if mark.at == mystery.hotel.boots =>
-      "You found the boots here waiting to be put on, not kicked off."
-    :boots => "You found no boots here, and kicking them off would leave them lying."
-  }
-}
-
-// Each sentence has to fit in three rows of 38 columns.
-fn print_contradiction(found: [MarkKind], ground: Str, print: MarkKind, toes: Direction) -> Text {
-  noun = if print is :bootprint(_) { "bootprint" } else { "print" }
-  if found.is_empty() {
-    return "You found the {ground} here untouched, and that step would leave a {noun} pointing {toes}."
-  }
-
-  same = found.count(kind => kind == print)
-  if same > 0 {
-    return "You found {same.with_noun(noun, "{noun}s")} pointing {toes} here, and that step would leave one too many."
-  }
-
-  // They're sorted, so that they don't give away which comes first.
-  own = found.filter_map(kind => if kind is :print(way) { some("{way}") } else { none }).sorted()
-  his = found
-    .filter_map(kind => if kind is :bootprint(way) { some("{way}") } else { none })
-    .sorted()
-  if print is :print(_) and his.is_empty() {
-    return "You found {own.size.with_noun("print", "prints")} pointing {own.join(" and ")} here, and that step would leave one pointing {toes}."
-  }
-
-  what = if his.is_empty() {
-    "your own {if own.size == 1 { "print" } else { "prints" }} pointing {own.join(" and ")}"
-  } else if own.is_empty() {
-    "{if his.size == 1 { "a bootprint" } else { "bootprints" }} pointing {his.join(" and ")}"
-  } else {
-    "your own print pointing {own[0]} and a bootprint {his[0]}"
-  }
-
-  instead = if print is :bootprint(_) { "a bootprint" } else { "your own print" }
-  "You found {what}, but would leave {instead} pointing {toes}."
 }
 
 // It's empty if nothing much happened on that step.
@@ -290,7 +239,7 @@ pub fn narrate(app: App) -> Text {
     :new_day if app.attempt.steps.is_empty() => morning(app)
     :new_day | :stepped => walking(app.attempt)
     :refused(:blocked(obstacle)) => blocked_by(obstacle)
-    :refused(:unforeseen(mark)) => contradiction(app.attempt.mystery, mark)
+    :refused(:unforeseen(mark)) => contradiction.sentence(app.attempt.mystery, mark)
     :hint(:head_for(cell, move)) =>
       "It can all still come true. {instinct(move, cell == app.attempt.pose().at)}"
     :hint(:go_back_to(count)) => {

@@ -1,49 +1,8 @@
-import extra/tui { Run }
 import ./casebook
 import ./games { first_morning }
 import ./helpers
 import ./hotel
 import ./screen { press, screen_of, smallest_size }
-
-fn every_print() -> List<MarkKind> {
-  Direction.all.flat_map(toes => [MarkKind.print(toes), MarkKind.bootprint(toes)])
-}
-
-fn sentence(found: [MarkKind], print: MarkKind) -> Text {
-  (:print(toes) | :bootprint(toes)) = print else panic("it's a print")
-  print_contradiction(found, "snow", print, toes)
-}
-
-test "a contradiction says which kind of print was found, and which would be left" {
-  expect sentence([], :bootprint(:west))
-    == "You found the snow here untouched, and that step would leave a bootprint pointing west."
-  expect sentence([:bootprint(:west)], :bootprint(:west))
-    == "You found 1 bootprint pointing west here, and that step would leave one too many."
-  expect sentence([:print(:east)], :bootprint(:east))
-    == "You found your own print pointing east, but would leave a bootprint pointing east."
-  expect sentence([:bootprint(:east)], :print(:east))
-    == "You found a bootprint pointing east, but would leave your own print pointing east."
-  expect sentence([:print(:west), :print(:east)], :bootprint(:east))
-    == "You found your own prints pointing east and west, but would leave a bootprint pointing east."
-  expect sentence([:bootprint(:west), :bootprint(:east)], :bootprint(:north))
-    == "You found bootprints pointing east and west, but would leave a bootprint pointing north."
-  expect sentence([:bootprint(:east), :print(:west)], :print(:east))
-    == "You found your own print pointing west and a bootprint east, but would leave your own print pointing east."
-}
-
-test "whatever prints a cell holds, the sentence fits at 40 by 16 and keeps their order to itself" {
-  for print in every_print() {
-    for first in every_print() {
-      for second in every_print() {
-        expect sentence([first, second], print) == sentence([second, first], print)
-        for count in 0..=2 {
-          text = sentence([first, second][..count], print)
-          expect tui.wrap([Run { text }], 38).size <= 3
-        }
-      }
-    }
-  }
-}
 
 test "she's told of x where it's owed, even before she has the boots" {
   var attempt = Attempt(Mystery(hotel.parse("b @kD B"), walk.parse_moves("w2 e kick e4 bolt-w e")))
