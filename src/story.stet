@@ -7,6 +7,7 @@ import ./grid { Cell, Direction, opposite }
 import ./mystery { Mystery }
 import ./reasons
 import ./walk { Mark, Move, Obstacle }
+import ./ways
 
 table blocked_by(obstacle: Obstacle) -> Str {
   :solid           => "There's no way through."
@@ -137,7 +138,7 @@ fn clue_at(mystery: Mystery, cell: Cell) -> Str? {
     :vase => "This vase is whole, so tomorrow you mustn't touch it."
     _ if cell == mystery.hotel.ladder => "The ladder, where it will be in the morning. It's so heavy that you could only haul it by walking backward."
     _ if cell == mystery.hotel.boots => "The thief's boots, where they will be in the morning. They're far too big for you, and you could never climb in them."
-    _ if cell == mystery.hotel.diary and reasons.is_guarded(mystery.hotel, cell) => "The thief's diary, which must have the strongbox's combination. You can't take it until tomorrow."
+    _ if cell == mystery.hotel.diary and ways.is_guarded(mystery.hotel, cell) => "The thief's diary, which must have the strongbox's combination. You can't take it until tomorrow."
     _ if cell == mystery.hotel.diary => "The thief's diary, which must have the strongbox's combination. Tomorrow you can take it unseen."
     _ if has_key => "The strongbox's key. You can't take it until tomorrow."
     else => none
