@@ -208,6 +208,10 @@ pub fn App.go(edit self, direction: Direction) {
   }
 }
 
+pub fn App.has_found_every_trace(self) -> Bool {
+  @attempt.mystery.traces.all(mark => @survey.seen.has(mark.at))
+}
+
 // The mark that the last command would have left, if it was refused for that.
 pub fn App.contradiction(self) -> Mark? {
   claim every mark: Mark { (result == mark) == (@news == :refused(:unforeseen(mark))) }

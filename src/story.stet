@@ -3,11 +3,10 @@ import ./app { App, Question }
 import ./attempt { Attempt }
 import ./board { hint_glyph, hint_underfoot_glyph }
 import ./contradiction
-import ./grid { Cell, Direction, opposite }
-import ./mystery { Mystery }
+import ./grid { Direction, opposite }
 import ./reasons
+import ./remarks
 import ./walk { Mark, Move, Obstacle }
-import ./ways
 
 table blocked_by(obstacle: Obstacle) -> Str {
   :solid           => "There's no way through."
@@ -110,84 +109,15 @@ fn walking(attempt: Attempt) -> Text {
   }
 }
 
-// What she makes of the thing in this cell today.
-fn clue_at(mystery: Mystery, cell: Cell) -> Str? {
-  if cell == mystery.hotel.thief {
-    return "The thief, keeping watch on a door. He's a nervous man: he'd run to any crash, and then stand over it all day."
-  }
-
-  if cell == mystery.hotel.dog {
-    return "The thief's dog, so fast asleep that you can step over it. Tomorrow it will be awake, and will let by only its master's boots."
-  }
-
-  has_key = cell == mystery.hotel.key
-  match mystery.traces.first_where(mark => mark.at == cell)?.kind {
-    some(:shards) if has_key => return "A vase in pieces, with a scrape of brass inside one shard. Why would you break it? Was something hidden in it?"
-    some(:shards) =>
-      return "A vase in pieces. It must have made a tremendous crash. Why would you want that?"
-    some(:bolt(_)) => return "The door is locked from within, yet the room is empty. Why would you shut yourself in, and how would you get out?"
-    some(:open_window) =>
-      return "A window left open, with your own thread caught on the sill. Why not use the door?"
-    some(:ladder) => return "A ladder under a window. You'll have to bring it here yourself, but along which trail, and facing which way?"
-    some(:boots) => return "The thief's boots, kicked off and left lying. But that isn't where he keeps them. Who'd take them off here, and why?"
-    some(:print(_) | :bootprint(_)) | none => {}
-  }
-
-  match try mystery.hotel.tile(cell) {
-    :strongbox => "The thief's strongbox. The necklace must be inside."
-    :vase => "This vase is whole, so tomorrow you mustn't touch it."
-    _ if cell == mystery.hotel.ladder => "The ladder, where it will be in the morning. It's so heavy that you could only haul it by walking backward."
-    _ if cell == mystery.hotel.boots => "The thief's boots, where they will be in the morning. They're far too big for you, and you could never climb in them."
-    _ if cell == mystery.hotel.diary and ways.is_guarded(mystery.hotel, cell) => "The thief's diary, which must have the strongbox's combination. You can't take it until tomorrow."
-    _ if cell == mystery.hotel.diary => "The thief's diary, which must have the strongbox's combination. Tomorrow you can take it unseen."
-    _ if has_key => "The strongbox's key. You can't take it until tomorrow."
-    else => none
-  }
-}
-
-// She remarks on the nearest clue that's within this many steps.
-const reach = 2
-
-fn nearest_clue(app: App) -> Text? {
-  at = app.survey.at
-  mystery = app.attempt.mystery
-  near = app.survey.seen.keys()
-    .filter(cell => cell.distance(at) <= reach and clue_at(mystery, cell) is not none)
-  nearest = try near.min_by(cell => cell.distance(at))
-
-  // Boots that lie inside a window are never nearer than it is, so she remarks on both.
-  boots =
-    near.filter(cell => cell != nearest and mystery.traces.has(Mark { at: cell, kind: :boots }))
-  ([nearest] + boots).filter_map(cell => clue_at(mystery, cell)).join(" ")
-}
-
-fn unfound_count(app: App) -> Int {
-  traces = app.attempt.mystery.traces
-  traces.size - app.survey.found(traces).size
-}
-
-fn exploring(app: App) -> Text {
-  underfoot = app.attempt.mystery.traces.filter(mark => mark.at == app.survey.at)
-  if underfoot.any(mark => mark.kind is :bootprint(_)) {
-    return "A stranger's bootprint, much bigger than yours. A double arrow shows which way its toes point. But who else will be out here?"
-  }
-
-  if nearest_clue(app) is some(clue) { return clue }
-  if not underfoot.is_empty() {
-    return "Your own boot, down to the mended heel. An arrow shows which way the toes point. Where were you going, and why?"
-  }
-
-  if unfound_count(app) == 0 {
-    "You've found every trace. When you can see why you'd walk that way, press Enter to sleep."
-  } else {
-    "Go wherever you like. Whatever you disturb today turned up yesterday, and has been tidied away."
-  }
-}
-
 // The task and the warning come first, since a small screen cuts off the end.
 fn morning(app: App) -> Text {
   task = "Recover the necklace, and leave every trace that you found, and no other."
-  warning = if unfound_count(app) == 0 { "" } else { " The traces that you missed bind you too." }
+  warning = if app.has_found_every_trace() {
+    ""
+  } else {
+    " The traces that you missed bind you too."
+  }
+
   "{task}{warning} Carpets and swept paths hold no prints. Fresh snow, and everything is whole again."
 }
 
@@ -231,7 +161,7 @@ pub fn offer(question: Question) -> Text {
 
 pub fn narrate(app: App) -> Text {
   if app.day == :today {
-    return if app.news is :new_day { app.briefing } else { exploring(app) }
+    return if app.news is :new_day { app.briefing } else { remarks.of(app) }
   }
 
   if app.attempt.is_won() { return solved(app) }
