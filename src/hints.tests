@@ -1,6 +1,5 @@
 // Hints as the player sees them. solver.tests checks that they're right.
 import ./app { App }
-import ./board
 import ./games { first_morning }
 import ./grid { Cell }
 import ./helpers { play }
@@ -9,7 +8,6 @@ import ./notebook
 import ./reasons
 import ./routes { follow_hint, follow_hints, routes_to }
 import ./screen { Screen, full_size, press, screen_of }
-import ./solver
 import ./view { story_rows }
 
 // The two characters that the story says a place is marked with.

@@ -6,6 +6,7 @@ import ./board
 import ./contradiction
 import ./grid { Direction }
 import ./notebook
+import ./questions
 import ./story
 
 pub const story_rows = 4
@@ -27,7 +28,7 @@ pub fn show(edit app: App) {
 
   ui.column(height: :fixed(story_rows), padding: (1, 0), () => {
     if app.question is some(question) {
-      ui.text(story.ask(question), style: Style { bold: true })
+      ui.text(questions.ask(question), style: Style { bold: true })
     } else if app.contradiction() is some(mark) {
       contradiction.show(app, mark)
     } else {
@@ -54,7 +55,7 @@ pub fn show(edit app: App) {
 fn is_wearing_boots(app: App) -> Bool { app.day == :tomorrow and app.attempt.pose().boots == :worn }
 
 fn question_keys(edit app: App, question: Question) {
-  if ui.is_pressed(:char('y'), help: story.offer(question)) {
+  if ui.is_pressed(:char('y'), help: questions.offer(question)) {
     match question {
       :quit => ui.quit()
       :skip_to(_) => app.confirm_skip()
