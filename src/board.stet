@@ -1,20 +1,21 @@
-// Draws the hotel. A cell is two columns wide, and can be told from the others without color.
+// Draws the hotel.
 import extra/tui { Color, Frame, Run, Style }
 import ./app { App, Day }
-import ./grid { Cell, Direction }
+import ./glyphs
+import ./grid { Cell }
 import ./hotel { Hotel, Sign, Tile }
-import ./walk { Mark, MarkKind, Pose }
+import ./walk { Mark, Pose }
 
 pub const cell_width = 2
 
-// The hotel at one moment. `owed` has the foreseen marks that she hasn't yet left.
+// The hotel at one moment. `owed` has the foreseen marks that she hasn't yet made.
 pub data Scene {
   hotel: read Hotel,
   seen: read Set<Cell>,
   day: Day,
   pose: Pose,
   owed: List<Mark>,
-  left: List<Mark>,
+  made: List<Mark>,
   refused: Mark?,
   hinted: Cell?,
   shows_her: Bool = true,
@@ -23,7 +24,7 @@ pub data Scene {
 pub fn scene_of(app: App, day: Day) -> Scene {
   // Today shows every trace as it was found, whatever she has done tomorrow.
   claim if day == :today {
-    result.owed == app.attempt.mystery.traces and result.left.is_empty() and result.refused is none
+    result.owed == app.attempt.mystery.traces and result.made.is_empty() and result.refused is none
   }
 
   // The mark that's crossed out is the one that was refused.
@@ -34,21 +35,15 @@ pub fn scene_of(app: App, day: Day) -> Scene {
   }
 
   mystery = app.attempt.mystery
-  (pose, owed, left) = match day {
+  (pose, owed, made) = match day {
     :today => (Pose { at: app.survey.at, thief: mystery.hotel.thief }, mystery.traces, List<Mark>())
     :tomorrow => (app.shown().pose(), app.shown().owed(), walk.marks_of(app.shown().steps))
   }
 
   hinted = if app.news is :hint(:head_for(cell, _)) { some(cell) } else { none }
   refused = if day == :tomorrow { app.contradiction() } else { none }
-  Scene { hotel: mystery.hotel, seen: app.survey.seen, day, pose, owed, left, refused, hinted }
+  Scene { hotel: mystery.hotel, seen: app.survey.seen, day, pose, owed, made, refused, hinted }
 }
-
-pub const key_glyph = "o¬"
-pub const diary_glyph = "≡≡"
-const boots_glyph = "▙▙"
-pub const hint_glyph = "**"
-pub const hint_underfoot_glyph = "@*"
 
 const ink = Color.numbered(19)
 const gold = Color.numbered(220)
@@ -76,142 +71,80 @@ fn trodden_color(tile: Tile, day: Day, cell: Cell) -> Color {
   }
 }
 
-table bare(tile: Tile) -> (Str, Color) {
-  :carpet                          => ("  ", :usual)
-  :path                            => ("░░", :numbered(243))
-  :snow                            => (". ", :numbered(250))
-  :dust                            => (": ", :numbered(144))
-  :wall                            => ("██", timber)
-  :fir                             => ("/\\", :numbered(28))
-  :furniture                       => ("╥╥", :numbered(137))
-  :door                            => ("[]", :numbered(180))
-  :window(:east) or :window(:west) => ("││", :numbered(153))
-  :window(_)                       => ("══", :numbered(153))
-  :vase                            => ("()", :numbered(81))
-  :strongbox                       => ("$$", gold)
+table tile_color(tile: Tile) -> Color {
+  :carpet    => :usual
+  :path      => :numbered(243)
+  :snow      => :numbered(250)
+  :dust      => :numbered(144)
+  :wall      => timber
+  :fir       => :numbered(28)
+  :furniture => :numbered(137)
+  :door      => :numbered(180)
+  :window(_) => :numbered(153)
+  :vase      => :numbered(81)
+  :strongbox => gold
 }
 
 pub fn bare_tile(tile: Tile, day: Day) -> Run {
-  (text, color) = bare(tile)
-  Run { text, style: Style { color, background: floor_color(tile, day) } }
-}
-
-table owed_print(toes: Direction) -> Str {
-  :north => "↑"
-  :east  => "→"
-  :south => "↓"
-  :west  => "←"
-}
-
-table left_print(toes: Direction) -> Str {
-  :north => "▴"
-  :east  => "▸"
-  :south => "▾"
-  :west  => "◂"
-}
-
-table owed_bootprint(toes: Direction) -> Str {
-  :north => "⇑"
-  :east  => "⇒"
-  :south => "⇓"
-  :west  => "⇐"
-}
-
-table left_bootprint(toes: Direction) -> Str {
-  :north => "△"
-  :east  => "▷"
-  :south => "▽"
-  :west  => "◁"
-}
-
-// As she finds it today.
-pub fn found_glyph(kind: MarkKind) -> Str {
-  match kind {
-    :print(toes) => owed_print(toes)
-    :bootprint(toes) => owed_bootprint(toes)
-    :shards => ";,"
-    :bolt(_) => "╪╪"
-    :open_window => "//"
-    :ladder => "╞╡"
-    :boots => boots_glyph
-  }
-}
-
-// Tomorrow, until she has left it.
-pub fn owed_glyph(kind: MarkKind) -> Str {
-  match kind {
-    :print(toes) => owed_print(toes)
-    :bootprint(toes) => owed_bootprint(toes)
-    :shards => "(!"
-    :bolt(_) => "[!"
-    :open_window => "/!"
-    :ladder => "╞!"
-    :boots => "▙!"
-  }
-}
-
-fn left_glyph(kind: MarkKind) -> Str {
-  match kind {
-    :print(toes) => left_print(toes)
-    :bootprint(toes) => left_bootprint(toes)
-    else => found_glyph(kind)
+  Run {
+    text: glyphs.of_tile(tile),
+    style: Style { color: tile_color(tile), background: floor_color(tile, day) },
   }
 }
 
 fn Scene.item_at(self, cell: Cell) -> Str? {
-  if cell == @hotel.key and not @pose.has_key { return key_glyph }
-  if cell == @hotel.diary and not @pose.has_diary { return diary_glyph }
-  if cell == @hotel.ladder and @pose.ladder == :stored { return "╞╡" }
-  if cell == @hotel.boots and @pose.boots == :stored { return boots_glyph }
+  if cell == @hotel.key and not @pose.has_key { return glyphs.key }
+  if cell == @hotel.diary and not @pose.has_diary { return glyphs.diary }
+  if cell == @hotel.ladder and @pose.ladder == :stored { return glyphs.ladder }
+  if cell == @hotel.boots and @pose.boots == :stored { return glyphs.boots }
   none
 }
 
 // They're sorted, so that two prints in a cell don't give away which comes first.
 fn Scene.owed_glyphs(self, cell: Cell) -> List<Str> {
-  @owed
-    .filter(mark => mark.at == cell)
-    .map(mark => if @day == :today { found_glyph(mark.kind) } else { owed_glyph(mark.kind) })
-    .sorted()
+  @owed.filter(mark => mark.at == cell).map(mark => glyphs.owed(mark.kind, @day)).sorted()
 }
 
 // How a cell looks with nobody in it.
 fn Scene.ground(self, cell: Cell, tile: Tile) -> Run {
   if @refused is some(mark) and mark.at == cell {
-    text = "{found_glyph(mark.kind)}{if mark.kind.is_print() { "✗" } else { "" }}"
     return Run {
-      text,
+      text: glyphs.refused(mark.kind),
       style: Style { color: :numbered(231), background: :numbered(160), bold: true },
     }
   }
 
   if cell == @hinted {
     return Run {
-      text: hint_glyph,
+      text: glyphs.hint,
       style: Style { color: :numbered(16), background: :numbered(46), bold: true },
     }
   }
 
   if tile != :wall and not @seen.has(cell) {
-    return Run { text: "▒▒", style: Style { color: :numbered(236), background: :numbered(234) } }
+    return Run {
+      text: glyphs.unseen,
+      style: Style { color: :numbered(236), background: :numbered(234) },
+    }
   }
 
   if cell == @pose.thief {
     return Run {
-      text: "Th",
+      text: glyphs.thief,
       style: Style { color: :numbered(231), background: :numbered(91), bold: true },
     }
   }
 
   if cell == @hotel.dog {
     return Run {
-      text: "Dg",
+      text: glyphs.dog,
       style: Style { color: :numbered(231), background: :numbered(130), bold: true },
     }
   }
 
   background = floor_color(tile, @day)
   owed = @owed_glyphs(cell)
-  left = @left.filter(mark => mark.at == cell).map(mark => left_glyph(mark.kind))
+  made = @made.filter(mark => mark.at == cell).map(mark => glyphs.made(mark.kind))
 
   if not owed.is_empty() {
     style = if tile.holds_prints() {
@@ -220,11 +153,11 @@ fn Scene.ground(self, cell: Cell, tile: Tile) -> Run {
       Style { color: :numbered(123), background, bold: true }
     }
 
-    return Run { text: (owed + left).join(""), style }
+    return Run { text: (owed + made).join(""), style }
   }
 
-  if not left.is_empty() {
-    return Run { text: left.join(""), style: Style { color: :numbered(244), background } }
+  if not made.is_empty() {
+    return Run { text: made.join(""), style: Style { color: :numbered(244), background } }
   }
 
   if tile != :vase and @item_at(cell) is some(text) {
@@ -232,7 +165,7 @@ fn Scene.ground(self, cell: Cell, tile: Tile) -> Run {
   }
 
   if tile == :strongbox and @pose.has_necklace {
-    return Run { text: "└┘", style: Style { color: :numbered(244), background } }
+    return Run { text: glyphs.empty_strongbox, style: Style { color: :numbered(244), background } }
   }
 
   bare_tile(tile, @day)
@@ -245,16 +178,16 @@ pub fn Scene.draw_cell(self, edit frame: Frame, column: Int, row: Int, cell: Cel
   if @shows_her and cell == @pose.at {
     // She takes one column, so that a hint, a refusal or what's still owed here shows beside her.
     if cell == @hinted {
-      frame.put(column, row, hint_underfoot_glyph, look.style)
+      frame.put(column, row, glyphs.hint_underfoot, look.style)
     } else if cell == @refused?.at {
-      frame.put(column + 1, row, "✗", look.style)
+      frame.put(column + 1, row, glyphs.cross, look.style)
     } else if tile.holds_prints() and @owed_glyphs(cell).first() is some(print) {
       frame.put(column + 1, row, print, look.style)
     } else if @owed.has(Mark { at: cell, kind: :boots }) {
       frame.put(column, row, look.text, look.style)
     }
 
-    frame.put(column, row, "@", Style { color: :numbered(16), background: gold, bold: true })
+    frame.put(column, row, glyphs.her, Style { color: :numbered(16), background: gold, bold: true })
   } else {
     frame.put(column, row, look.text, look.style)
   }

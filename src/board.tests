@@ -2,8 +2,8 @@ import ./games { first_morning, strangers_boots }
 import ./helpers
 import ./screen { press, screen_of }
 
-// These are written out again, so that a slip in the board's own tables shows.
-pub table as_found(kind: MarkKind) -> Str {
+// These are written out again, so that a slip in the game's own table shows.
+pub table as_found(kind: walk.MarkKind) -> Str {
   :print(:north)     => "↑"
   :print(:east)      => "→"
   :print(:south)     => "↓"

@@ -1,6 +1,6 @@
 // Puts the solver's hints into words.
 import ./attempt { Attempt }
-import ./board { hint_glyph, hint_underfoot_glyph }
+import ./glyphs
 import ./grid { opposite }
 import ./solver { Hint }
 import ./walk { Move }
@@ -18,12 +18,12 @@ pub fn tell(hint: Hint, attempt: Attempt) -> Text {
 
 fn instinct(move: Move, is_underfoot: Bool) -> Text {
   match move {
-    :go(direction) if is_underfoot => "Your instinct is to step off the place that's marked {hint_underfoot_glyph}, and come back heading {direction}."
+    :go(direction) if is_underfoot => "Your instinct is to step off the place that's marked {glyphs.hint_underfoot}, and come back heading {direction}."
     :go(direction) =>
-      "Your instinct is to walk into the place that's marked {hint_glyph}, heading {direction}."
-    :bolt(side) if is_underfoot => "Your instinct is to leave the doorway that's marked {hint_underfoot_glyph}, and bolt it from its {opposite(side)} side."
-    :bolt(side) => "Your instinct is to bolt the door that's marked {hint_glyph}, from its {opposite(side)} side."
-    :kick_off if is_underfoot => "Your instinct is to stay in the place that's marked {hint_underfoot_glyph}, and press x to kick off the boots."
-    :kick_off => "Your instinct is to go to the place that's marked {hint_glyph}, and press x to kick off the boots."
+      "Your instinct is to walk into the place that's marked {glyphs.hint}, heading {direction}."
+    :bolt(side) if is_underfoot => "Your instinct is to leave the doorway that's marked {glyphs.hint_underfoot}, and bolt it from its {opposite(side)} side."
+    :bolt(side) => "Your instinct is to bolt the door that's marked {glyphs.hint}, from its {opposite(side)} side."
+    :kick_off if is_underfoot => "Your instinct is to stay in the place that's marked {glyphs.hint_underfoot}, and press x to kick off the boots."
+    :kick_off => "Your instinct is to go to the place that's marked {glyphs.hint}, and press x to kick off the boots."
   }
 }

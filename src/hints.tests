@@ -9,6 +9,7 @@ import ./reasons
 import ./routes { follow_hint, follow_hints, routes_to }
 import ./screen { Screen, full_size, press, screen_of }
 import ./view { story_rows }
+import ./board
 
 // The two characters that the story says a place is marked with.
 fn marker_spoken_of(screen: Screen) -> Text {

@@ -4,6 +4,7 @@ import extra/term_ui as ui
 import extra/tui { Run, Style }
 import ./app { App }
 import ./board
+import ./glyphs
 import ./hotel { Tile }
 import ./reasons
 import ./walk { Mark, MarkKind }
@@ -66,13 +67,7 @@ fn traces(app: App) {
   for heading in Heading.all {
     (count, total) = (tally(done, heading), tally(all, heading))
     if tally(found, heading) > 0 {
-      glyph = if app.day == :today {
-        board.found_glyph(heading.sample)
-      } else {
-        board.owed_glyph(heading.sample)
-      }
-
-      entry(glyph, heading.label, "{count}/{total}", count == total)
+      entry(glyphs.owed(heading.sample, app.day), heading.label, "{count}/{total}", count == total)
     } else if total > 0 {
       entry("??", "Not found yet", "", false)
     }
@@ -84,12 +79,12 @@ fn traces(app: App) {
 fn errands(app: App) {
   pose = board.scene_of(app, app.day).pose
   title(if app.day == :today { "To get tomorrow" } else { "To get" })
-  entry(board.key_glyph, "Key", "", pose.has_key)
+  entry(glyphs.key, "Key", "", pose.has_key)
   if app.attempt.mystery.hotel.diary is not none {
-    entry(board.diary_glyph, "Diary", "", pose.has_diary)
+    entry(glyphs.diary, "Diary", "", pose.has_diary)
   }
 
-  entry("$$", "Necklace", "", pose.has_necklace)
+  entry(glyphs.strongbox, "Necklace", "", pose.has_necklace)
   ui.label("")
 }
 
