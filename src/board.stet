@@ -1,9 +1,10 @@
 // Draws the hotel.
-import extra/tui { Color, Frame, Run, Style }
+import extra/tui { Frame, Run }
 import ./app { App, Day }
 import ./glyphs
 import ./grid { Cell }
 import ./hotel { Hotel, Sign, Tile }
+import ./palette
 import ./walk { Mark, Pose }
 
 pub const cell_width = 2
@@ -45,51 +46,8 @@ pub fn scene_of(app: App, day: Day) -> Scene {
   Scene { hotel: mystery.hotel, seen: app.survey.seen, day, pose, owed, made, refused, hinted }
 }
 
-const ink = Color.numbered(19)
-const gold = Color.numbered(220)
-const timber = Color.numbered(94)
-
-// She explores at dusk, when the snow is blue.
-table floor_color(tile: Tile, day: Day) -> Color {
-  :snow or :fir | :today    => :numbered(153)
-  :snow or :fir | :tomorrow => :numbered(255)
-  :dust         | _         => :numbered(187)
-  :path         | _         => :numbered(246)
-  :window(_)    | _         => :numbered(24)
-  _             | _         => :numbered(52)
-}
-
-// Trails are checkered, which shows where one cell's prints end and the next one's begin.
-fn trodden_color(tile: Tile, day: Day, cell: Cell) -> Color {
-  if (cell.x + cell.y) % 2 == 0 { return floor_color(tile, day) }
-  if tile == :dust {
-    :numbered(180)
-  } else if day == :today {
-    :numbered(117)
-  } else {
-    :numbered(189)
-  }
-}
-
-table tile_color(tile: Tile) -> Color {
-  :carpet    => :usual
-  :path      => :numbered(243)
-  :snow      => :numbered(250)
-  :dust      => :numbered(144)
-  :wall      => timber
-  :fir       => :numbered(28)
-  :furniture => :numbered(137)
-  :door      => :numbered(180)
-  :window(_) => :numbered(153)
-  :vase      => :numbered(81)
-  :strongbox => gold
-}
-
 pub fn bare_tile(tile: Tile, day: Day) -> Run {
-  Run {
-    text: glyphs.of_tile(tile),
-    style: Style { color: tile_color(tile), background: floor_color(tile, day) },
-  }
+  Run { text: glyphs.of_tile(tile), style: palette.bare(tile, day) }
 }
 
 fn Scene.item_at(self, cell: Cell) -> Str? {
@@ -108,64 +66,36 @@ fn Scene.owed_glyphs(self, cell: Cell) -> List<Str> {
 // How a cell looks with nobody in it.
 fn Scene.ground(self, cell: Cell, tile: Tile) -> Run {
   if @refused is some(mark) and mark.at == cell {
-    return Run {
-      text: glyphs.refused(mark.kind),
-      style: Style { color: :numbered(231), background: :numbered(160), bold: true },
-    }
+    return Run { text: glyphs.refused(mark.kind), style: palette.refused }
   }
 
-  if cell == @hinted {
-    return Run {
-      text: glyphs.hint,
-      style: Style { color: :numbered(16), background: :numbered(46), bold: true },
-    }
-  }
+  if cell == @hinted { return Run { text: glyphs.hint, style: palette.hint } }
 
   if tile != :wall and not @seen.has(cell) {
-    return Run {
-      text: glyphs.unseen,
-      style: Style { color: :numbered(236), background: :numbered(234) },
-    }
+    return Run { text: glyphs.unseen, style: palette.unseen }
   }
 
-  if cell == @pose.thief {
-    return Run {
-      text: glyphs.thief,
-      style: Style { color: :numbered(231), background: :numbered(91), bold: true },
-    }
-  }
+  if cell == @pose.thief { return Run { text: glyphs.thief, style: palette.thief } }
 
-  if cell == @hotel.dog {
-    return Run {
-      text: glyphs.dog,
-      style: Style { color: :numbered(231), background: :numbered(130), bold: true },
-    }
-  }
+  if cell == @hotel.dog { return Run { text: glyphs.dog, style: palette.dog } }
 
-  background = floor_color(tile, @day)
   owed = @owed_glyphs(cell)
   made = @made.filter(mark => mark.at == cell).map(mark => glyphs.made(mark.kind))
 
   if not owed.is_empty() {
-    style = if tile.holds_prints() {
-      Style { color: ink, background: trodden_color(tile, @day, cell), bold: true }
-    } else {
-      Style { color: :numbered(123), background, bold: true }
-    }
-
-    return Run { text: (owed + made).join(""), style }
+    return Run { text: (owed + made).join(""), style: palette.owed(tile, @day, cell) }
   }
 
   if not made.is_empty() {
-    return Run { text: made.join(""), style: Style { color: :numbered(244), background } }
+    return Run { text: made.join(""), style: palette.done(tile, @day) }
   }
 
   if tile != :vase and @item_at(cell) is some(text) {
-    return Run { text, style: Style { color: gold, background, bold: true } }
+    return Run { text, style: palette.item(tile, @day) }
   }
 
   if tile == :strongbox and @pose.has_necklace {
-    return Run { text: glyphs.empty_strongbox, style: Style { color: :numbered(244), background } }
+    return Run { text: glyphs.empty_strongbox, style: palette.done(tile, @day) }
   }
 
   bare_tile(tile, @day)
@@ -187,7 +117,7 @@ pub fn Scene.draw_cell(self, edit frame: Frame, column: Int, row: Int, cell: Cel
       frame.put(column, row, look.text, look.style)
     }
 
-    frame.put(column, row, glyphs.her, Style { color: :numbered(16), background: gold, bold: true })
+    frame.put(column, row, glyphs.her, palette.her)
   } else {
     frame.put(column, row, look.text, look.style)
   }
@@ -221,7 +151,6 @@ pub fn Scene.draw(self, edit frame: Frame, signs: [Sign]) {
   }
 
   for sign in signs {
-    style = Style { color: :numbered(223), background: timber }
-    frame.put(left + sign.at.x * cell_width, top + sign.at.y, sign.text, style)
+    frame.put(left + sign.at.x * cell_width, top + sign.at.y, sign.text, palette.sign)
   }
 }
