@@ -46,16 +46,76 @@ pub fn scene_of(app: App, day: Day) -> Scene {
   Scene { hotel: mystery.hotel, seen: app.survey.seen, day, pose, owed, made, refused, hinted }
 }
 
-pub fn bare_tile(tile: Tile, day: Day) -> Run {
-  Run { text: glyphs.of_tile(tile), style: palette.bare(tile, day) }
+pub fn Scene.draw_cell(self, edit frame: Frame, column: Int, row: Int, cell: Cell) {
+  tile = @hotel.tile(cell) else return
+  look = @look(cell, tile)
+  frame.put(column, row, " ".repeat(cell_width), look.style)
+  if @shows_her and cell == @pose.at {
+    frame.put(column, row, glyphs.her, palette.her)
+    if @beside_her(tile) is some(glyph) { frame.put(column + 1, row, glyph, look.style) }
+  } else {
+    frame.put(column, row, look.text, look.style)
+  }
 }
 
-fn Scene.item_at(self, cell: Cell) -> Str? {
-  if cell == @hotel.key and not @pose.has_key { return glyphs.key }
-  if cell == @hotel.diary and not @pose.has_diary { return glyphs.diary }
-  if cell == @hotel.ladder and @pose.ladder == :stored { return glyphs.ladder }
-  if cell == @hotel.boots and @pose.boots == :stored { return glyphs.boots }
-  none
+// What shows in the second column of the cell that she's in.
+fn Scene.beside_her(self, tile: Tile) -> Text? {
+  if @pose.at == @hinted {
+    glyphs.beside_her(glyphs.hint)
+  } else if @pose.at == @refused?.at {
+    glyphs.cross
+  } else if @owed.has(Mark { at: @pose.at, kind: :boots }) {
+    glyphs.beside_her(glyphs.owed(:boots, @day))
+  } else if tile.holds_prints() {
+    @owed_glyphs(@pose.at).first().map(print => "{print}")
+  } else {
+    none
+  }
+}
+
+// How a cell looks without her. Each of these layers hides those that come after it.
+fn Scene.look(self, cell: Cell, tile: Tile) -> Run {
+  @highlight(cell)
+    else @darkness(cell, tile)
+    else @guard(cell)
+    else @marks(cell, tile)
+    else @loot(cell, tile)
+    else bare_tile(tile, @day)
+}
+
+fn Scene.highlight(self, cell: Cell) -> Run? {
+  if @refused is some(mark) and mark.at == cell {
+    Run { text: glyphs.refused(mark.kind), style: palette.refused }
+  } else if cell == @hinted {
+    Run { text: glyphs.hint, style: palette.hint }
+  } else {
+    none
+  }
+}
+
+// She knows where the walls are without having seen them.
+fn Scene.darkness(self, cell: Cell, tile: Tile) -> Run? {
+  if tile == :wall or @seen.has(cell) { return none }
+  Run { text: glyphs.unseen, style: palette.unseen }
+}
+
+fn Scene.guard(self, cell: Cell) -> Run? {
+  if cell == @pose.thief {
+    Run { text: glyphs.thief, style: palette.thief }
+  } else if cell == @hotel.dog {
+    Run { text: glyphs.dog, style: palette.dog }
+  } else {
+    none
+  }
+}
+
+fn Scene.marks(self, cell: Cell, tile: Tile) -> Run? {
+  owed = @owed_glyphs(cell)
+  made = @made.filter(mark => mark.at == cell).map(mark => glyphs.made(mark.kind))
+  if owed.is_empty() and made.is_empty() { return none }
+
+  style = if owed.is_empty() { palette.done(tile, @day) } else { palette.owed(tile, @day, cell) }
+  Run { text: (owed + made).join(""), style }
 }
 
 // They're sorted, so that two prints in a cell don't give away which comes first.
@@ -63,64 +123,28 @@ fn Scene.owed_glyphs(self, cell: Cell) -> List<Str> {
   @owed.filter(mark => mark.at == cell).map(mark => glyphs.owed(mark.kind, @day)).sorted()
 }
 
-// How a cell looks with nobody in it.
-fn Scene.ground(self, cell: Cell, tile: Tile) -> Run {
-  if @refused is some(mark) and mark.at == cell {
-    return Run { text: glyphs.refused(mark.kind), style: palette.refused }
+// Something that she has yet to pick up, or the strongbox that she has emptied.
+fn Scene.loot(self, cell: Cell, tile: Tile) -> Run? {
+  match tile {
+    :vase => none  // It hides a key that's inside it.
+    :strongbox if @pose.has_necklace => Run {
+      text: glyphs.empty_strongbox,
+      style: palette.done(tile, @day),
+    }
+    else => Run { text: try @item_glyph(cell), style: palette.item(tile, @day) }
   }
-
-  if cell == @hinted { return Run { text: glyphs.hint, style: palette.hint } }
-
-  if tile != :wall and not @seen.has(cell) {
-    return Run { text: glyphs.unseen, style: palette.unseen }
-  }
-
-  if cell == @pose.thief { return Run { text: glyphs.thief, style: palette.thief } }
-
-  if cell == @hotel.dog { return Run { text: glyphs.dog, style: palette.dog } }
-
-  owed = @owed_glyphs(cell)
-  made = @made.filter(mark => mark.at == cell).map(mark => glyphs.made(mark.kind))
-
-  if not owed.is_empty() {
-    return Run { text: (owed + made).join(""), style: palette.owed(tile, @day, cell) }
-  }
-
-  if not made.is_empty() {
-    return Run { text: made.join(""), style: palette.done(tile, @day) }
-  }
-
-  if tile != :vase and @item_at(cell) is some(text) {
-    return Run { text, style: palette.item(tile, @day) }
-  }
-
-  if tile == :strongbox and @pose.has_necklace {
-    return Run { text: glyphs.empty_strongbox, style: palette.done(tile, @day) }
-  }
-
-  bare_tile(tile, @day)
 }
 
-pub fn Scene.draw_cell(self, edit frame: Frame, column: Int, row: Int, cell: Cell) {
-  tile = @hotel.tile(cell) else return
-  look = @ground(cell, tile)
-  frame.put(column, row, " ".repeat(cell_width), look.style)
-  if @shows_her and cell == @pose.at {
-    // She takes one column, so that a hint, a refusal or what's still owed here shows beside her.
-    if cell == @hinted {
-      frame.put(column, row, glyphs.hint_underfoot, look.style)
-    } else if cell == @refused?.at {
-      frame.put(column + 1, row, glyphs.cross, look.style)
-    } else if tile.holds_prints() and @owed_glyphs(cell).first() is some(print) {
-      frame.put(column + 1, row, print, look.style)
-    } else if @owed.has(Mark { at: cell, kind: :boots }) {
-      frame.put(column, row, look.text, look.style)
-    }
+fn Scene.item_glyph(self, cell: Cell) -> Str? {
+  if cell == @hotel.key and not @pose.has_key { return glyphs.key }
+  if cell == @hotel.diary and not @pose.has_diary { return glyphs.diary }
+  if cell == @hotel.ladder and @pose.ladder == :stored { return glyphs.ladder }
+  if cell == @hotel.boots and @pose.boots == :stored { return glyphs.boots }
+  none
+}
 
-    frame.put(column, row, glyphs.her, palette.her)
-  } else {
-    frame.put(column, row, look.text, look.style)
-  }
+pub fn bare_tile(tile: Tile, day: Day) -> Run {
+  Run { text: glyphs.of_tile(tile), style: palette.bare(tile, day) }
 }
 
 // Where the board begins along one axis. It's centered if it fits, and otherwise follows her.
