@@ -376,7 +376,10 @@ pub fn App.toggle_replay(edit self) {
   @replay = if @replay is none and @attempt.is_won() { Attempt(@attempt.mystery) } else { none }
 }
 
-pub fn App.is_replaying(self) -> Bool { @replay is some(replay) and not replay.is_won() }
+// It's still on the screen once its replay has come to the end.
+pub fn App.shows_hidden_walk(self) -> Bool { @replay is not none }
+
+pub fn App.is_replay_moving(self) -> Bool { @replay is some(replay) and not replay.is_won() }
 
 pub fn App.advance_replay(edit self) {
   claim identical(self, App { ..old self, replay: @replay })

@@ -38,7 +38,7 @@ fn tally(marks: [Mark], heading: Heading) -> Int {
 pub fn show(app: App) {
   ui.column(width: :fixed(columns), () => {
     if app.attempt.is_won() {
-      title(if app.replay is none { "Why I went that way" } else { "Why fate went that way" })
+      title(if app.shows_hidden_walk() { "Why fate went that way" } else { "Why I went that way" })
       for at, reason in reasons.of(app.shown()) {
         ui.text(reason, style: Style { color: if at % 2 == 0 { :yellow } else { :usual } })
       }

@@ -38,7 +38,7 @@ test "the hidden walk's reasons are fate's, and v brings back her own" {
     and own.notebook().contains("I took a window because I'd found it open.")
 
   hidden = press_in(edit session, edit app, "v", 12s)
-  expect not app.is_replaying()
+  expect not app.is_replay_moving()
   expect hidden.notebook().starts_with("Why fate went that way")
     and hidden.notebook().contains("I left by the window, as the door was bolted.")
   expect hidden.key_help() == "arrows walk v back to your own walk enter next case q quit"
@@ -51,7 +51,7 @@ test "v stops the hidden walk partway, and another plays it from dawn" {
   partway = press_in(edit session, edit app, "v", 1s)
   expect press_in(edit session, edit app, "v") == own
   expect press_in(edit session, edit app, "", 2s) == own
-  expect press_in(edit session, edit app, "v", 1s) == partway and app.is_replaying()
+  expect press_in(edit session, edit app, "v", 1s) == partway and app.is_replay_moving()
   expect press_in(edit session, edit app, "Enter", 1s) == screen_of(App(3))
 }
 

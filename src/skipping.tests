@@ -76,7 +76,7 @@ test "a skip ends the showing of the hidden walk" {
   var app = strangers_boots(strangers_solution), session = ui.Session.new(full_size)
   _ = press_in(edit session, edit app, "v", replay_pace * 4)
   session.advance(replay_pace)
-  expect app.is_replaying() and not app.shown().steps.is_empty()
+  expect app.is_replay_moving() and not app.shown().steps.is_empty()
 
   session.send_keys(key)
   expected = screen_of(App(number))

@@ -37,7 +37,7 @@ fn morning(app: App) -> Text {
 }
 
 fn solved(app: App) -> Text {
-  if app.replay is not none {
+  if app.shows_hidden_walk() {
     return "This is the hidden walk, which the traces came from."
   }
 

@@ -108,9 +108,9 @@ fn tomorrow_keys(edit app: App) {
 }
 
 fn solved_keys(edit app: App) {
-  help = if app.replay is none { "view the hidden walk" } else { "back to your own walk" }
+  help = if app.shows_hidden_walk() { "back to your own walk" } else { "view the hidden walk" }
   if ui.is_pressed(:char('v'), help: help) { app.toggle_replay() }
-  if app.is_replaying() and ui.every("replay", replay_pace) { app.advance_replay() }
+  if app.is_replay_moving() and ui.every("replay", replay_pace) { app.advance_replay() }
   if ui.is_pressed(:enter, help: "next case") { app.next_case() }
 }
 
