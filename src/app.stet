@@ -39,7 +39,7 @@ pub type App {
   claim is_playable(@attempt.mystery)
 
   // No command changes tomorrow's walk today, or once the case is solved.
-  claim every pub method except [next_case, skip, confirm_skip] {
+  claim every pub method except [leave_solved_case, skip, confirm_skip] {
     @number == old @number
       and @attempt.mystery == old @attempt.mystery
       and (is_under_way(old self) or @attempt == old @attempt)
@@ -54,12 +54,12 @@ pub type App {
   }
 
   // Nothing but that step loses it.
-  claim every pub method except [next_case, skip, confirm_skip, undo] {
+  claim every pub method except [leave_solved_case, skip, confirm_skip, undo] {
     if old @set_aside is not none and @attempt.steps.is_empty() { @set_aside == old @set_aside }
   }
 
   // A change of place today or a step tomorrow is a move, nothing else is, and none is forgotten.
-  claim every pub method except [next_case, skip, confirm_skip] {
+  claim every pub method except [leave_solved_case, skip, confirm_skip] {
     @has_moved
       == (old @has_moved
         or @survey.at != old @survey.at
@@ -122,7 +122,8 @@ fn neighbor(number: Number, skip: Skip) -> Number? {
   }
 }
 
-pub fn App.next_case(edit self) {
+// Goes on to the next case, as `skip` does, but only once this one is solved.
+pub fn App.leave_solved_case(edit self) {
   claim if is_solved(old @attempt) {
     not @has_moved and @number == if old @number == Int.max_value() { 1 } else { old @number + 1 }
   } else {
@@ -204,7 +205,7 @@ pub fn App.go(edit self, direction: Direction) {
       if @survey.at != from { @has_moved = true }
       @news = :stepped
     }
-    :tomorrow => @make(:go(direction))
+    :tomorrow => @try_move(:go(direction))
   }
 }
 
@@ -234,7 +235,7 @@ pub fn App.bolt(edit self) {
     }
   }
 
-  @make(:bolt(@side_of_door()))
+  @try_move(:bolt(@side_of_door()))
 }
 
 // If there's no door beside her, any side will do, since the move is then blocked.
@@ -268,10 +269,11 @@ pub fn App.kick_off(edit self) {
   claim if is_under_way(old self) { has_tried(old @attempt, :kick_off, @attempt, @news) }
   claim @day == old @day
 
-  @make(:kick_off)
+  @try_move(:kick_off)
 }
 
-fn App.make(edit self, move: Move) {
+// Adds the move to tomorrow's walk, or else the news says why it was refused.
+fn App.try_move(edit self, move: Move) {
   claim if is_under_way(old self) { has_tried(old @attempt, move, @attempt, @news) }
 
   if not @can_change_walk() { return }

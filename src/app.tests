@@ -46,7 +46,7 @@ test "no command changes a solved case" {
 
 test "Enter's command to go on needs a solved case" {
   var app = first_case_after("e")
-  app.next_case()
+  app.leave_solved_case()
   expect app == first_case_after("e")
 }
 

@@ -111,7 +111,7 @@ fn solved_keys(edit app: App) {
   help = if app.shows_hidden_walk() { "back to your own walk" } else { "view the hidden walk" }
   if ui.is_pressed(:char('v'), help: help) { app.toggle_replay() }
   if app.is_replay_moving() and ui.every("replay", replay_pace) { app.advance_replay() }
-  if ui.is_pressed(:enter, help: "next case") { app.next_case() }
+  if ui.is_pressed(:enter, help: "next case") { app.leave_solved_case() }
 }
 
 table keys_for(direction: Direction) -> [tui.Key; 3] {
