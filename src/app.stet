@@ -186,7 +186,6 @@ pub fn App.switch_day(edit self) {
 }
 
 pub fn App.go(edit self, direction: Direction) {
-  claim if old @day == :today { @attempt == old @attempt }
   claim if old @day == :today {
     hotel = @attempt.mystery.hotel
     ahead = (old @survey.at).toward(direction)
