@@ -400,7 +400,9 @@ pub fn App.shown(self) -> read Attempt {
 }
 
 // Restarts tomorrow, plays a whole walk by the player's commands, and returns whether it wins.
-pub fn is_won_by(take app: App, steps: [Step]) -> Bool {
+// The game doesn't call this. It's here for its claim, which adds to that of `attempt.wins` that
+// the commands can make every move, though the one for bolting doesn't say which door.
+pub fn wins_by_commands(take app: App, steps: [Step]) -> Bool {
   // Whatever she has done so far, any solution can still be played, and wins.
   claim if is_solution(old app.attempt.mystery, steps) { result }
 

@@ -60,7 +60,8 @@ test "the hidden walk wins after a false start, and half of it doesn't" {
   app.go(:south)
   app.switch_day()
   solution = app.attempt.mystery.hidden_walk
-  expect is_won_by(app, solution) and not is_won_by(app, solution[..solution.size / 2])
+  expect wins_by_commands(app, solution)
+    and not wins_by_commands(app, solution[..solution.size / 2])
 }
 
 // Each leaves the traces of its case in another order. The first swaps the two prints of a cell.

@@ -92,7 +92,9 @@ pub fn Attempt.rewind_to(edit self, count: Size) {
   @steps.truncate(count)
 }
 
-// Plays a whole walk a move at a time, as a player would, and returns whether it wins.
+// Plays a whole walk a move at a time, and returns whether it wins. The game doesn't call this.
+// It's here for its claim, which is about the rules alone and holds of any mystery. That of
+// `app.wins_by_commands` is about the player's commands, and holds only of a playable one.
 pub fn wins(mystery: Mystery, steps: [Step]) -> Bool {
   // No step of a solution is ever refused, whether or not it's the hidden one.
   claim if is_solution(mystery, steps) { result }
