@@ -80,7 +80,7 @@ fn leg(hotel: Hotel, past: [Step], goal: Cell) -> List<Step>? {
     for direction in Direction.all {
       :done(step) = walk.step_from(hotel, past, Pose { ..start, at }, :go(direction)) else continue
       if at.toward(direction) == goal { return route_to(tried, previous) + [step] }
-      if Pose { ..step.pose, at: start.at } != start { continue }
+      if step.pose.differs_beyond_place(start) { continue }
 
       is_turn = previous is some(index) and tried[index].step.move != step.move
       extra = cost_of(step, is_turn, prints.get(step.pose.at) else 0) else continue

@@ -62,7 +62,7 @@ fn roam(hotel: Hotel, from: Position, edit reached: Set<Cell>) -> List<Position>
 
       if step.mark?.kind is some(:shards | :bolt(_) | :ladder) {
         next.push(Position { pose: step.pose, past: from.past + [step] })
-      } else if Pose { ..step.pose, at } != pose {
+      } else if step.pose.differs_beyond_place(pose) {
         next.push(Position { pose: step.pose, past: from.past })
       } else {
         pending.push(step.pose.at)

@@ -29,7 +29,7 @@ fn choices(attempt: Attempt) -> List<Choice> {
       :done(step) = outcome else continue
       if step.mark is some(mark) and not owed.has(mark) { continue }
 
-      if step.mark is not none or Pose { ..step.pose, at: start.at } != start {
+      if step.mark is not none or step.pose.differs_beyond_place(start) {
         if not found.any(
           choice => choice.step.pose == step.pose and choice.step.mark == step.mark
         ) {

@@ -47,6 +47,11 @@ pub data Pose {
   thief: Cell?,
 }
 
+// Whether they differ in more than where she is, as they do once she has picked something up.
+pub fn Pose.differs_beyond_place(self, other: Pose) -> Bool {
+  Pose { ..self, at: other.at } != other
+}
+
 // A move, the pose that it ends in, and the mark that it leaves.
 pub data Step { move: Move, pose: Pose, mark: Mark? }
 
