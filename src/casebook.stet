@@ -86,7 +86,7 @@ fn invent(number: Number) -> Case {
 
     layouts += 1
     site = grounds.lay_out(edit rng, plot)
-    moves = plotter.plot(site) else continue
+    moves = plotter.invent_walk(site) else continue
     mystery = Mystery(site.hotel, moves) catch _ {
       panic("a plotted walk is legal, and gets the necklace")
     }

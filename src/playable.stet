@@ -12,11 +12,14 @@ pub fn is_playable(mystery: Mystery) -> Bool {
     and can_all_be_found(mystery)
 }
 
-// A cell has room to show two prints of either kind, or one mark of another kind.
+// The board gives a print of either kind one of a cell's two columns. Any other mark takes both.
+pub const max_prints_in_a_cell = 2
+
 fn fits_the_board(traces: [Mark]) -> Bool {
-  traces.all(
-    mark => traces.count(other => other.at == mark.at) <= if mark.kind.is_print() { 2 } else { 1 }
-  )
+  traces.all(mark => {
+    room = if mark.kind.is_print() { max_prints_in_a_cell } else { 1 }
+    traces.count(other => other.at == mark.at) <= room
+  })
 }
 
 // Kicked off on something else, they would hide it today, or be hidden. On the dog, they would also

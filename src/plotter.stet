@@ -3,6 +3,7 @@
 import ./grid { Cell, Direction, opposite }
 import ./grounds { Grounds }
 import ./hotel { Hotel }
+import ./playable { max_prints_in_a_cell }
 import ./walk { Move, Pose, Step }
 
 // She keeps out of the snow when she can, and crosses it in straight lines that are easy to read.
@@ -11,11 +12,8 @@ const print_cost = 5
 const turn_cost = 3
 const overlap_cost = 4
 
-// That's all that the board can show.
-const max_prints_in_a_cell = 2
-
 // Returns none if her own prints hem her in.
-pub fn plot(grounds: Grounds) -> List<Move>? {
+pub fn invent_walk(grounds: Grounds) -> List<Move>? {
   hotel = grounds.hotel
   var steps = List<Step>()
   for stop in grounds.stops { steps.append(try go_to(hotel, steps, stop)) }

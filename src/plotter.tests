@@ -15,7 +15,7 @@ test "a leg breaks no vase and picks nothing up on the way" {
 test "a plotted walk is legal, and gets the necklace" (seed: Int) {
   var rng = random.new(seed)
   site = grounds.lay_out(edit rng, plots.at(seed))
-  moves = plot(site) else return
+  moves = invent_walk(site) else return
   mystery = Mystery(site.hotel, moves)
   expect walk.pose_after(site.hotel, mystery.hidden_walk).at == site.hotel.start
 }
@@ -24,7 +24,7 @@ test "most hotels can be plotted" {
   var rng = random.new(1), plotted = 0
   for index in 0..50 {
     site = grounds.lay_out(edit rng, plots.at(index))
-    if plot(site) is not none { plotted += 1 }
+    if invent_walk(site) is not none { plotted += 1 }
   }
 
   expect plotted >= 25
