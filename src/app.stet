@@ -6,7 +6,7 @@ import ./hotel { Sign }
 import ./playable { is_playable }
 import ./solver { Hint }
 import ./survey { Survey }
-import ./walk { Mark, Move, Step, next_step, times_left }
+import ./walk { Mark, Move, Step, next_step, times_made }
 
 pub type Day = today | tomorrow
 
@@ -75,7 +75,7 @@ pub type App {
   // A contradiction is never shown today, nor for a mark that she still has to leave.
   claim if @news is :refused(:unforeseen(mark)) {
     @day == :tomorrow
-      and times_left(@attempt.steps, mark) == times_left(@attempt.mystery.hidden_walk, mark)
+      and times_made(@attempt.steps, mark) == times_made(@attempt.mystery.hidden_walk, mark)
   }
 
   // A hint's offer to go back is never stale.
@@ -91,7 +91,7 @@ spec fn has_tried(before: Attempt, move: Move, after: Attempt, news: News) -> Bo
     :blocked(obstacle) => after == before and news == :refused(:blocked(obstacle))
     :done(step) => {
       if step.mark is some(mark)
-          and times_left(before.steps, mark) == times_left(before.mystery.hidden_walk, mark) {
+          and times_made(before.steps, mark) == times_made(before.mystery.hidden_walk, mark) {
         after == before and news == :refused(:unforeseen(mark))
       } else {
         after.steps == before.steps + [step] and news == :stepped
@@ -261,7 +261,7 @@ spec fn has_door(attempt: Attempt, side: Direction) -> Bool {
 spec fn owes_bolt(attempt: Attempt, side: Direction) -> Bool {
   mark = Mark { at: attempt.pose().at.toward(side), kind: :bolt(side) }
   has_door(attempt, side)
-    and times_left(attempt.steps, mark) < times_left(attempt.mystery.hidden_walk, mark)
+    and times_made(attempt.steps, mark) < times_made(attempt.mystery.hidden_walk, mark)
 }
 
 pub fn App.kick_off(edit self) {

@@ -1,14 +1,14 @@
 // The player's own walk through tomorrow, which may leave only the marks that were foreseen.
 import ./mystery { Mystery }
 import ./walk {
-  Mark, Move, Obstacle, Pose, Step, is_legal, next_step, recovers_necklace, times_left,
+  Mark, Move, Obstacle, Pose, Step, is_legal, next_step, recovers_necklace, times_made,
 }
 
 pub type Attempt { pub readonly mystery: Mystery, pub readonly steps: List<Step> }
   // The walk so far is legal, and has left no mark more often than the hidden walk does.
   claim is_legal(@mystery.hotel, @steps)
   claim every mark: Mark {
-    times_left(@steps, mark) <= times_left(@mystery.hidden_walk, mark)
+    times_made(@steps, mark) <= times_made(@mystery.hidden_walk, mark)
   }
 
 pub type Refusal = blocked(Obstacle) | unforeseen(Mark)
@@ -16,7 +16,7 @@ pub type Refusal = blocked(Obstacle) | unforeseen(Mark)
 // The spec's winning condition.
 pub spec fn is_solution(mystery: Mystery, steps: [Step]) -> Bool {
   is_legal(mystery.hotel, steps) and recovers_necklace(steps) and every mark: Mark {
-    times_left(steps, mark) == times_left(mystery.hidden_walk, mark)
+    times_made(steps, mark) == times_made(mystery.hidden_walk, mark)
   }
 }
 
@@ -26,7 +26,7 @@ pub fn Attempt.pose(self) -> Pose { walk.pose_after(@mystery.hotel, @steps) }
 
 // How many more times this mark has to be left.
 pub fn Attempt.times_owed(self, mark: Mark) -> Int {
-  claim result == times_left(@mystery.hidden_walk, mark) - times_left(@steps, mark)
+  claim result == times_made(@mystery.hidden_walk, mark) - times_made(@steps, mark)
 
   @mystery.traces.count(each => each == mark) - @steps.count(step => step.mark == some(mark))
 }
@@ -35,15 +35,15 @@ pub fn Attempt.times_owed(self, mark: Mark) -> Int {
 pub fn Attempt.owed(self) -> List<Mark> {
   claim every mark: Mark {
     result.count(each => each == mark)
-      == times_left(@mystery.hidden_walk, mark) - times_left(@steps, mark)
+      == times_made(@mystery.hidden_walk, mark) - times_made(@steps, mark)
   }
 
   var owed = copy @mystery.traces
-  left = walk.marks_of(@steps)
-  for at, mark in left {
+  made = walk.marks_of(@steps)
+  for at, mark in made {
     invariant every other: Mark {
       owed.count(each => each == other)
-        == @mystery.traces.count(each => each == other) - left[..at].count(each => each == other)
+        == @mystery.traces.count(each => each == other) - made[..at].count(each => each == other)
     }
 
     _ = owed.remove(owed.find(mark) else panic("every mark that's left was foreseen"))
@@ -66,7 +66,7 @@ pub fn Attempt.advance(edit self, move: Move) -> Refusal? {
     :blocked(obstacle) => result == some(:blocked(obstacle))
     :done(step) => {
       if step.mark is some(mark)
-          and times_left(old @steps, mark) == times_left(@mystery.hidden_walk, mark) {
+          and times_made(old @steps, mark) == times_made(@mystery.hidden_walk, mark) {
         result == some(:unforeseen(mark))
       } else {
         result is none and @steps == old @steps + [step]
@@ -113,7 +113,7 @@ pub fn wins(mystery: Mystery, steps: [Step]) -> Bool {
 pub proof fn a_mark_is_owed_until_it_is_left(steps: [Step], at: Int) {
   require 0 <= at < steps.size
   claim steps[..at + 1] == steps[..at] + [steps[at]]
-  claim if steps[at].mark is some(mark) { times_left(steps[..at], mark) < times_left(steps, mark) }
+  claim if steps[at].mark is some(mark) { times_made(steps[..at], mark) < times_made(steps, mark) }
 }
 
 pub proof fn the_hidden_walk_wins(mystery: Mystery) { claim wins(mystery, mystery.hidden_walk) }

@@ -1,6 +1,6 @@
 // A case: a hotel, a hidden walk through it, and the traces that the walk leaves.
 import ./hotel { Hotel }
-import ./walk { Mark, Move, Step, is_legal, recovers_necklace, times_left }
+import ./walk { Mark, Move, Step, is_legal, recovers_necklace, times_made }
 
 pub type Mystery {
   pub readonly hotel: Hotel,
@@ -10,7 +10,7 @@ pub type Mystery {
   // The traces are just those of a legal walk that recovers the necklace.
   claim is_legal(@hotel, @hidden_walk) and recovers_necklace(@hidden_walk)
   claim every mark: Mark {
-    @traces.count(each => each == mark) == times_left(@hidden_walk, mark)
+    @traces.count(each => each == mark) == times_made(@hidden_walk, mark)
   }
 
 pub data NecklaceNotRecovered {}

@@ -3,7 +3,7 @@ import ./grid { Cell, Direction, opposite }
 import ./hotel { Hotel }
 import ./mystery { Mystery }
 import ./survey
-import ./walk { Mark, times_left }
+import ./walk { Mark, times_made }
 
 pub fn is_playable(mystery: Mystery) -> Bool {
   fits_the_board(mystery.traces)
@@ -55,7 +55,7 @@ pub proof fn a_foreseen_bolt_has_one_door(
 ) {
   spec mark = Mark { at: at.toward(side), kind: :bolt(side) }
 
-  require is_playable(mystery) and times_left(mystery.hidden_walk, mark) > 0
+  require is_playable(mystery) and times_made(mystery.hidden_walk, mark) > 0
   require mystery.hotel.tile(at.toward(side)) == :door
   require mystery.hotel.tile(at.toward(other)) == :door
 
@@ -69,5 +69,5 @@ pub proof fn a_foreseen_bolt_has_one_door(
 pub proof fn the_boots_are_never_foreseen_on_the_dog(mystery: Mystery, dog: Cell) {
   require is_playable(mystery) and mystery.hotel.dog == dog
 
-  claim times_left(mystery.hidden_walk, Mark { at: dog, kind: :boots }) == 0
+  claim times_made(mystery.hidden_walk, Mark { at: dog, kind: :boots }) == 0
 }

@@ -86,7 +86,7 @@ pub spec fn is_legal(hotel: Hotel, steps: [Step]) -> Bool {
   }
 }
 
-pub spec fn times_left(steps: [Step], mark: Mark) -> Int {
+pub spec fn times_made(steps: [Step], mark: Mark) -> Int {
   steps.count(step => step.mark == some(mark))
 }
 
@@ -96,7 +96,7 @@ pub spec fn recovers_necklace(steps: [Step]) -> Bool {
 
 pub fn marks_of(steps: [Step]) -> List<Mark> {
   claim every mark: Mark {
-    result.count(each => each == mark) == times_left(steps, mark)
+    result.count(each => each == mark) == times_made(steps, mark)
   }
 
   steps.filter_map(step => step.mark)
@@ -142,7 +142,7 @@ pub fn next_step(hotel: Hotel, past: [Step], move: Move) -> Outcome {
       and tile != :wall
       and step.pose.at != pose_after(hotel, past).thief
       and (tile != :door or every side: Direction {
-        times_left(past, Mark { at: step.pose.at, kind: :bolt(side) }) == 0
+        times_made(past, Mark { at: step.pose.at, kind: :bolt(side) }) == 0
       })
   }
 
@@ -202,7 +202,7 @@ fn go(hotel: Hotel, past: [Step], pose: Pose, direction: Direction) -> Outcome {
   :done(Step {
     move: :go(direction),
     pose: arrive(hotel, pose, target, kind),
-    mark: if kind is some(left) { Mark { at: target, kind: left } } else { none },
+    mark: if kind is some(made) { Mark { at: target, kind: made } } else { none },
   })
 }
 
@@ -212,16 +212,16 @@ fn print_of(pose: Pose, direction: Direction) -> MarkKind {
   if pose.boots == :worn { :bootprint(toes) } else { :print(toes) }
 }
 
-fn arrive(hotel: Hotel, before: Pose, at: Cell, left: MarkKind?) -> Pose {
+fn arrive(hotel: Hotel, before: Pose, at: Cell, made: MarkKind?) -> Pose {
   var pose = Pose { ..before, at }
   if at == hotel.key { pose.has_key = true }
   if at == hotel.diary { pose.has_diary = true }
   if at == hotel.ladder and pose.ladder == :stored { pose.ladder = :hauled }
-  if left == :ladder { pose.ladder = :placed }
+  if made == :ladder { pose.ladder = :placed }
   if at == hotel.boots and pose.boots == :stored { pose.boots = :worn }
 
   // A crash brings the thief to the shards, and there he stays until the next one.
-  if left == :shards and pose.thief is not none { pose.thief = at }
+  if made == :shards and pose.thief is not none { pose.thief = at }
   pose
 }
 
